@@ -1,0 +1,29 @@
+// Issuing and revoking bearer keys. A holder has one key at a time, so if the reply with a new key
+// is lost, the remedy is to ask for another.
+import codec
+import server/auth
+import server/http { Request, Response }
+import server/verbs { Verbs }
+import ./access { Operator }
+import ./state { database, Key, State }
+import ./terms { Name }
+
+pub fn add_routes(edit router: http.Router<Text>) {
+  router.write("POST /sponsors/:name/key", issue_sponsor_key)
+}
+
+// A sponsor's first key is also what creates the sponsor.
+fn issue_sponsor_key(operator: Operator, request: Request, name: Name) -> Response {
+  database.write(request, operator.caller, (state, _) => issue(edit state, access.sponsor_id(name)))
+}
+
+fn issue(edit state: State, holder: Str) -> Response {
+  token = auth.new_token()
+  revoke(edit state, holder)
+  state.keys.insert(codec.hex(token.hash), Key { holder })
+  http.json(201, "\{}").with_token("key", token)
+}
+
+fn revoke(edit state: State, holder: Str) {
+  if state.keys.find(it => it.holder, holder) is some((hash, _)) { state.keys.remove(hash) }
+}
