@@ -6,3 +6,6 @@ pub type Name = Text where is_name(it), "must be 1 to 64 letters, digits, hyphen
 fn is_name(text: Str) -> Bool {
   1 <= text.size <= 64 and text.bytes.all(c => c is 'a'..='z' | 'A'..='Z' | '0'..='9' | '-' | '_')
 }
+
+// Money, in its currency's smallest unit, such as cents.
+pub type Amount = Int where 1 <= it <= 1_000_000_000_000
