@@ -48,3 +48,14 @@ pub Operator is verbs.Caller<Text> {
     Operator { caller: by }
   }
 }
+
+pub check Sponsor { pub readonly caller: SignedIn<Text> }
+
+pub Sponsor is verbs.Caller<Text> {
+  checks = ["sponsor"]
+
+  fn admit(take by: SignedIn<Text>, _given: (), edit _tx: NoDatabase) -> Sponsor {
+    if not by.id.starts_with(sponsor_prefix) { fail error.forbidden() }
+    Sponsor { caller: by }
+  }
+}

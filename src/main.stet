@@ -8,10 +8,12 @@ import server/http
 import server/saved_state
 import ./access { AgencyTokens }
 import ./keys
-import ./state { database }
+import ./state { database, store_options }
+import ./uploads
 
 fn add_routes(edit router: http.Router<Text>) {
   keys.add_routes(edit router)
+  uploads.add_routes(edit router)
   router.health("/healthz", () => true)
 }
 
@@ -24,7 +26,7 @@ fn main() {
 
   // Check the settings first, since opening the data may upgrade it, and that can't be undone.
   http_config.validate(host)
-  with saved_state.Store = database.open() {
+  with saved_state.Store = database.open(store_options) {
     cores.each(config.core_count(port), _ => {
       http.serve(
         host,

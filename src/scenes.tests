@@ -1,5 +1,6 @@
 // Helpers for the tests that run the real server on a simulated network, disk and clock.
-import server/scenarios { TestClient, as_user }
+import multipart
+import server/scenarios { Reply, TestClient, as_user }
 import ./main
 
 pub const operator_token = "the-operator's-token"
@@ -15,4 +16,23 @@ pub fn operator() -> TestClient {
 // Issues a new key, which ends any that the sponsor had.
 pub fn sponsor(name: Str) -> TestClient {
   as_user(name).with_login(operator().post("/sponsors/{name}/key", ""), token_at: "key")
+}
+
+// A scene begins on 2027-03-01, just after 09:00 UTC.
+pub fn terms(value: Int, expires: Str = "2028-01-01", region: Str = "DE") -> Text {
+  "value={value}&currency=EUR&region={region}&expires={expires}"
+}
+
+// Uploads a file for each code. The file's name is the code too, as a careless sponsor's might be.
+pub fn upload(client: TestClient, query: Str, codes: [Str]) -> Reply {
+  names = codes.map(code => "{code}.txt")
+  var parts = List<multipart.Part>()
+  for i, code in codes { parts.push(:file("voucher", names[i], "text/plain", code)) }
+  upload_parts(client, query, parts)
+}
+
+pub fn upload_parts(client: TestClient, query: Str, parts: [multipart.Part]) -> Reply {
+  form = multipart.encode(parts)
+  client.with_header("content-type", form.content_type)
+    .call_with_bytes("POST", "/batches?{query}", form.body)
 }

@@ -1,8 +1,10 @@
 // The stored data, and the rules that it follows. Rows are kept in memory, and each change is
 // synced to a log on disk before its response is sent.
 import error
+import server/attachments
 import server/saved_state { Tx }
 import server/store
+import ./terms { Amount, Terms }
 
 // A bearer key that the service has issued. `holder` is the id of the caller that it signs in.
 pub data Key { holder: Text }
@@ -12,20 +14,73 @@ pub KeyIndexes is store.Indexes<Text, Key> {
   fn add_keys(edit self, _hash: Text, key: Key) { @holder.add_unique(key.holder) }
 }
 
+// `sponsor` is the id of the caller who uploaded it.
+pub data Batch { sponsor: Text, terms: Terms, uploaded_at: Moment }
+
+pub type FileName = Text where it.size <= 255
+
+// A voucher is never removed, since its row is what stops the same bytes from coming back.
+//
+// Its file's name and hash are as secret as its bytes: a name may be the code, and a short code can
+// be found from its hash. So a voucher is known by a random id.
+pub data Voucher { batch: Text, value: Amount, name: FileName, file: attachments.File }
+
+pub data VoucherIndexes { sha256: store.Index<Text> }
+
+pub VoucherIndexes is store.Indexes<Text, Voucher> {
+  fn add_keys(edit self, _id: Text, voucher: Voucher) { @sha256.add_unique(voucher.file.sha256) }
+}
+
 pub type State {
   pub keys: store.Table<Text, Key, store.InMemory, KeyIndexes> = store.Table(),  // by SHA-256
+  pub batches: store.Table<Text, Batch> = store.Table(),
+  pub vouchers: store.Table<Text, Voucher, store.InMemory, VoucherIndexes> = store.Table(),
 }
 
 pub State is store.Tables
 
+pub fn State.batch_of(self, voucher: Voucher) -> Batch {
+  @batches.get(voucher.batch) else panic("a voucher's batch is never removed")
+}
+
 pub const database = saved_state.Database<State>.new()
 
+// Files are kept for good, so these are each sponsor's quotas for all time.
+pub const store_options = saved_state.Options {
+  files: attachments.Options { max_bytes_per_owner: 100 << 30, max_files_per_owner: 1_000_000 },
+}
+
 pub State is saved_state.Stored {
+  keeps_files = true
+
   // A key may be replaced while a request that used it is still running.
   fn check_caller(self, user: saved_state.AppUser, _now: Moment) {
     hash = user.key_hash else return
     if not @keys.has(hash) { fail error.new(401, code: "key_revoked") }
   }
 
-  fn rules(_before: State, _after: State, edit _tx: Tx) {}
+  // This runs after every change, whichever route or job made it. If a rule is broken, nothing is
+  // saved.
+  fn rules(before: State, after: State, edit tx: Tx) {
+    State { keys: _, batches, vouchers } = after
+
+    batches_are_fixed = batches.all_changes(before.batches, (_, was, batch) => {
+      was is none and batch?.sponsor == tx.user_id
+    })
+
+    tx.guard_rule("a batch is added by its sponsor, and never changes", batches_are_fixed)
+
+    vouchers_are_kept = vouchers.all_old_rows(before.vouchers, _ => false)
+    tx.guard_rule("a voucher is never removed or altered", vouchers_are_kept)
+
+    bytes_are_new = vouchers.all_changes(before.vouchers, (_, was, voucher) => {
+      if was is none and voucher is some(added) {
+        vouchers.count_by(it => it.sha256, added.file.sha256) == 1
+      } else {
+        true
+      }
+    })
+
+    tx.guard_rule("no voucher is added with the same bytes as another", bytes_are_new)
+  }
 }

@@ -1,4 +1,5 @@
 // The values that callers send, with their limits.
+import time
 
 // A sponsor's name or a prize's id. These go in paths and in the log.
 pub type Name = Text where is_name(it), "must be 1 to 64 letters, digits, hyphens or underscores"
@@ -9,3 +10,16 @@ fn is_name(text: Str) -> Bool {
 
 // Money, in its currency's smallest unit, such as cents.
 pub type Amount = Int where 1 <= it <= 1_000_000_000_000
+
+// Codes are only accepted in capitals, so that one can't be spelled in two ways.
+pub type Currency = Text
+  where it.size == 3 and it.bytes.all(c => c is 'A'..='Z'), "must be three capitals, such as EUR"
+
+pub type Region = Text
+  where is_name(it) and it.size <= 8 and it == it.upper_ascii(),
+    "must be a code such as DE or US-CA"
+
+pub type Regions = List<Region> where 1 <= it.size <= 250, "must be given 1 to 250 times"
+
+// What every voucher in a batch is good for.
+pub data Terms { value: Amount, currency: Currency, regions: Regions, expires: time.Date }

@@ -1,0 +1,87 @@
+// A sponsor's upload of a batch of vouchers.
+import error
+import json { Json }
+import multipart
+import time
+import server/attachments
+import server/http { Response }
+import server/saved_state { Tx }
+import server/verbs { Verbs }
+import ./access { Sponsor }
+import ./state { Batch, database, FileName, State, Voucher }
+import ./terms { Amount, Currency, Regions, Terms }
+
+pub fn add_routes(edit router: http.Router<Text>) {
+  limits = http.Options { max_body: 64 << 20, memory: 512 << 20, cpu: 5s, time_limit: 10m }
+  router.with(limits, group => group.write("POST /batches", receive))
+}
+
+data SentTerms is http.Query {
+  value: Amount,
+  currency: Currency,
+  region: Regions,
+  expires: time.Date,
+}
+
+// Where one of the files ended up. A duplicate has the id of the voucher with the same bytes,
+// unless that's another sponsor's.
+data FileOutcome { name: Text, voucher: Text? }
+FileOutcome is Json { writes_null = true }
+
+// There's no batch if every file was a duplicate, as when an upload is sent again.
+data Receipt { batch: Text?, added: List<FileOutcome>, duplicates: List<FileOutcome> }
+Receipt is Json { writes_null = true }
+
+fn receive(sponsor: Sponsor, sent: SentTerms, form: multipart.Form) -> Response {
+  SentTerms { value, currency, region, expires } = sent
+  terms = Terms { value, currency, regions: Set.of(region).keys(), expires }
+  names = file_names(form)
+  receipt = attachments.create_many(
+    sponsor.caller,
+    sponsor.caller.id,
+    database.upload_folder(),
+    form.files.map(file => file.content[..]),
+    database,
+    (state, tx, files) => add_batch(edit state, edit tx, terms, names, files),
+  )
+
+  http.json_of(if receipt.batch is none { 200 } else { 201 }, receipt)
+}
+
+// Fails unless the form is one or more vouchers, and nothing else.
+fn file_names(form: multipart.Form) -> List<FileName> {
+  error.check(form.fields.all.is_empty(), "every part has to be a file", code: "not_a_file")
+  error.check(not form.files.is_empty(), "send at least one file", code: "no_files")
+  form.files.map(file => {
+    error.check(not file.content.is_empty(), "a voucher can't be empty", code: "empty_file")
+    FileName.of(copy file.header.client_file_name)
+      else fail error.bad_request("a file's name can be at most 255 bytes", code: "long_name")
+  })
+}
+
+fn add_batch(
+  edit state: State,
+  edit tx: Tx,
+  terms: Terms,
+  names: [FileName],
+  files: [attachments.File],
+) -> Receipt {
+  batch = tx.new_id()
+  var added = List<FileOutcome>(), duplicates = List<FileOutcome>()
+  for i, file in files {
+    name = names[i]
+    if state.vouchers.find(it => it.sha256, file.sha256) is some((id, original)) {
+      is_own = original.batch == batch or state.batch_of(original).sponsor == tx.user_id
+      duplicates.push(FileOutcome { name, voucher: if is_own { id } else { none } })
+      continue
+    }
+
+    id = tx.new_id()
+    state.vouchers.insert(id, Voucher { batch, value: terms.value, name, file })
+    added.push(FileOutcome { name, voucher: id })
+  }
+
+  if added.is_empty() { return Receipt { batch: none, added, duplicates } }
+  state.batches.insert(batch, Batch { sponsor: tx.user_id, terms, uploaded_at: tx.now })
+  Receipt { batch, added, duplicates }
+}
