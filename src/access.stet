@@ -3,6 +3,7 @@
 // directly.
 import codec
 import error
+import settings
 import server/auth
 import server/config
 import server/http { SignedIn }
@@ -12,6 +13,7 @@ import ./state { database }
 // ## Signing in
 
 const operator_id = "operator"
+const game_id = "game"
 
 // A prefix keeps the names that callers choose apart from every other caller's id.
 const sponsor_prefix = "sponsor:"
@@ -19,14 +21,21 @@ const sponsor_prefix = "sponsor:"
 pub fn sponsor_id(name: Str) -> Text { "{sponsor_prefix}{name}" }
 
 // The tokens that come from settings. Everyone else has a key in the store.
-pub type AgencyTokens { operator: config.Tokens }
+pub type AgencyTokens { operator: config.Tokens, game: config.Tokens }
 
 pub fn AgencyTokens.from_settings() -> AgencyTokens {
-  AgencyTokens { operator: config.token_from_env("OPERATOR_TOKEN", operator_id) }
+  operator = config.token_from_env("OPERATOR_TOKEN", operator_id)
+  game = config.token_from_env("GAME_TOKEN", game_id)
+  if game.overlaps(operator) {
+    fail settings.invalid("GAME_TOKEN", "is the same as OPERATOR_TOKEN")
+  }
+
+  AgencyTokens { operator, game }
 }
 
 pub fn sign_in(tokens: AgencyTokens, request: http.SignInRequest) -> auth.SignIn<Text> {
   proof = auth.verify_token(request.bearer(), tokens.operator)
+    else auth.verify_token(request.bearer(), tokens.game)
   if proof is not none { return auth.by_proof(proof, 0) }
 
   auth.by_hash(request.bearer(), hash => {
@@ -46,6 +55,18 @@ pub Operator is verbs.Caller<Text> {
   fn admit(take by: SignedIn<Text>, _given: (), edit _tx: NoDatabase) -> Operator {
     if by.id != operator_id { fail error.forbidden() }
     Operator { caller: by }
+  }
+}
+
+// The game server, which registers winners.
+pub check Game { pub readonly caller: SignedIn<Text> }
+
+pub Game is verbs.Caller<Text> {
+  checks = ["game"]
+
+  fn admit(take by: SignedIn<Text>, _given: (), edit _tx: NoDatabase) -> Game {
+    if by.id != game_id { fail error.forbidden() }
+    Game { caller: by }
   }
 }
 

@@ -8,12 +8,15 @@ import server/http
 import server/saved_state
 import ./access { AgencyTokens }
 import ./keys
+import ./prizes
 import ./state { database, store_options }
+import ./timing { Timing }
 import ./uploads
 
 fn add_routes(edit router: http.Router<Text>) {
   keys.add_routes(edit router)
   uploads.add_routes(edit router)
+  prizes.add_routes(edit router)
   router.health("/healthz", () => true)
 }
 
@@ -22,11 +25,12 @@ fn main() {
   host = settings.host("HOST") else "127.0.0.1"
   port = settings.port("PORT") else 8080
   tokens = AgencyTokens.from_settings()
+  timing = Timing.from_settings()
   http_config = http.Config { max_body: 65_536, logged_params: ["id", "name"] }
 
   // Check the settings first, since opening the data may upgrade it, and that can't be undone.
   http_config.validate(host)
-  with saved_state.Store = database.open(store_options) {
+  with saved_state.Store = database.open(store_options), settings.Given = settings.give(timing) {
     cores.each(config.core_count(port), _ => {
       http.serve(
         host,

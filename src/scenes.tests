@@ -1,16 +1,26 @@
 // Helpers for the tests that run the real server on a simulated network, disk and clock.
+import json
 import multipart
 import server/scenarios { Reply, TestClient, as_user }
 import ./main
 
 pub const operator_token = "the-operator's-token"
+pub const game_token = "the-game-server's-token"
 
 pub fn with_server(scene: fn()) {
-  scenarios.run(main.main, settings: ["OPERATOR_TOKEN={operator_token}"], scene)
+  scenarios.run(
+    main.main,
+    settings: ["OPERATOR_TOKEN={operator_token}", "GAME_TOKEN={game_token}"],
+    scene,
+  )
 }
 
 pub fn operator() -> TestClient {
   as_user("operator").with_header("authorization", "Bearer {operator_token}")
+}
+
+pub fn game() -> TestClient {
+  as_user("game").with_header("authorization", "Bearer {game_token}")
 }
 
 // Issues a new key, which ends any that the sponsor had.
@@ -35,4 +45,14 @@ pub fn upload_parts(client: TestClient, query: Str, parts: [multipart.Part]) -> 
   form = multipart.encode(parts)
   client.with_header("content-type", form.content_type)
     .call_with_bytes("POST", "/batches?{query}", form.body)
+}
+
+pub fn register(id: Str, value: Int, region: Str = "DE", currency: Str = "EUR") -> Reply {
+  award = json.object().put("winner", "player {id}").put("value", value)
+  game().put("/prizes/{id}", award.put("currency", currency).put("region", region).finish())
+}
+
+// The ids of the vouchers in a reply that shows a prize.
+pub fn voucher_ids(prize: Reply) -> List<Text> {
+  List.filled_by(prize.int_at("vouchers.size"), i => prize.text_at("vouchers.{i}.id"))
 }

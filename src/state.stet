@@ -1,10 +1,12 @@
 // The stored data, and the rules that it follows. Rows are kept in memory, and each change is
 // synced to a log on disk before its response is sent.
 import error
+import time
 import server/attachments
 import server/saved_state { Tx }
 import server/store
-import ./terms { Amount, Terms }
+import ./terms { Amount, Award, Terms }
+import ./timing { lasts_until }
 
 // A bearer key that the service has issued. `holder` is the id of the caller that it signs in.
 pub data Key { holder: Text }
@@ -17,24 +19,69 @@ pub KeyIndexes is store.Indexes<Text, Key> {
 // `sponsor` is the id of the caller who uploaded it.
 pub data Batch { sponsor: Text, terms: Terms, uploaded_at: Moment }
 
+// `market` is a currency, a region and an expiry date.
+pub data BatchIndexes { market: store.Index<(Text, Text, time.Date)> }
+
+pub BatchIndexes is store.Indexes<Text, Batch> {
+  fn add_keys(edit self, _id: Text, batch: Batch) {
+    terms = batch.terms
+    for region in terms.regions { @market.add((terms.currency, region, terms.expires)) }
+  }
+}
+
+// Whether the prize's winner could spend this batch's vouchers.
+pub fn Batch.suits(self, prize: Prize) -> Bool {
+  @terms.currency == prize.award.currency
+    and @terms.regions.has(prize.award.region)
+    and lasts_until(@terms.expires, prize.good_until)
+}
+
+pub type Custody = in_stock | held(prize: Text)
+
 pub type FileName = Text where it.size <= 255
 
 // A voucher is never removed, since its row is what stops the same bytes from coming back.
 //
 // Its file's name and hash are as secret as its bytes: a name may be the code, and a short code can
 // be found from its hash. So a voucher is known by a random id.
-pub data Voucher { batch: Text, value: Amount, name: FileName, file: attachments.File }
+pub data Voucher {
+  batch: Text,
+  value: Amount,
+  name: FileName,
+  file: attachments.File,
+  custody: Custody = :in_stock,
+}
 
-pub data VoucherIndexes { sha256: store.Index<Text> }
+// The id of the prize that it's part of.
+pub fn Voucher.prize(self) -> Text? {
+  match @custody {
+    :in_stock => none
+    :held(prize) => prize
+  }
+}
+
+pub data VoucherIndexes {
+  sha256: store.Index<Text>,
+  in_stock: store.Index<Text>,  // by batch
+  prize: store.Index<Text>,
+}
 
 pub VoucherIndexes is store.Indexes<Text, Voucher> {
-  fn add_keys(edit self, _id: Text, voucher: Voucher) { @sha256.add_unique(voucher.file.sha256) }
+  fn add_keys(edit self, _id: Text, voucher: Voucher) {
+    @sha256.add_unique(voucher.file.sha256)
+    if voucher.prize() is some(prize) { @prize.add(prize) } else { @in_stock.add(voucher.batch) }
+  }
 }
+
+// A prize is never removed, since its row is what stops a repeated request from being paid again.
+// Its times are fixed when it's registered, so a new setting doesn't change what was promised.
+pub data Prize { award: Award, registered_at: Moment, claim_by: Moment, good_until: Moment }
 
 pub type State {
   pub keys: store.Table<Text, Key, store.InMemory, KeyIndexes> = store.Table(),  // by SHA-256
-  pub batches: store.Table<Text, Batch> = store.Table(),
+  pub batches: store.Table<Text, Batch, store.InMemory, BatchIndexes> = store.Table(),
   pub vouchers: store.Table<Text, Voucher, store.InMemory, VoucherIndexes> = store.Table(),
+  pub prizes: store.Table<Text, Prize> = store.Table(),
 }
 
 pub State is store.Tables
@@ -62,7 +109,7 @@ pub State is saved_state.Stored {
   // This runs after every change, whichever route or job made it. If a rule is broken, nothing is
   // saved.
   fn rules(before: State, after: State, edit tx: Tx) {
-    State { keys: _, batches, vouchers } = after
+    State { keys: _, batches, vouchers, prizes } = after
 
     batches_are_fixed = batches.all_changes(before.batches, (_, was, batch) => {
       was is none and batch?.sponsor == tx.user_id
@@ -70,8 +117,12 @@ pub State is saved_state.Stored {
 
     tx.guard_rule("a batch is added by its sponsor, and never changes", batches_are_fixed)
 
-    vouchers_are_kept = vouchers.all_old_rows(before.vouchers, _ => false)
-    tx.guard_rule("a voucher is never removed or altered", vouchers_are_kept)
+    vouchers_are_kept = vouchers.all_changes(before.vouchers, (_, was, voucher) => {
+      was is not some(earlier)
+        or (voucher is some(later) and later == Voucher { ..earlier, custody: later.custody })
+    })
+
+    tx.guard_rule("a voucher is never removed, and only its custody changes", vouchers_are_kept)
 
     bytes_are_new = vouchers.all_changes(before.vouchers, (_, was, voucher) => {
       if was is none and voucher is some(added) {
@@ -82,5 +133,32 @@ pub State is saved_state.Stored {
     })
 
     tx.guard_rule("no voucher is added with the same bytes as another", bytes_are_new)
+
+    prizes_are_kept = prizes.all_old_rows(before.prizes, _ => false)
+    tx.guard_rule("a prize is never removed or altered", prizes_are_kept)
+
+    prizes_add_up = vouchers.totals_match(
+      before.vouchers,
+      key: voucher => voucher.prize() else "",
+      amount: voucher => if voucher.custody is :in_stock { 0 } else { voucher.value },
+      totals: prizes,
+      totals_before: before.prizes,
+      total: prize => prize.award.value,
+    )
+    tx.guard_rule("a prize's vouchers add up to its value", prizes_add_up)
+
+    // This doesn't call `Batch.suits`, so that a slip there is caught here.
+    can_be_spent = vouchers.all_changes(before.vouchers, (_, was, voucher) => {
+      later = voucher else return true
+      id = later.prize() else return true
+      if was?.prize() == id { return true }
+      prize = prizes.get(id) else return false
+      batch = batches.get(later.batch) else return false
+      batch.terms.currency == prize.award.currency
+        and batch.terms.regions.has(prize.award.region)
+        and batch.terms.expires.start_of_day() >= prize.good_until
+    })
+
+    tx.guard_rule("a winner is only given vouchers that they can spend", can_be_spent)
   }
 }

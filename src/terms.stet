@@ -1,4 +1,5 @@
 // The values that callers send, with their limits.
+import json { Json }
 import time
 
 // A sponsor's name or a prize's id. These go in paths and in the log.
@@ -23,3 +24,9 @@ pub type Regions = List<Region> where 1 <= it.size <= 250, "must be given 1 to 2
 
 // What every voucher in a batch is good for.
 pub data Terms { value: Amount, currency: Currency, regions: Regions, expires: time.Date }
+
+// The game's own name for a player.
+pub type WinnerName = Text where 1 <= it.size <= 200
+
+// What somebody has won.
+pub data Award is Json { winner: WinnerName, value: Amount, currency: Currency, region: Region }

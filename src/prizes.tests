@@ -1,0 +1,75 @@
+import tasks
+import server/scenarios { kill, move_clock, start }
+import ./scenes { game, register, sponsor, terms, upload, voucher_ids, with_server }
+
+with scenarios
+
+test "a prize gets the vouchers that expire soonest, from any sponsor" {
+  with_server(() => {
+    _ = upload(sponsor("acme"), terms(10, "2027-12-01"), ["A", "B", "C", "D", "E", "F"])
+    _ = upload(sponsor("bolt"), terms(10, "2027-06-01"), ["G"])
+    _ = upload(sponsor("core"), terms(20, "2027-09-01"), ["H"])
+    prize = register("p", 30)
+    expect prize.status() == 201 and prize.int_at("vouchers.size") == 2
+    expect prize.text_at("vouchers.0.expires") == "2027-06-01"
+    expect prize.text_at("vouchers.1.expires") == "2027-09-01"
+    expect prize.is_time_near("claim_by", 72h)
+    expect game().get("/prizes/p").body == prize.body
+  })
+}
+
+test "a prize that can't be paid exactly isn't registered, and can be tried again" {
+  with_server(() => {
+    acme = sponsor("acme")
+    _ = upload(acme, terms(10), ["A", "B"])
+    expect register("p", 15).text_at("error") == "out_of_stock"
+    expect game().get("/prizes/p").status() == 404
+    _ = upload(acme, terms(5), ["C"])
+    expect register("p", 15).status() == 201
+  })
+}
+
+test "a voucher has to be in the winner's currency and region" {
+  with_server(() => {
+    _ = upload(sponsor("acme"), "{terms(10)}&region=AT&region=DE", ["A", "B"])
+    expect register("p", 10, region: "FR").status() == 409
+    expect register("p", 10, currency: "USD").status() == 409
+    expect register("p", 10, region: "AT").status() == 201
+    expect register("q", 10, region: "DE").status() == 201
+  })
+}
+
+test "a voucher has to outlast the time to claim it and the time to spend it" {
+  with_server(() => {
+    _ = upload(sponsor("acme"), terms(10, "2027-03-19"), ["A", "B"])
+    move_clock(14h + 59m)  // It's a minute before March 2, which is 3 + 14 days before they expire.
+    expect register("p", 10).status() == 201
+    move_clock(2m)
+    expect register("q", 10).status() == 409
+
+    kill()
+    start(["CLAIM_HOURS=1", "SPEND_DAYS=16"])
+    expect register("q", 10).is_time_near("claim_by", 1h)
+  })
+}
+
+test "a prize that's registered twice is paid once" {
+  with_server(() => {
+    _ = upload(sponsor("acme"), terms(10), ["A", "B", "C"])
+    replies = simulate(only: [], () => tasks.map_index(3, _ => register("p", 10)))
+    expect replies.map(reply => reply.status()).sorted() == [200, 200, 201]
+    expect replies.all(reply => reply.body == replies[0].body)
+    expect register("p", 20).text_at("error") == "id_taken"
+    expect register("q", 20).status() == 201
+  })
+}
+
+test "winners who are registered at once never share a voucher" {
+  with_server(() => {
+    _ = upload(sponsor("acme"), terms(10), ["A", "B", "C", "D", "E"])
+    replies = simulate(only: [], () => tasks.map_index(3, i => register("p{i}", 20)))
+    expect replies.map(reply => reply.status()).sorted() == [201, 201, 409]
+    given = replies.filter(reply => reply.status() == 201).flat_map(reply => voucher_ids(reply))
+    expect Set.of(given).size == 4
+  })
+}

@@ -1,0 +1,57 @@
+// The changes that move vouchers between the stock and prizes.
+import error
+import time
+import ./combination { Offer, max_vouchers }
+import ./state { Prize, State }
+import ./terms { Amount, Award }
+import ./timing { Timing }
+
+// Adds the prize, and reserves its vouchers. Fails if the stock can't pay it exactly.
+pub fn reserve(edit state: State, id: Str, award: Award, timing: Timing, now: Moment) {
+  prize = Prize {
+    award,
+    registered_at: now,
+    claim_by: timing.claim_by(now),
+    good_until: timing.good_until(now),
+  }
+
+  chosen = combination.choose(offers_for(state, prize), award.value)
+    else fail error.conflict("no suitable vouchers add up to that value", code: "out_of_stock")
+  state.prizes.insert(id, prize)
+
+  // The choice is checked against the rows, so the rules' proofs needn't trust the search.
+  var total = 0
+  for offer in chosen {
+    var voucher = state.vouchers.get(offer.id) else panic("an offer is a stored voucher")
+    if voucher.custody is not :in_stock { panic("an offer is in stock") }
+    if not state.batch_of(voucher).suits(prize) { panic("an offer suits its prize") }
+    total += voucher.value
+    voucher.custody = :held(prize: id)
+    state.vouchers.put(offer.id, voucher)
+  }
+
+  if total != award.value { panic("a combination is worth its prize") }
+}
+
+// Returns the vouchers in stock that suit the prize. Of each value, only the few that expire
+// soonest could be chosen, so the rest are left out.
+fn offers_for(state: State, prize: Prize) -> List<Offer> {
+  Award { currency, region, .. } = prize.award
+  var offers = List<Offer>(), counts = Map<Amount, Int>()
+  for row in state.batches
+      .all_by(it => it.market)
+      .under((currency, region))
+      .from((currency, region, time.date(prize.good_until))) {
+    batch = row.value()
+    (value, expires) = (batch.terms.value, batch.terms.expires)
+    wanted = max_vouchers - (counts.get(value) else 0)
+    if wanted == 0 or not batch.suits(prize) { continue }
+
+    for id in state.vouchers.all_with_key(it => it.in_stock, row.key()).limit(wanted).keys() {
+      offers.push(Offer { id, value, expires })
+      counts.increment(value)
+    }
+  }
+
+  offers
+}
