@@ -17,8 +17,10 @@ const game_id = "game"
 
 // A prefix keeps the names that callers choose apart from every other caller's id.
 const sponsor_prefix = "sponsor:"
+const winner_prefix = "winner:"
 
 pub fn sponsor_id(name: Str) -> Text { "{sponsor_prefix}{name}" }
+pub fn winner_id(prize: Str) -> Text { "{winner_prefix}{prize}" }
 
 // The tokens that come from settings. Everyone else has a key in the store.
 pub type AgencyTokens { operator: config.Tokens, game: config.Tokens }
@@ -78,5 +80,17 @@ pub Sponsor is verbs.Caller<Text> {
   fn admit(take by: SignedIn<Text>, _given: (), edit _tx: NoDatabase) -> Sponsor {
     if not by.id.starts_with(sponsor_prefix) { fail error.forbidden() }
     Sponsor { caller: by }
+  }
+}
+
+// Whoever has the key to one prize.
+pub check Winner { pub readonly caller: SignedIn<Text>, pub readonly prize: Text }
+
+pub Winner is verbs.Caller<Text> {
+  checks = ["winner"]
+
+  fn admit(take by: SignedIn<Text>, _given: (), edit _tx: NoDatabase) -> Winner {
+    prize: Text = by.id.strip_prefix(winner_prefix) else fail error.forbidden()
+    Winner { caller: by, prize }
   }
 }

@@ -1,20 +1,30 @@
 // Issuing and revoking bearer keys. A holder has one key at a time, so if the reply with a new key
 // is lost, the remedy is to ask for another.
 import codec
+import error
 import server/auth
 import server/http { Request, Response }
 import server/verbs { Verbs }
-import ./access { Operator }
+import ./access { Game, Operator }
 import ./state { database, Key, State }
 import ./terms { Name }
 
 pub fn add_routes(edit router: http.Router<Text>) {
   router.write("POST /sponsors/:name/key", issue_sponsor_key)
+  router.write("POST /prizes/:id/key", issue_winner_key)
 }
 
 // A sponsor's first key is also what creates the sponsor.
 fn issue_sponsor_key(operator: Operator, request: Request, name: Name) -> Response {
   database.write(request, operator.caller, (state, _) => issue(edit state, access.sponsor_id(name)))
+}
+
+// This is apart from registering the prize, so that repeating that can't end the winner's key.
+fn issue_winner_key(game: Game, request: Request, id: Name) -> Response {
+  database.write(request, game.caller, (state, _) => {
+    if not state.prizes.has(id) { fail error.not_found() }
+    issue(edit state, access.winner_id(id))
+  })
 }
 
 fn issue(edit state: State, holder: Str) -> Response {

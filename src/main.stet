@@ -7,6 +7,7 @@ import server/config
 import server/http
 import server/saved_state
 import ./access { AgencyTokens }
+import ./downloads
 import ./keys
 import ./prizes
 import ./state { database, store_options }
@@ -17,6 +18,7 @@ fn add_routes(edit router: http.Router<Text>) {
   keys.add_routes(edit router)
   uploads.add_routes(edit router)
   prizes.add_routes(edit router)
+  downloads.add_routes(edit router)
   router.health("/healthz", () => true)
 }
 

@@ -1,12 +1,12 @@
-// The game server's routes, and a prize as callers see it.
+// Registering a prize, and showing it to the game server and its winner.
 import error
 import json { Json }
 import settings
 import time
 import server/http { Request, Response }
 import server/verbs { Verbs }
-import ./access { Game }
-import ./state { database, Prize, State }
+import ./access { Game, Winner }
+import ./state { database, Prize, State, Status }
 import ./stock
 import ./terms { Award, Name }
 import ./timing { Timing }
@@ -14,6 +14,7 @@ import ./timing { Timing }
 pub fn add_routes(edit router: http.Router<Text>) {
   router.write("PUT /prizes/:id", put)
   router.read("GET /prizes/:id", show)
+  router.read("GET /my/prize", show_own)
 }
 
 // The game server chooses the id, so it can repeat a request for as long as it likes.
@@ -37,8 +38,12 @@ fn show(_: Game, request: Request, id: Name) -> PrizeView {
   database.read(request, state => view(state, id))
 }
 
+fn show_own(winner: Winner, request: Request) -> PrizeView {
+  database.read(request, state => view(state, winner.prize))
+}
+
 // This can be read without claiming the prize, so it has nothing that comes from a voucher's file.
-data VoucherView { id: Text, value: Int, expires: time.Date }
+data VoucherView { id: Text, value: Int, expires: time.Date, served: Bool }
 
 data PrizeView is Json {
   id: Text,
@@ -46,23 +51,23 @@ data PrizeView is Json {
   value: Int,
   currency: Text,
   region: Text,
+  status: Status,
   claim_by: Moment,
   vouchers: List<VoucherView>,
 }
 
 fn view(state: State, id: Str) -> PrizeView {
-  Prize { award, claim_by, .. } = error.found(state.prizes.get(id))
-  vouchers = state.vouchers
-    .all_with_key(it => it.prize, id)
-    .to_list()
-    .map(((voucher_id, voucher)) => {
-      VoucherView {
-        id: voucher_id,
-        value: voucher.value,
-        expires: state.batch_of(voucher).terms.expires,
-      }
-    })
+  Prize { award, status, claim_by, .. } = error.found(state.prizes.get(id))
+  vouchers = state.vouchers.all_with_key(it => it.prize, id).map(row => {
+    voucher = row.value()
+    VoucherView {
+      id: row.key(),
+      value: voucher.value,
+      expires: state.batch_of(voucher).terms.expires,
+      served: voucher.custody is :served(_, _),
+    }
+  })
 
   Award { winner, value, currency, region } = award
-  PrizeView { id, winner, value, currency, region, claim_by, vouchers }
+  PrizeView { id, winner, value, currency, region, status, claim_by, vouchers }
 }

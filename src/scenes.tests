@@ -56,3 +56,8 @@ pub fn register(id: Str, value: Int, region: Str = "DE", currency: Str = "EUR") 
 pub fn voucher_ids(prize: Reply) -> List<Text> {
   List.filled_by(prize.int_at("vouchers.size"), i => prize.text_at("vouchers.{i}.id"))
 }
+
+// Issues a new key, which ends any that the prize's winner had.
+pub fn winner(prize: Str) -> TestClient {
+  as_user("winner {prize}").with_login(game().post("/prizes/{prize}/key", ""), token_at: "key")
+}

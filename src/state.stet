@@ -36,7 +36,8 @@ pub fn Batch.suits(self, prize: Prize) -> Bool {
     and lasts_until(@terms.expires, prize.good_until)
 }
 
-pub type Custody = in_stock | held(prize: Text)
+// `:served` means that a download was allowed to begin, so the voucher may have been seen.
+pub type Custody = in_stock | held(prize: Text) | served(prize: Text, at: Moment)
 
 pub type FileName = Text where it.size <= 255
 
@@ -56,7 +57,7 @@ pub data Voucher {
 pub fn Voucher.prize(self) -> Text? {
   match @custody {
     :in_stock => none
-    :held(prize) => prize
+    :held(prize) | :served(prize, _) => prize
   }
 }
 
@@ -73,9 +74,18 @@ pub VoucherIndexes is store.Indexes<Text, Voucher> {
   }
 }
 
+// A prize is claimed when the first of its vouchers is served.
+pub type Status = reserved | claimed
+
 // A prize is never removed, since its row is what stops a repeated request from being paid again.
 // Its times are fixed when it's registered, so a new setting doesn't change what was promised.
-pub data Prize { award: Award, registered_at: Moment, claim_by: Moment, good_until: Moment }
+pub data Prize {
+  award: Award,
+  registered_at: Moment,
+  claim_by: Moment,
+  good_until: Moment,
+  status: Status = :reserved,
+}
 
 pub type State {
   pub keys: store.Table<Text, Key, store.InMemory, KeyIndexes> = store.Table(),  // by SHA-256
@@ -124,6 +134,16 @@ pub State is saved_state.Stored {
 
     tx.guard_rule("a voucher is never removed, and only its custody changes", vouchers_are_kept)
 
+    served_is_final =
+      vouchers.all_old_rows(before.vouchers, was => was.custody is not :served(_, _))
+    tx.guard_rule("a voucher that may have been seen stays with its winner", served_is_final)
+
+    served_is_claimed = vouchers.all_changes(before.vouchers, (_, _, voucher) => {
+      voucher?.custody is not some(:served(id, _)) or prizes.get(id)?.status == :claimed
+    })
+
+    tx.guard_rule("serving a voucher claims its whole prize", served_is_claimed)
+
     bytes_are_new = vouchers.all_changes(before.vouchers, (_, was, voucher) => {
       if was is none and voucher is some(added) {
         vouchers.count_by(it => it.sha256, added.file.sha256) == 1
@@ -134,8 +154,15 @@ pub State is saved_state.Stored {
 
     tx.guard_rule("no voucher is added with the same bytes as another", bytes_are_new)
 
-    prizes_are_kept = prizes.all_old_rows(before.prizes, _ => false)
-    tx.guard_rule("a prize is never removed or altered", prizes_are_kept)
+    prizes_are_kept = prizes.all_changes(before.prizes, (_, was, prize) => {
+      was is not some(earlier)
+        or (prize is some(later) and later == Prize { ..earlier, status: later.status })
+    })
+
+    tx.guard_rule("a prize is never removed, and only its status changes", prizes_are_kept)
+
+    outcome_is_final = prizes.all_old_rows(before.prizes, was => was.status is :reserved)
+    tx.guard_rule("a prize that's been claimed stays claimed", outcome_is_final)
 
     prizes_add_up = vouchers.totals_match(
       before.vouchers,

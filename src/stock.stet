@@ -55,3 +55,20 @@ fn offers_for(state: State, prize: Prize) -> List<Offer> {
 
   offers
 }
+
+// Records that the prize's winner is about to be sent this voucher, which claims the whole prize.
+pub fn mark_served(edit state: State, prize_id: Str, voucher_id: Str, now: Moment) {
+  var prize = error.found(state.prizes.get(prize_id))
+  if prize.status is :reserved and now >= prize.claim_by {
+    fail error.new(410, "the prize wasn't claimed in time", code: "lapsed")
+  }
+
+  var voucher = error.found(state.vouchers.get(voucher_id))
+  if voucher.prize() != prize_id { fail error.not_found() }
+  if voucher.custody is :served(_, _) { return }  // Another download got here first.
+
+  voucher.custody = :served(prize: prize_id, at: now)
+  state.vouchers.put(voucher_id, voucher)
+  prize.status = :claimed
+  state.prizes.put(prize_id, prize)
+}

@@ -1,0 +1,41 @@
+// A winner's download, which is the only way that a voucher's bytes leave the service.
+import server/attachments
+import server/http { Request }
+import server/verbs { Verbs }
+import ./access { Winner }
+import ./state { database, State, Voucher }
+import ./stock
+
+pub fn add_routes(edit router: http.Router<Text>) {
+  // This GET writes, so the library won't run it for a HEAD, which would claim the prize unasked.
+  router.write_stream("GET /my/vouchers/:id", download)
+}
+
+// The voucher is saved as served before anything is sent, even a header or a 304. So a crash in
+// between leaves it with a winner who hasn't seen it yet, and never in stock once they have.
+fn download(winner: Winner, edit out: http.Stream, request: Request, id: Str) {
+  // A download that's resumed or repeated saves nothing.
+  if served_voucher(database.state(), winner.prize, id) is none {
+    database.change(winner.caller, (state, tx) => {
+      tx.allow_when_full()  // The winner's deadline doesn't wait for room on the disk.
+      stock.mark_served(edit state, winner.prize, id, tx.now)
+    })
+  }
+
+  // `database.state()` only has what's been synced to disk.
+  voucher = served_voucher(database.state(), winner.prize, id) else panic("that was just saved")
+  folder = database.upload_folder()
+  attachments.send(
+    request,
+    folder,
+    voucher.file,
+    "application/octet-stream",
+    voucher.name,
+    edit out,
+  )
+}
+
+fn served_voucher(state: State, prize: Str, id: Str) -> Voucher? {
+  voucher = try state.vouchers.get(id)
+  if voucher.custody is :served(to, _) and to == prize { voucher } else { none }
+}

@@ -1,0 +1,110 @@
+import codec
+import sha256
+import tasks
+import server/scenarios { anonymous, checkpoint, move_clock, power_loss, set_disk_fault, start }
+import ./scenes {
+  game, operator, register, sponsor, terms, upload, upload_parts, voucher_ids, winner, with_server,
+}
+
+with scenarios
+
+// Registers a prize that's made of these codes, and returns the path of each one's download.
+fn prize_of(id: Str, codes: [Str]) -> List<Text> {
+  _ = upload(sponsor("acme"), terms(10), codes)
+  voucher_ids(register(id, 10 * codes.size)).map(voucher => "/my/vouchers/{voucher}")
+}
+
+test "a download has the sponsor's bytes, and claims the prize" {
+  with_server(() => {
+    bytes = List.filled_by(3_000, i => u8(i % 256))
+    _ = upload_parts(sponsor("acme"), terms(10), [:file("f", "gift.pdf", "text/html", bytes)])
+    id = voucher_ids(register("p", 10))[0]
+    ann = winner("p")
+    expect ann.get("/my/prize").text_at("status") == "reserved"
+
+    reply = ann.get("/my/vouchers/{id}")
+    expect reply.bytes() == bytes
+    expect reply.header("content-disposition").contains("gift.pdf")
+    expect reply.header("content-type") == "application/octet-stream"
+    expect reply.header("cache-control").contains("no-store")
+    prize = ann.get("/my/prize")
+    expect prize.text_at("status") == "claimed" and prize.json_at("vouchers.0.served") == "true"
+  })
+}
+
+test "a download resumes after a power loss, with a new key, past the deadline, on a full disk" {
+  with_server(() => {
+    path = prize_of("p", ["0123456789"])[0]
+    old_key = winner("p")
+    etag = old_key.get(path).header("etag")
+    power_loss()
+    start([])
+    move_clock(100h)
+    ann = winner("p").with_header("if-range", etag)
+    set_disk_fault(:full, optional: true)  // Resuming should never write, and so never meet this.
+
+    rest = ann.with_header("range", "bytes=4-").get(path)
+    expect rest.status() == 206 and rest.body == "456789"
+    expect rest.header("content-range") == "bytes 4-9/10"
+    expect ann.with_header("range", "bytes=10-").get(path).status() == 416
+    expect old_key.get(path).status() == 401
+  })
+}
+
+test "only its winner can download a voucher, before or after it's served" {
+  with_server(() => {
+    (path, _) = (prize_of("p", ["A"])[0], prize_of("q", ["B"]))
+    for _ in 0..2 {
+      expect anonymous().get(path).status() == 401
+      expect winner("q").get(path).status() == 404
+      for other in [game(), operator(), sponsor("acme")] { expect other.get(path).status() == 403 }
+      expect winner("p").get(path).body == "A"
+    }
+
+    expect game().get("/prizes/q").text_at("status") == "reserved"
+    expect game().post("/prizes/unknown/key", "").status() == 404
+  })
+}
+
+test "nothing about a voucher's file is shown or logged while it could still return to stock" {
+  with_server(() => {
+    since = checkpoint()
+    code = "SECRET-CODE"
+    path = prize_of("p", [code])[0]
+    ann = winner("p")
+    for reply in [ann.get("/my/prize"), game().get("/prizes/p"), ann.call("HEAD", path, "")] {
+      expect not reply.contains(code) and not reply.contains(codec.hex(sha256.sha256(code))[..16])
+    }
+
+    expect ann.get("/my/prize").text_at("status") == "reserved"
+    expect ann.get(path).contains(code)
+    expect since.places_reached(code).is_empty()
+  })
+}
+
+test "a request that only confirms a guess counts as serving the voucher" {
+  with_server(() => {
+    path = prize_of("p", ["A"])[0]
+    ann = winner("p")
+    expect ann.with_header("if-none-match", "*").get(path).status() == 304
+    expect ann.get("/my/prize").text_at("status") == "claimed"
+  })
+}
+
+test "a first download is refused after the deadline" {
+  with_server(() => {
+    path = prize_of("p", ["A"])[0]
+    ann = winner("p")
+    move_clock(72h)
+    expect ann.get(path).status() == 410
+  })
+}
+
+test "downloads at the same time all succeed" {
+  with_server(() => {
+    paths = prize_of("p", ["A", "B"])
+    ann = winner("p")
+    bodies = simulate(only: [], () => tasks.map_index(4, i => ann.get(paths[i % 2]).body))
+    expect bodies == ["A", "B", "A", "B"]
+  })
+}
