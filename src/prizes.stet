@@ -4,6 +4,7 @@ import json { Json }
 import settings
 import time
 import server/http { Request, Response }
+import server/jobs
 import server/verbs { Verbs }
 import ./access { Game, Winner }
 import ./state { database, Prize, State, Status }
@@ -15,6 +16,13 @@ pub fn add_routes(edit router: http.Router<Text>) {
   router.write("PUT /prizes/:id", put)
   router.read("GET /prizes/:id", show)
   router.read("GET /my/prize", show_own)
+  router.background(
+    () => jobs.when_due(
+      database,
+      state => state.prizes.times(it => it.lapses),
+      (state, tx, id) => stock.lapse(edit state, id, tx.now),
+    )
+  )
 }
 
 // The game server chooses the id, so it can repeat a request for as long as it likes.

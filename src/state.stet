@@ -74,8 +74,8 @@ pub VoucherIndexes is store.Indexes<Text, Voucher> {
   }
 }
 
-// A prize is claimed when the first of its vouchers is served.
-pub type Status = reserved | claimed
+// A prize is claimed when the first of its vouchers is served, and lapses if none is in time.
+pub type Status = reserved | claimed | lapsed
 
 // A prize is never removed, since its row is what stops a repeated request from being paid again.
 // Its times are fixed when it's registered, so a new setting doesn't change what was promised.
@@ -87,11 +87,19 @@ pub data Prize {
   status: Status = :reserved,
 }
 
+pub data PrizeIndexes { lapses: store.Due }
+
+pub PrizeIndexes is store.Indexes<Text, Prize> {
+  fn add_keys(edit self, _id: Text, prize: Prize) {
+    if prize.status is :reserved { @lapses.add(prize.claim_by) }
+  }
+}
+
 pub type State {
   pub keys: store.Table<Text, Key, store.InMemory, KeyIndexes> = store.Table(),  // by SHA-256
   pub batches: store.Table<Text, Batch, store.InMemory, BatchIndexes> = store.Table(),
   pub vouchers: store.Table<Text, Voucher, store.InMemory, VoucherIndexes> = store.Table(),
-  pub prizes: store.Table<Text, Prize> = store.Table(),
+  pub prizes: store.Table<Text, Prize, store.InMemory, PrizeIndexes> = store.Table(),
 }
 
 pub State is store.Tables
@@ -162,7 +170,20 @@ pub State is saved_state.Stored {
     tx.guard_rule("a prize is never removed, and only its status changes", prizes_are_kept)
 
     outcome_is_final = prizes.all_old_rows(before.prizes, was => was.status is :reserved)
-    tx.guard_rule("a prize that's been claimed stays claimed", outcome_is_final)
+    tx.guard_rule("a prize that's claimed or lapsed stays that way", outcome_is_final)
+
+    lapses_on_time = prizes.all_changes(before.prizes, (_, _, prize) => {
+      prize is not some(later) or later.status is not :lapsed or tx.now >= later.claim_by
+    })
+
+    tx.guard_rule("a prize doesn't lapse before its deadline", lapses_on_time)
+
+    stays_with_prize = vouchers.all_changes(before.vouchers, (_, was, voucher) => {
+      id = was?.prize() else return true
+      voucher?.prize() == id or prizes.get(id)?.status == :lapsed
+    })
+
+    tx.guard_rule("a voucher only leaves a prize that has lapsed", stays_with_prize)
 
     prizes_add_up = vouchers.totals_match(
       before.vouchers,
@@ -170,9 +191,9 @@ pub State is saved_state.Stored {
       amount: voucher => if voucher.custody is :in_stock { 0 } else { voucher.value },
       totals: prizes,
       totals_before: before.prizes,
-      total: prize => prize.award.value,
+      total: prize => if prize.status is :lapsed { 0 } else { prize.award.value },
     )
-    tx.guard_rule("a prize's vouchers add up to its value", prizes_add_up)
+    tx.guard_rule("a prize's vouchers add up to its value, until it lapses", prizes_add_up)
 
     // This doesn't call `Batch.suits`, so that a slip there is caught here.
     can_be_spent = vouchers.all_changes(before.vouchers, (_, was, voucher) => {

@@ -59,7 +59,9 @@ fn offers_for(state: State, prize: Prize) -> List<Offer> {
 // Records that the prize's winner is about to be sent this voucher, which claims the whole prize.
 pub fn mark_served(edit state: State, prize_id: Str, voucher_id: Str, now: Moment) {
   var prize = error.found(state.prizes.get(prize_id))
-  if prize.status is :reserved and now >= prize.claim_by {
+
+  // `lapse` may run late, so the deadline is checked here too.
+  if prize.status is :lapsed or (prize.status is :reserved and now >= prize.claim_by) {
     fail error.new(410, "the prize wasn't claimed in time", code: "lapsed")
   }
 
@@ -71,4 +73,23 @@ pub fn mark_served(edit state: State, prize_id: Str, voucher_id: Str, now: Momen
   state.vouchers.put(voucher_id, voucher)
   prize.status = :claimed
   state.prizes.put(prize_id, prize)
+}
+
+// Returns an untouched prize's vouchers to stock, once its deadline has passed.
+pub fn lapse(edit state: State, id: Str, now: Moment) {
+  var prize = state.prizes.get(id) else panic("a prize is never removed")
+  if prize.status is not :reserved or now < prize.claim_by { return }
+
+  var total = 0
+  for voucher_id in state.vouchers.all_with_key(it => it.prize, id).keys() {
+    var voucher = state.vouchers.get(voucher_id) else panic("a voucher is never removed")
+    if voucher.custody != :held(prize: id) { panic("a reserved prize's vouchers are unserved") }
+    total += voucher.value
+    voucher.custody = :in_stock
+    state.vouchers.put(voucher_id, voucher)
+  }
+
+  if total != prize.award.value { panic("a prize's vouchers add up to its value") }
+  prize.status = :lapsed
+  state.prizes.put(id, prize)
 }
