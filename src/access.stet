@@ -8,7 +8,7 @@ import server/auth
 import server/config
 import server/http { SignedIn }
 import server/verbs { NoDatabase }
-import ./state { database }
+import ./state { Batch, database, State }
 
 // ## Signing in
 
@@ -81,6 +81,12 @@ pub Sponsor is verbs.Caller<Text> {
     if not by.id.starts_with(sponsor_prefix) { fail error.forbidden() }
     Sponsor { caller: by }
   }
+}
+
+// Another sponsor's batch is treated as if it didn't exist.
+pub fn Sponsor.own_batch(self, state: State, id: Str) -> Batch? {
+  batch = try state.batches.get(id)
+  if batch.sponsor == @caller.id { batch } else { none }
 }
 
 // Whoever has the key to one prize.

@@ -10,6 +10,7 @@ import ./access { AgencyTokens }
 import ./downloads
 import ./keys
 import ./prizes
+import ./reconciliation
 import ./state { database, store_options }
 import ./timing { Timing }
 import ./uploads
@@ -19,6 +20,7 @@ fn add_routes(edit router: http.Router<Text>) {
   uploads.add_routes(edit router)
   prizes.add_routes(edit router)
   downloads.add_routes(edit router)
+  reconciliation.add_routes(edit router)
   router.health("/healthz", () => true)
 }
 

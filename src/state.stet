@@ -20,10 +20,11 @@ pub KeyIndexes is store.Indexes<Text, Key> {
 pub data Batch { sponsor: Text, terms: Terms, uploaded_at: Moment }
 
 // `market` is a currency, a region and an expiry date.
-pub data BatchIndexes { market: store.Index<(Text, Text, time.Date)> }
+pub data BatchIndexes { sponsor: store.Index<Text>, market: store.Index<(Text, Text, time.Date)> }
 
 pub BatchIndexes is store.Indexes<Text, Batch> {
   fn add_keys(edit self, _id: Text, batch: Batch) {
+    @sponsor.add(batch.sponsor)
     terms = batch.terms
     for region in terms.regions { @market.add((terms.currency, region, terms.expires)) }
   }
@@ -63,6 +64,7 @@ pub fn Voucher.prize(self) -> Text? {
 
 pub data VoucherIndexes {
   sha256: store.Index<Text>,
+  batch: store.Index<Text>,
   in_stock: store.Index<Text>,  // by batch
   prize: store.Index<Text>,
 }
@@ -70,6 +72,7 @@ pub data VoucherIndexes {
 pub VoucherIndexes is store.Indexes<Text, Voucher> {
   fn add_keys(edit self, _id: Text, voucher: Voucher) {
     @sha256.add_unique(voucher.file.sha256)
+    @batch.add(voucher.batch)
     if voucher.prize() is some(prize) { @prize.add(prize) } else { @in_stock.add(voucher.batch) }
   }
 }

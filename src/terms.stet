@@ -23,7 +23,7 @@ pub type Region = Text
 pub type Regions = List<Region> where 1 <= it.size <= 250, "must be given 1 to 250 times"
 
 // What every voucher in a batch is good for.
-pub data Terms { value: Amount, currency: Currency, regions: Regions, expires: time.Date }
+pub data Terms is Json { value: Amount, currency: Currency, regions: Regions, expires: time.Date }
 
 // The game's own name for a player.
 pub type WinnerName = Text where 1 <= it.size <= 200
