@@ -13,7 +13,8 @@ import ./terms { Award, Name }
 import ./timing { Timing }
 
 pub fn add_routes(edit router: http.Router<Text>) {
-  router.write("PUT /prizes/:id", put)
+  // This leaves room for the longest search, on a slow machine.
+  router.with(http.Options { cpu: 5s }, group => group.write("PUT /prizes/:id", put))
   router.read("GET /prizes/:id", show)
   router.read("GET /my/prize", show_own)
   router.background(

@@ -19,13 +19,17 @@ pub KeyIndexes is store.Indexes<Text, Key> {
 // `sponsor` is the id of the caller who uploaded it.
 pub data Batch { sponsor: Text, terms: Terms, uploaded_at: Moment }
 
-// `market` is a currency, a region and an expiry date.
-pub data BatchIndexes { sponsor: store.Index<Text>, market: store.Index<(Text, Text, time.Date)> }
+pub data BatchIndexes {
+  sponsor: store.Index<Text>,
+  currency: store.Index<(Text, time.Date)>,      // and then by expiry
+  market: store.Index<(Text, Text, time.Date)>,  // by currency, region and expiry
+}
 
 pub BatchIndexes is store.Indexes<Text, Batch> {
   fn add_keys(edit self, _id: Text, batch: Batch) {
     @sponsor.add(batch.sponsor)
     terms = batch.terms
+    @currency.add((terms.currency, terms.expires))
     for region in terms.regions { @market.add((terms.currency, region, terms.expires)) }
   }
 }

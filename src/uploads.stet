@@ -2,14 +2,17 @@
 import error
 import json { Json }
 import multipart
+import settings
 import time
 import server/attachments
 import server/http { Response }
 import server/saved_state { Tx }
 import server/verbs { Verbs }
 import ./access { Sponsor }
+import ./combination { max_values }
 import ./state { Batch, database, FileName, State, Voucher }
 import ./terms { Amount, Currency, Regions, Terms }
+import ./timing { Timing, lasts_until }
 
 pub fn add_routes(edit router: http.Router<Text>) {
   limits = http.Options { max_body: 64 << 20, memory: 512 << 20, cpu: 5s, time_limit: 10m }
@@ -82,6 +85,34 @@ fn add_batch(
   }
 
   if added.is_empty() { return Receipt { batch: none, added, duplicates } }
+
+  // This comes last, so that repeating an upload which succeeded is never refused.
+  check_usable(state, terms, settings.Given<Timing>.get().good_until(tx.now))
   state.batches.insert(batch, Batch { sponsor: tx.user_id, terms, uploaded_at: tx.now })
   Receipt { batch, added, duplicates }
+}
+
+// Fails if no winner could be given the batch, or if it would slow the search for all of them.
+// Bytes that are accepted can't be uploaded again, so a mistaken date is better refused.
+fn check_usable(state: State, terms: Terms, good_until: Moment) {
+  if not lasts_until(terms.expires, good_until) {
+    fail error.bad_request("a winner wouldn't have time to spend these", code: "expires_too_soon")
+  }
+
+  values = values_available(state, terms.currency, good_until)
+  if values.size >= max_values and not values.has(terms.value) {
+    fail error.conflict("that currency has {max_values} values in stock", code: "too_many_values")
+  }
+}
+
+fn values_available(state: State, currency: Str, good_until: Moment) -> Set<Amount> {
+  var values = Set<Amount>()
+  batches = state.batches.all_by(it => it.currency).under(currency)
+  for row in batches.from((currency, time.date(good_until))) {
+    terms = row.value().terms
+    is_in_stock = state.vouchers.count_by(it => it.in_stock, row.key()) > 0
+    if is_in_stock and lasts_until(terms.expires, good_until) { values.add(terms.value) }
+  }
+
+  values
 }

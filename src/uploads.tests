@@ -1,6 +1,6 @@
 import tasks
-import server/scenarios { kill, start, stored_rows }
-import ./scenes { operator, sponsor, terms, upload, upload_parts, with_server }
+import server/scenarios { day, kill, move_clock, start, stored_rows }
+import ./scenes { operator, register, sponsor, terms, upload, upload_parts, with_server }
 
 with scenarios
 
@@ -53,5 +53,37 @@ test "a bad upload adds nothing" {
     expect upload_parts(acme, terms(10), [:field("f", "A")]).text_at("error") == "not_a_file"
     expect upload(operator(), terms(10), ["A"]).status() == 403
     expect stored_rows("vouchers").is_empty()
+  })
+}
+
+test "a batch that expires too soon is refused, and can be sent again with the right date" {
+  with_server(() => {
+    acme = sponsor("acme")
+    expect upload(acme, terms(10, "2027-03-18"), ["A"]).text_at("error") == "expires_too_soon"
+    expect upload(acme, terms(10, "2027-03-19"), ["A"]).status() == 201
+    move_clock(day)
+    expect upload(acme, terms(10, "2027-03-19"), ["A"]).status() == 200
+  })
+}
+
+test "a currency has at most 100 values available" {
+  with_server(() => {
+    acme = sponsor("acme")
+    _ = upload(acme, terms(1, "2027-03-19"), ["code 1"])
+    for value in 2..=100 {
+      expect upload(acme, terms(value), ["code {value}"]).status() == 201
+    }
+
+    expect upload(acme, terms(101), ["A"]).text_at("error") == "too_many_values"
+    expect upload(acme, terms(100), ["B"]).status() == 201
+    expect upload(acme, "value=101&currency=USD&region=US&expires=2028-01-01", ["C"]).status()
+      == 201
+
+    // A value stops counting once it's too near its expiry, or all given out.
+    move_clock(day)
+    expect upload(acme, terms(101), ["A"]).status() == 201
+    expect upload(acme, terms(102), ["D"]).status() == 409
+    expect register("p", 2).status() == 201
+    expect upload(acme, terms(102), ["D"]).status() == 201
   })
 }
