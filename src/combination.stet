@@ -30,6 +30,7 @@ spec fn pays(chosen: [Offer], amount: Int, most: Int) -> Bool {
 // `offers` has the largest values first, and the soonest first among those of one value.
 fn best_of(offers: [Offer], amount: Size, most: Size) -> List<Offer>? {
   claim if result is some(chosen) { pays(chosen, amount, most) }
+  claim terminates
 
   if amount == 0 { return [] }
 
@@ -37,6 +38,8 @@ fn best_of(offers: [Offer], amount: Size, most: Size) -> List<Offer>? {
   while at < offers.size and offers[at].value * most >= amount {
     largest = offers[at]
     others = offers[at + 1..]
+
+    // allow(deep-input): `most` goes down from five.
     if best_of(others, amount - largest.value, most - 1) is some(rest) {
       found = rest + [largest]
       if best is not some(earlier) or is_better(found, earlier) { best = found }

@@ -5,6 +5,7 @@ import time
 import server/attachments
 import server/saved_state { Tx }
 import server/store
+import ./rules
 import ./terms { Amount, Award, Terms }
 import ./timing { lasts_until }
 
@@ -132,88 +133,37 @@ pub State is saved_state.Stored {
   }
 
   // This runs after every change, whichever route or job made it. If a rule is broken, nothing is
-  // saved.
+  // saved. All but the last are also proved of every change.
   fn rules(before: State, after: State, edit tx: Tx) {
-    State { keys: _, batches, vouchers, prizes } = after
+    State { keys: _, batches: _, vouchers: _, prizes: _ } = after  // A new table needs a rule too.
 
-    batches_are_fixed = batches.all_changes(before.batches, (_, was, batch) => {
-      was is none and batch?.sponsor == tx.user_id
-    })
+    history = tx.keeps_rule("no record is removed or rewritten", rules.keep_history(before, after))
+    proved require history
 
-    tx.guard_rule("a batch is added by its sponsor, and never changes", batches_are_fixed)
+    served =
+      tx.keeps_rule("a voucher that may have been seen stays put", rules.keep_served(before, after))
+    proved require served
 
-    vouchers_are_kept = vouchers.all_changes(before.vouchers, (_, was, voucher) => {
-      was is not some(earlier)
-        or (voucher is some(later) and later == Voucher { ..earlier, custody: later.custody })
-    })
+    totals =
+      tx.keeps_rule("a prize's vouchers add up to its value", rules.keep_totals(before, after))
+    proved require totals
 
-    tx.guard_rule("a voucher is never removed, and only its custody changes", vouchers_are_kept)
+    spendable =
+      tx.keeps_rule("a winner can spend their vouchers", rules.keep_spendable(before, after))
+    proved require spendable
 
-    served_is_final =
-      vouchers.all_old_rows(before.vouchers, was => was.custody is not :served(_, _))
-    tx.guard_rule("a voucher that may have been seen stays with its winner", served_is_final)
-
-    served_is_claimed = vouchers.all_changes(before.vouchers, (_, _, voucher) => {
-      voucher?.custody is not some(:served(id, _)) or prizes.get(id)?.status == :claimed
-    })
-
-    tx.guard_rule("serving a voucher claims its whole prize", served_is_claimed)
-
-    bytes_are_new = vouchers.all_changes(before.vouchers, (_, was, voucher) => {
-      if was is none and voucher is some(added) {
-        vouchers.count_by(it => it.sha256, added.file.sha256) == 1
-      } else {
-        true
-      }
-    })
-
-    tx.guard_rule("no voucher is added with the same bytes as another", bytes_are_new)
-
-    prizes_are_kept = prizes.all_changes(before.prizes, (_, was, prize) => {
-      was is not some(earlier)
-        or (prize is some(later) and later == Prize { ..earlier, status: later.status })
-    })
-
-    tx.guard_rule("a prize is never removed, and only its status changes", prizes_are_kept)
-
-    outcome_is_final = prizes.all_old_rows(before.prizes, was => was.status is :reserved)
-    tx.guard_rule("a prize that's claimed or lapsed stays that way", outcome_is_final)
-
-    lapses_on_time = prizes.all_changes(before.prizes, (_, _, prize) => {
-      prize is not some(later) or later.status is not :lapsed or tx.now >= later.claim_by
-    })
-
-    tx.guard_rule("a prize doesn't lapse before its deadline", lapses_on_time)
-
-    stays_with_prize = vouchers.all_changes(before.vouchers, (_, was, voucher) => {
-      id = was?.prize() else return true
-      voucher?.prize() == id or prizes.get(id)?.status == :lapsed
-    })
-
-    tx.guard_rule("a voucher only leaves a prize that has lapsed", stays_with_prize)
-
-    prizes_add_up = vouchers.totals_match(
-      before.vouchers,
-      key: voucher => voucher.prize() else "",
-      amount: voucher => if voucher.custody is :in_stock { 0 } else { voucher.value },
-      totals: prizes,
-      totals_before: before.prizes,
-      total: prize => if prize.status is :lapsed { 0 } else { prize.award.value },
+    promises = tx.keeps_rule(
+      "a winner keeps what was reserved",
+      rules.keep_reservations(before, after, tx.now),
     )
-    tx.guard_rule("a prize's vouchers add up to its value, until it lapses", prizes_add_up)
+    proved require promises
 
-    // This doesn't call `Batch.suits`, so that a slip there is caught here.
-    can_be_spent = vouchers.all_changes(before.vouchers, (_, was, voucher) => {
-      later = voucher else return true
-      id = later.prize() else return true
-      if was?.prize() == id { return true }
-      prize = prizes.get(id) else return false
-      batch = batches.get(later.batch) else return false
-      batch.terms.currency == prize.award.currency
-        and batch.terms.regions.has(prize.award.region)
-        and batch.terms.expires.start_of_day() >= prize.good_until
-    })
+    sponsors = tx.keeps_rule(
+      "a batch belongs to its uploader",
+      rules.keep_sponsors(before, after, tx.user_id),
+    )
+    proved require sponsors
 
-    tx.guard_rule("a winner is only given vouchers that they can spend", can_be_spent)
+    tx.guard_rule("no two vouchers have the same bytes", rules.keep_bytes_unique(before, after))
   }
 }

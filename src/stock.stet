@@ -2,6 +2,7 @@
 import error
 import time
 import ./combination { Offer, max_vouchers }
+import ./rules
 import ./state { Prize, State }
 import ./terms { Amount, Award }
 import ./timing { Timing }
@@ -22,6 +23,10 @@ pub fn reserve(edit state: State, id: Str, award: Award, timing: Timing, now: Mo
   // The choice is checked against the rows, so the rules' proofs needn't trust the search.
   var total = 0
   for offer in chosen {
+    invariant every other: Text {
+      value_gained(old state, state, other) == if other == id { total } else { 0 }
+    }
+
     var voucher = state.vouchers.get(offer.id) else panic("an offer is a stored voucher")
     if voucher.custody is not :in_stock { panic("an offer is in stock") }
     if not state.batch_of(voucher).suits(prize) { panic("an offer suits its prize") }
@@ -82,6 +87,10 @@ pub fn lapse(edit state: State, id: Str, now: Moment) {
 
   var total = 0
   for voucher_id in state.vouchers.all_with_key(it => it.prize, id).keys() {
+    invariant every other: Text {
+      value_gained(old state, state, other) == if other == id { -total } else { 0 }
+    }
+
     var voucher = state.vouchers.get(voucher_id) else panic("a voucher is never removed")
     if voucher.custody != :held(prize: id) { panic("a reserved prize's vouchers are unserved") }
     total += voucher.value
@@ -92,4 +101,13 @@ pub fn lapse(edit state: State, id: Str, now: Moment) {
   if total != prize.award.value { panic("a prize's vouchers add up to its value") }
   prize.status = :lapsed
   state.prizes.put(id, prize)
+}
+
+// How much the value of the vouchers in a prize has gone up.
+spec fn value_gained(before: State, after: State, prize: Text) -> Int? {
+  after.vouchers.sum_change(before.vouchers, voucher => if rules.prize_or_blank(voucher) == prize {
+    rules.value_given(voucher)
+  } else {
+    0
+  })
 }

@@ -1,0 +1,91 @@
+// What every change to the stored data has to keep true. Each function is given the state before
+// and after a change, and says whether the change is allowed.
+import ./state { Prize, State, Voucher }
+
+// Nothing is removed, and all that changes is a voucher's custody or a prize's status.
+pub inline fn keep_history(before: State, after: State) -> Bool {
+  batches_are_kept = after.batches.all_old_rows(before.batches, _ => false)
+  vouchers_are_kept = after.vouchers.all_changes(before.vouchers, (_, was, voucher) => {
+    was is not some(earlier)
+      or (voucher is some(later) and later == Voucher { ..earlier, custody: later.custody })
+  })
+
+  prizes_are_kept = after.prizes.all_changes(before.prizes, (_, was, prize) => {
+    was is not some(earlier)
+      or (prize is some(later) and later == Prize { ..earlier, status: later.status })
+  })
+
+  batches_are_kept and vouchers_are_kept and prizes_are_kept
+}
+
+// A served voucher never changes again, and serving it claims its prize.
+pub inline fn keep_served(before: State, after: State) -> Bool {
+  is_final = after.vouchers.all_old_rows(before.vouchers, was => was.custody is not :served(_, _))
+  claims_prize = after.vouchers.all_changes(before.vouchers, (_, _, voucher) => {
+    voucher?.custody is not some(:served(id, _)) or after.prizes.get(id)?.status == :claimed
+  })
+
+  is_final and claims_prize
+}
+
+// The vouchers in a prize are worth just its value, and a lapsed prize has none.
+pub inline fn keep_totals(before: State, after: State) -> Bool {
+  after.vouchers.totals_match(
+    before.vouchers,
+    key: prize_or_blank,
+    amount: value_given,
+    totals: after.prizes,
+    totals_before: before.prizes,
+    total: prize => if prize.status is :lapsed { 0 } else { prize.award.value },
+  )
+}
+
+// The proofs in stock.stet have to name the same two functions that `keep_totals` uses.
+pub fn prize_or_blank(voucher: Voucher) -> Text { voucher.prize() else "" }
+
+pub fn value_given(voucher: Voucher) -> Int {
+  if voucher.custody is :in_stock { 0 } else { voucher.value }
+}
+
+// A voucher is only added if no other has the same bytes.
+pub inline fn keep_bytes_unique(before: State, after: State) -> Bool {
+  after.vouchers.all_changes(before.vouchers, (_, was, voucher) => {
+    added = voucher else return true
+    was is not none or after.vouchers.count_by(it => it.sha256, added.file.sha256) == 1
+  })
+}
+
+// A voucher only joins a prize that it suits. This doesn't call `Batch.suits`, so that a slip there
+// is caught here.
+pub inline fn keep_spendable(before: State, after: State) -> Bool {
+  after.vouchers.all_changes(before.vouchers, (_, was, voucher) => {
+    later = voucher else return true
+    id = later.prize() else return true
+    if was?.prize() == id { return true }
+    prize = after.prizes.get(id) else return false
+    batch = after.batches.get(later.batch) else return false
+    batch.terms.currency == prize.award.currency
+      and batch.terms.regions.has(prize.award.region)
+      and batch.terms.expires.start_of_day() >= prize.good_until
+  })
+}
+
+// A voucher only leaves a prize that has lapsed, and a prize only lapses if it's unclaimed at its
+// deadline.
+pub inline fn keep_reservations(before: State, after: State, now: Moment) -> Bool {
+  vouchers_stay = after.vouchers.all_changes(before.vouchers, (_, was, voucher) => {
+    id = was?.prize() else return true
+    voucher?.prize() == id or after.prizes.get(id)?.status == :lapsed
+  })
+
+  outcome_is_final = after.prizes.all_old_rows(before.prizes, was => was.status is :reserved)
+  lapses_on_time = after.prizes.all_changes(before.prizes, (_, _, prize) => {
+    prize is not some(later) or later.status is not :lapsed or now >= later.claim_by
+  })
+
+  vouchers_stay and outcome_is_final and lapses_on_time
+}
+
+pub inline fn keep_sponsors(before: State, after: State, caller: Str) -> Bool {
+  after.batches.all_new_values(before.batches, batch => batch.sponsor, id => id == caller)
+}

@@ -1,0 +1,127 @@
+// These break each rule on purpose. The routes never do, so nothing else would notice if one were
+// weakened or left out of `State.rules`.
+import time
+import server/attachments
+import server/saved_state
+import ./state { Batch, Custody, Status }
+import ./terms { Award, Terms }
+
+const deadline = Moment.epoch() + 72h
+
+fn add_batch(edit state: State, id: Str, currency: Str = "EUR", region: Str = "DE", day: Int = 17) {
+  terms = Terms { value: 10, currency, regions: [region], expires: time.Date.from_day_number(day) }
+  state.batches.put(id, Batch { sponsor: "acme", terms, uploaded_at: Moment.epoch() })
+}
+
+fn add_voucher(edit state: State, id: Str, bytes: Str, batch: Str = "batch") {
+  state.vouchers.put(id, Voucher { batch, value: 10, name: "", file: attachments.fake_file(bytes) })
+}
+
+fn set_custody(edit state: State, id: Str, custody: Custody) {
+  expect state.vouchers.update(id, voucher => { voucher.custody = custody })
+}
+
+fn set_status(edit state: State, id: Str, status: Status) {
+  expect state.prizes.update(id, prize => { prize.status = status })
+}
+
+fn add_prize(edit state: State, id: Str, value: Int, vouchers: [Str]) {
+  state.prizes.put(id, Prize {
+    award: Award { winner: "ann", value, currency: "EUR", region: "DE" },
+    registered_at: Moment.epoch(),
+    claim_by: deadline,
+    good_until: Moment.epoch() + 24h * 17,
+  })
+
+  for voucher in vouchers { set_custody(edit state, voucher, :held(prize: id)) }
+}
+
+// Returns the name of the first rule that the edit breaks, or "". It starts from a voucher in
+// stock, one in the prize "reserved", and two in the prize "claimed".
+fn broken_by(make_edit: fn(edit State), now: Moment = deadline) -> Text {
+  var before = State {}
+  add_batch(edit before, "batch")
+  for id in ["free", "held", "owed", "seen"] { add_voucher(edit before, id, id) }
+  add_prize(edit before, "reserved", 10, ["held"])
+  add_prize(edit before, "claimed", 20, ["owed", "seen"])
+  set_custody(edit before, "seen", :served(prize: "claimed", at: Moment.epoch()))
+  set_status(edit before, "claimed", :claimed)
+
+  var after = copy before, tx = saved_state.fake_tx("acme", now)
+  make_edit(edit after)
+  saved_state.run_rules(before, after, edit tx)
+  tx.broken_rule?.text() else ""
+}
+
+test "no record is removed or rewritten" {
+  rule = "no record is removed or rewritten"
+  expect broken_by(state => state.vouchers.remove("free")) == rule
+  expect broken_by(state => add_voucher(edit state, "free", "other bytes")) == rule
+  expect broken_by(state => add_batch(edit state, "batch", region: "FR")) == rule
+  expect broken_by(state => state.prizes.remove("reserved")) == rule
+  expect broken_by(state => add_prize(edit state, "reserved", 20, ["free"])) == rule
+}
+
+test "a voucher that may have been seen stays put" {
+  rule = "a voucher that may have been seen stays put"
+  expect broken_by(state => set_custody(edit state, "seen", :in_stock)) == rule
+  expect broken_by(state => set_custody(edit state, "seen", :held(prize: "claimed"))) == rule
+  expect broken_by(state => set_custody(edit state, "held", :served("reserved", deadline))) == rule
+  expect broken_by(state => set_custody(edit state, "owed", :served("claimed", deadline))) == ""
+}
+
+test "a prize's vouchers add up to its value" {
+  rule = "a prize's vouchers add up to its value"
+  expect broken_by(state => add_prize(edit state, "new", 10, ["free"])) == ""
+  for value in [9, 11] {
+    expect broken_by(state => add_prize(edit state, "new", value, ["free"])) == rule
+  }
+
+  expect broken_by(state => add_prize(edit state, "new", 10, ["held"])) == rule
+  expect broken_by(state => set_custody(edit state, "free", :held(prize: "unknown"))) == rule
+  expect broken_by(state => set_status(edit state, "reserved", :lapsed)) == rule
+}
+
+test "a winner can spend their vouchers" {
+  (currency, region, day) = each(("USD", "DE", 17), ("EUR", "FR", 17), ("EUR", "DE", 16))
+  broken = broken_by(state => {
+    add_batch(edit state, "other", currency, region, day)
+    add_voucher(edit state, "new", "new", batch: "other")
+    add_prize(edit state, "new", 10, ["new"])
+  })
+
+  expect broken == "a winner can spend their vouchers"
+}
+
+fn lapse(edit state: State) {
+  set_status(edit state, "reserved", :lapsed)
+  set_custody(edit state, "held", :in_stock)
+}
+
+test "a winner keeps what was reserved" {
+  rule = "a winner keeps what was reserved"
+  expect broken_by(lapse) == ""
+  expect broken_by(lapse, now: deadline - 1ms) == rule
+  expect broken_by(state => set_status(edit state, "claimed", :reserved)) == rule
+  swapped = broken_by(state => {
+    set_custody(edit state, "owed", :in_stock)
+    set_custody(edit state, "free", :held(prize: "claimed"))
+  })
+
+  expect swapped == rule
+}
+
+test "no two vouchers have the same bytes" {
+  expect broken_by(state => add_voucher(edit state, "new", "new")) == ""
+  expect broken_by(state => add_voucher(edit state, "new", "seen"))
+    == "no two vouchers have the same bytes"
+}
+
+test "a batch belongs to its uploader" {
+  broken = broken_by(state => {
+    add_batch(edit state, "new")
+    _ = state.batches.update("new", batch => { batch.sponsor = "bolt" })
+  })
+
+  expect broken == "a batch belongs to its uploader"
+}
