@@ -85,6 +85,8 @@ pub Sponsor is verbs.Caller<Text> {
 
 // Another sponsor's batch is treated as if it didn't exist.
 pub fn Sponsor.own_batch(self, state: State, id: Str) -> Batch? {
+  claim if result is some(found) { found.sponsor == @caller.id }
+
   batch = try state.batches.get(id)
   if batch.sponsor == @caller.id { batch } else { none }
 }

@@ -1,6 +1,7 @@
 // A winner's download, which is the only way that a voucher's bytes leave the service.
 import server/attachments
 import server/http { Request }
+import server/saved_state
 import server/verbs { Verbs }
 import ./access { Winner }
 import ./state { database, State, Voucher }
@@ -14,6 +15,16 @@ pub fn add_routes(edit router: http.Router<Text>) {
 // The voucher is saved as served before anything is sent, even a header or a 304. So a crash in
 // between leaves it with a winner who hasn't seen it yet, and never in stock once they have.
 fn download(winner: Winner, edit out: http.Stream, request: Request, id: Str) {
+  // `database.state()` only has what's been synced to disk.
+  claim before attachments.send(_, _, file, _, _, _) {
+    any saved_state.Database<State>.state(_) returned saved {
+      saved.vouchers.row(id) is some(sent)
+        and sent.file == file
+        and sent.custody is :served(to, _)
+        and to == winner.prize
+    }
+  }
+
   // A download that's resumed or repeated saves nothing.
   if served_voucher(database.state(), winner.prize, id) is none {
     database.change(winner.caller, (state, tx) => {
@@ -22,7 +33,6 @@ fn download(winner: Winner, edit out: http.Stream, request: Request, id: Str) {
     })
   }
 
-  // `database.state()` only has what's been synced to disk.
   voucher = served_voucher(database.state(), winner.prize, id) else panic("that was just saved")
   folder = database.upload_folder()
   attachments.send(

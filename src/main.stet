@@ -3,6 +3,7 @@
 import cores
 import settings
 import system
+import server/attachments
 import server/config
 import server/http
 import server/saved_state
@@ -14,6 +15,10 @@ import ./reconciliation
 import ./state { database, store_options }
 import ./timing { Timing }
 import ./uploads
+
+// The claim on `download` says when a voucher is sent, so nothing else may send one.
+claim never uses attachments.send except [downloads.download]
+claim never uses attachments.show
 
 fn add_routes(edit router: http.Router<Text>) {
   keys.add_routes(edit router)
