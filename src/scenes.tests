@@ -42,7 +42,7 @@ pub fn upload(client: TestClient, query: Str, codes: [Str]) -> Reply {
 }
 
 pub fn upload_parts(client: TestClient, query: Str, parts: [multipart.Part]) -> Reply {
-  form = multipart.encode(parts)
+  form = multipart.encode(parts) catch _ { panic("a test sends a valid form") }
   client.with_header("content-type", form.content_type)
     .call_with_bytes("POST", "/batches?{query}", form.body)
 }
