@@ -9,6 +9,7 @@ SPEC.md is silent on these. Each says what the program does for now.
 - **Is a winner whose reservation lapsed still owed the prize?** That's left to the game server, which can register it again under a new id.
 - **Can a sponsor correct or withdraw a batch?** No. Nor does uploading the same files with other terms change them, so a wrong value or region stays wrong.
 - **Can one prize mix sponsors?** Yes. All sponsors' vouchers are one stock. It never mixes currencies.
+- **Do winners need a plain link?** They send a key in a header, so the game's client makes the download. A link would be opened by mail scanners, which would see the voucher and claim the prize.
 
 ## Rules that must always hold
 
@@ -19,3 +20,18 @@ SPEC.md is silent on these. Each says what the program does for now.
 5. A prize that's registered twice is only paid once.
 6. A winner keeps their vouchers until their deadline, and for good once they've begun a download.
 7. Only its winner can read a voucher, and only its sponsor can see its records.
+
+## Other rules
+
+- A download counts as served even if it gets a 304 or a 416, or the connection drops before the first byte. A HEAD is refused, and doesn't count.
+- A `Range` without a matching `If-Range` gets the whole file.
+- A claimed prize can be downloaded again at any time, even after its vouchers expire.
+- A voucher counts as expired from 00:00 UTC on its expiry date.
+- A prize's deadlines are fixed when it's registered. Changing the settings only affects later prizes.
+- A prize that can't be paid isn't saved, so its id is still free. A lapsed prize's id isn't.
+- Currencies and regions are codes in capitals, and have to match exactly, so `US` doesn't cover `US-CA`. A batch has at most 250 regions, of up to 8 characters each.
+- A sponsor's name and a prize's id are 1 to 64 letters, digits, hyphens or underscores. Sponsors see prize ids, but not winners' names.
+- An upload is accepted or refused as a whole. It's refused if a part isn't a file, a file is empty, or a file's name is over 255 bytes.
+- An upload with new vouchers is refused if they expire too soon to be given (`expires_too_soon`), or would be a 101st different value available in their currency, among all sponsors (`too_many_values`). That limit keeps the search quick.
+- Bytes that another sponsor uploaded first stay that sponsor's. The second is told that they're a duplicate, but not whose.
+- A sponsor can store a million files and 100 GiB in all, including those that have been served.

@@ -1,3 +1,88 @@
 # Prize Files Given Once
 
-An HTTP store of single-use voucher files. It picks suitable ones for each winner, and never reissues one that may have been seen.
+An HTTP store of single-use voucher files. Sponsors upload them in batches, the game server registers winners, and the service reserves vouchers worth exactly each prize. An untouched reservation returns to stock, and a voucher that may have been seen never does.
+
+## Running it
+
+    stet build
+    export OPERATOR_TOKEN=$(openssl rand -hex 16) GAME_TOKEN=$(openssl rand -hex 16)
+    tmp/main &
+
+| Setting | Default | Meaning |
+|-|-|-|
+| `OPERATOR_TOKEN`, `GAME_TOKEN` | required | The bearer tokens of the agency's operator and of the game server |
+| `CLAIM_HOURS` | 72 | How long a winner has to begin a download |
+| `SPEND_DAYS` | 14 | How long after that deadline their vouchers have to last |
+| `HOST`, `PORT`, `DATA` | 127.0.0.1, 8080, data | Where it listens, and the folder for its data |
+
+It speaks plain HTTP, so put it behind a proxy that has TLS. The data folder holds the vouchers unencrypted. Rows are kept in memory, at about 1 KB a voucher. **Restoring an older copy of the folder forgets what was served since,** so its stock is no longer safe to give out.
+
+## A prize from start to finish
+
+```sh
+api=http://127.0.0.1:8080
+call() { key=$1; shift; curl -sS -H "Authorization: Bearer $key" "$@"; }
+field() { python3 -c "import json, sys; print(json.load(sys.stdin)$1)"; }
+
+# The operator lets a sponsor in, who uploads two vouchers of 10.00 euros.
+sponsor=$(call $OPERATOR_TOKEN -X POST $api/sponsors/acme/key | field '["key"]')
+echo CODE-ONE > one.txt; echo CODE-TWO > two.txt
+call $sponsor -F file=@one.txt -F file=@two.txt \
+  "$api/batches?value=1000&currency=EUR&region=DE&region=AT&expires=2099-01-01"
+
+# The game server registers a winner, and gets a key to pass on to them.
+call $GAME_TOKEN -X PUT $api/prizes/spin-1 -H 'Content-Type: application/json' \
+  -d '{"winner": "ann", "value": 2000, "currency": "EUR", "region": "DE"}'
+winner=$(call $GAME_TOKEN -X POST $api/prizes/spin-1/key | field '["key"]')
+
+# The winner downloads a voucher, and then resumes from its sixth byte.
+voucher=$(call $winner $api/my/prize | field '["vouchers"][0]["id"]')
+call $winner --etag-save etag.txt $api/my/vouchers/$voucher
+call $winner -H "If-Range: $(cat etag.txt)" -r 5- $api/my/vouchers/$voucher
+
+call $sponsor $api/reconciliation
+```
+
+## Routes
+
+| Caller | Route | What it does |
+|-|-|-|
+| Operator | `POST /sponsors/:name/key` | Issues a sponsor's key, and ends their last one |
+| Sponsor | `POST /batches?value=&currency=&region=&expires=` | Uploads a form of files. Lists those `added`, and the `duplicates` of any bytes uploaded before. Safe to repeat |
+| Sponsor | `GET /reconciliation` | Their vouchers' counts and values, by currency and standing |
+| Sponsor | `GET /batches?from=&limit=` | The same for each batch, in pages. Pass `next` as `from` |
+| Sponsor | `GET /batches/:id` | Each voucher's name, SHA-256, standing, prize and time served |
+| Game | `PUT /prizes/:id` | Reserves a prize, or gets 409 `out_of_stock`. A repeat gets 200 and the same prize, and another prize with that id gets 409 `id_taken` |
+| Game | `GET /prizes/:id` | Shows it as `reserved`, `claimed` or `lapsed`, with its vouchers' ids, values and expiry dates |
+| Game | `POST /prizes/:id/key` | Issues the winner's key, and ends their last one |
+| Winner | `GET /my/prize` | Shows their prize, without claiming it |
+| Winner | `GET /my/vouchers/:id` | Downloads a voucher, which claims the whole prize, or gets 410 `lapsed`. To resume, send `Range` and the ETag as `If-Range` |
+| Anyone | `GET /healthz` | Says whether it's up |
+
+Values are whole numbers of the currency's smallest unit. A batch is at most 1,000 files and 64 MiB.
+
+A prize is at most five vouchers. It takes as much of its value as it can from the soonest expiry date, then from the next, and so on. Of combinations that tie, the smallest wins.
+
+A voucher's standing is `available`, `short_dated` (too near its expiry to give), `expired`, `reserved` (it may come back), `owed` (its prize is claimed, but it isn't downloaded yet) or `served`.
+
+NOTES.md has the open questions and the finer rules.
+
+## What's proved, checked and tested
+
+The proofs trust the server library's sign-in, store and file handling.
+
+**Proved,** for every route and job:
+- A voucher's file is only sent once it's saved as served to the prize whose key asked for it.
+- A served voucher's record never changes again, so it can't pass to another prize.
+- No batch, voucher or prize is removed, and none's value or terms change. So a prize's id is only used once.
+- A voucher only leaves a prize that has lapsed, and a prize only lapses if it's unclaimed at its deadline.
+- A combination that the search returns is at most five vouchers, and worth exactly the prize.
+
+**Checked on every change,** which is refused if it fails:
+- A prize's stored vouchers add up to its value, or to nothing once it has lapsed.
+- Each was in stock, is in the winner's currency and region, and lasts until the date that was set for the prize.
+- No two vouchers have the same SHA-256.
+
+Reserving and lapsing recheck each voucher that they move, and the proofs about stored records rely on that.
+
+**Only tested:** that the search finds the best combination whenever there is one (against all subsets), the dates set for a prize, that reservations do lapse, resuming, the reconciliation, who may call what, that no other reply or log gives away a voucher's name or hash, and surviving crashes and full disks.
