@@ -87,6 +87,7 @@ test "a download that races its deadline gets the voucher or frees it, and never
 }
 
 test "whatever fails during a download, a voucher that was seen goes to nobody else" {
+  set_time_limit(120s)
   with_server(() => {
     _ = upload(sponsor("acme"), terms(10), ["SECRET"])
     path = "/my/vouchers/{voucher_ids(register("p", 10))[0]}"

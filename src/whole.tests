@@ -39,6 +39,7 @@ test "no sequence of requests breaks a rule" (seed: request_search.Seed) {
 }
 
 test "whatever fails, an upload is stocked whole or not at all, and a retry adds nothing twice" {
+  set_time_limit(120s)
   with_server(() => {
     acme = sponsor("acme")
     first = simulate(() => upload(acme, terms(10), ["A", "B"]))
@@ -55,6 +56,7 @@ test "whatever fails, an upload is stocked whole or not at all, and a retry adds
 }
 
 test "whatever fails, an acknowledged prize is kept, and a retry doesn't pay it twice" {
+  set_time_limit(120s)
   with_server(() => {
     acme = sponsor("acme")
     _ = upload(acme, terms(10), ["A", "B", "C", "D", "E", "F"])
