@@ -55,6 +55,19 @@ pub inline fn keep_bytes_unique(before: State, after: State) -> Bool {
   })
 }
 
+// No two vouchers have the same SHA-256, wherever they are and whoever uploaded them.
+pub spec fn has_unique_bytes(state: State) -> Bool {
+  every id: Text {
+    every other_id: Text {
+      if state.vouchers.row(id) is some(voucher) and state.vouchers.row(other_id) is some(other) {
+        id == other_id or voucher.file.sha256 != other.file.sha256
+      }
+    }
+  }
+}
+
+pub proof fn new_state_has_unique_bytes() { claim has_unique_bytes(State {}) }
+
 // A voucher only joins a prize that it suits. This doesn't call `Batch.suits`, so that a slip there
 // is caught here.
 pub inline fn keep_spendable(before: State, after: State) -> Bool {

@@ -133,7 +133,7 @@ pub State is saved_state.Stored {
   }
 
   // This runs after every change, whichever route or job made it. If a rule is broken, nothing is
-  // saved. All but the last are also proved of every change.
+  // saved. Each is also proved of every change.
   fn rules(before: State, after: State, edit tx: Tx) {
     State { keys: _, batches: _, vouchers: _, prizes: _ } = after  // A new table needs a rule too.
 
@@ -164,6 +164,10 @@ pub State is saved_state.Stored {
     )
     proved require sponsors
 
+    // The guard asks the index, and the proof is about the rows themselves.
     tx.guard_rule("no two vouchers have the same bytes", rules.keep_bytes_unique(before, after))
+    if not tx.skips_proof {
+      proved require if rules.has_unique_bytes(before) { rules.has_unique_bytes(after) }
+    }
   }
 }

@@ -10,6 +10,7 @@ import server/saved_state { Tx }
 import server/verbs { Verbs }
 import ./access { Sponsor }
 import ./combination { max_values }
+import ./rules
 import ./state { Batch, database, FileName, State, Voucher }
 import ./terms { Amount, Currency, Regions, Terms }
 import ./timing { Timing, lasts_until }
@@ -72,6 +73,8 @@ fn add_batch(
   batch = tx.new_id()
   var added = List<FileOutcome>(), duplicates = List<FileOutcome>()
   for i, file in files {
+    invariant if rules.has_unique_bytes(old state) { rules.has_unique_bytes(state) }
+
     name = names[i]
     if state.vouchers.find(it => it.sha256, file.sha256) is some((id, original)) {
       is_own = original.batch == batch or state.batch_of(original).sponsor == tx.user_id
