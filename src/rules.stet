@@ -47,6 +47,15 @@ pub fn value_given(voucher: Voucher) -> Int {
   if voucher.custody is :in_stock { 0 } else { voucher.value }
 }
 
+// `keep_totals` adds up the vouchers' own values, so each has to be the one that its sponsor gave.
+pub inline fn keep_values(before: State, after: State) -> Bool {
+  after.vouchers.all_changes(before.vouchers, (_, was, voucher) => {
+    added = voucher else return true
+    was is not none
+      or (after.batches.get(added.batch) is some(batch) and added.value == batch.terms.value)
+  })
+}
+
 // A voucher is only added if no other has the same bytes.
 pub inline fn keep_bytes_unique(before: State, after: State) -> Bool {
   after.vouchers.all_changes(before.vouchers, (_, was, voucher) => {
@@ -99,6 +108,17 @@ pub inline fn keep_reservations(before: State, after: State, now: Moment) -> Boo
   vouchers_stay and outcome_is_final and lapses_on_time
 }
 
+// A sponsor only adds batches in their own name, and only adds vouchers to those.
 pub inline fn keep_sponsors(before: State, after: State, caller: Str) -> Bool {
-  after.batches.all_new_values(before.batches, batch => batch.sponsor, id => id == caller)
+  own_batches =
+    after.batches.all_new_values(before.batches, batch => batch.sponsor, id => id == caller)
+  own_vouchers = after.vouchers.all_new_values(
+    before.vouchers,
+    voucher => voucher.batch,
+    id => {
+      after.batches.get(id) is some(batch) and batch.sponsor == caller
+    },
+  )
+
+  own_batches and own_vouchers
 }

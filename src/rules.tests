@@ -13,8 +13,8 @@ fn add_batch(edit state: State, id: Str, currency: Str = "EUR", region: Str = "D
   state.batches.put(id, Batch { sponsor: "acme", terms, uploaded_at: Moment.epoch() })
 }
 
-fn add_voucher(edit state: State, id: Str, bytes: Str, batch: Str = "batch") {
-  state.vouchers.put(id, Voucher { batch, value: 10, name: "", file: attachments.fake_file(bytes) })
+fn add_voucher(edit state: State, id: Str, bytes: Str, batch: Str = "batch", value: Int = 10) {
+  state.vouchers.put(id, Voucher { batch, value, name: "", file: attachments.fake_file(bytes) })
 }
 
 fn set_custody(edit state: State, id: Str, custody: Custody) {
@@ -38,7 +38,7 @@ fn add_prize(edit state: State, id: Str, value: Int, vouchers: [Str]) {
 
 // Returns the name of the first rule that the edit breaks, or "". It starts from a voucher in
 // stock, one in the prize "reserved", and two in the prize "claimed".
-fn broken_by(make_edit: fn(edit State), now: Moment = deadline) -> Text {
+fn broken_by(make_edit: fn(edit State), now: Moment = deadline, caller: Str = "acme") -> Text {
   var before = State {}
   add_batch(edit before, "batch")
   for id in ["free", "held", "owed", "seen"] { add_voucher(edit before, id, id) }
@@ -47,7 +47,7 @@ fn broken_by(make_edit: fn(edit State), now: Moment = deadline) -> Text {
   set_custody(edit before, "seen", :served(prize: "claimed", at: Moment.epoch()))
   set_status(edit before, "claimed", :claimed)
 
-  var after = copy before, tx = saved_state.fake_tx("acme", now)
+  var after = copy before, tx = saved_state.fake_tx(caller, now)
   make_edit(edit after)
   saved_state.run_rules(before, after, edit tx)
   tx.broken_rule?.text() else ""
@@ -80,6 +80,13 @@ test "a prize's vouchers add up to its value" {
   expect broken_by(state => add_prize(edit state, "new", 10, ["held"])) == rule
   expect broken_by(state => set_custody(edit state, "free", :held(prize: "unknown"))) == rule
   expect broken_by(state => set_status(edit state, "reserved", :lapsed)) == rule
+}
+
+test "a voucher is worth what its batch says" {
+  rule = "a voucher is worth what its batch says"
+  expect broken_by(state => add_voucher(edit state, "new", "new", value: 10)) == ""
+  expect broken_by(state => add_voucher(edit state, "new", "new", value: each(9, 11))) == rule
+  expect broken_by(state => add_voucher(edit state, "new", "new", batch: "unknown")) == rule
 }
 
 test "a winner can spend their vouchers" {
@@ -123,5 +130,7 @@ test "a batch belongs to its uploader" {
     _ = state.batches.update("new", batch => { batch.sponsor = "bolt" })
   })
 
-  expect broken == "a batch belongs to its uploader"
+  rule = "a batch belongs to its uploader"
+  expect broken == rule
+  expect broken_by(state => add_voucher(edit state, "new", "new"), caller: "bolt") == rule
 }

@@ -148,6 +148,10 @@ pub State is saved_state.Stored {
       tx.keeps_rule("a prize's vouchers add up to its value", rules.keep_totals(before, after))
     proved require totals
 
+    values =
+      tx.keeps_rule("a voucher is worth what its batch says", rules.keep_values(before, after))
+    proved require values
+
     spendable =
       tx.keeps_rule("a winner can spend their vouchers", rules.keep_spendable(before, after))
     proved require spendable

@@ -74,6 +74,7 @@ fn add_batch(
   var added = List<FileOutcome>(), duplicates = List<FileOutcome>()
   for i, file in files {
     invariant if rules.has_unique_bytes(old state) { rules.has_unique_bytes(state) }
+    invariant if added.is_empty() { identical(state.vouchers, (old state).vouchers) }
 
     name = names[i]
     if state.vouchers.find(it => it.sha256, file.sha256) is some((id, original)) {
