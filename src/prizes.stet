@@ -28,7 +28,6 @@ pub fn add_routes(edit router: http.Router<Text>) {
 
 // The game server chooses the id, so it can repeat a request for as long as it likes.
 fn put(game: Game, request: Request, id: Name, award: Award) -> Response {
-  timing = settings.Given<Timing>.get()
   database.write(request, game.caller, (state, tx) => {
     if state.prizes.get(id) is some(earlier) {
       if earlier.award != award {
@@ -38,7 +37,7 @@ fn put(game: Game, request: Request, id: Name, award: Award) -> Response {
       return http.json_of(200, view(state, id))
     }
 
-    stock.reserve(edit state, id, award, timing, tx.now)
+    stock.reserve(edit state, id, award, settings.Given<Timing>.get(), tx.now)
     http.json_of(201, view(state, id))
   })
 }

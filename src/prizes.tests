@@ -48,6 +48,10 @@ test "a voucher has to outlast the time to claim it and the time to spend it" {
     expect register("q", 10).status() == 409
 
     kill()
+    start(["CLAIM_HOURS=1", "SPEND_DAYS=17"])
+    expect register("q", 10).status() == 409
+
+    kill()
     start(["CLAIM_HOURS=1", "SPEND_DAYS=16"])
     expect register("q", 10).is_time_near("claim_by", 1h)
   })

@@ -1,6 +1,7 @@
 // What every change to the stored data has to keep true. Each function is given the state before
 // and after a change, and says whether the change is allowed.
 import ./state { Prize, State, Voucher }
+import ./timing { Timing }
 
 // Nothing is removed, and all that changes is a voucher's custody or a prize's status.
 pub inline fn keep_history(before: State, after: State) -> Bool {
@@ -77,9 +78,23 @@ pub spec fn has_unique_bytes(state: State) -> Bool {
 
 pub proof fn new_state_has_unique_bytes() { claim has_unique_bytes(State {}) }
 
+// A prize starts out reserved, with the times that the settings promise. This doesn't call Timing's
+// methods, so that a slip there is caught here.
+pub inline fn keep_deadlines(before: State, after: State, now: Moment, timing: Timing) -> Bool {
+  after.prizes.all_changes(before.prizes, (_, was, prize) => {
+    added = prize else return true
+    if was is not none { return true }
+    added.status is :reserved
+      and added.registered_at == now
+      and added.claim_by == now + timing.to_claim
+      and added.good_until == added.claim_by + timing.to_spend
+  })
+}
+
 // A voucher only joins a prize that it suits. This doesn't call `Batch.suits`, so that a slip there
-// is caught here.
-pub inline fn keep_spendable(before: State, after: State) -> Bool {
+// is caught here. Its last test asks how long the winner really has, whatever the prize's dates
+// say.
+pub inline fn keep_spendable(before: State, after: State, now: Moment, timing: Timing) -> Bool {
   after.vouchers.all_changes(before.vouchers, (_, was, voucher) => {
     later = voucher else return true
     id = later.prize() else return true
@@ -89,11 +104,12 @@ pub inline fn keep_spendable(before: State, after: State) -> Bool {
     batch.terms.currency == prize.award.currency
       and batch.terms.regions.has(prize.award.region)
       and batch.terms.expires.start_of_day() >= prize.good_until
+      and batch.terms.expires.start_of_day() >= now + timing.to_claim + timing.to_spend
   })
 }
 
 // A voucher only leaves a prize that has lapsed, and a prize only lapses if it's unclaimed at its
-// deadline.
+// deadline. From then on it can't be claimed, since that would leave too little time to spend it.
 pub inline fn keep_reservations(before: State, after: State, now: Moment) -> Bool {
   vouchers_stay = after.vouchers.all_changes(before.vouchers, (_, was, voucher) => {
     id = was?.prize() else return true
@@ -101,11 +117,16 @@ pub inline fn keep_reservations(before: State, after: State, now: Moment) -> Boo
   })
 
   outcome_is_final = after.prizes.all_old_rows(before.prizes, was => was.status is :reserved)
-  lapses_on_time = after.prizes.all_changes(before.prizes, (_, _, prize) => {
-    prize is not some(later) or later.status is not :lapsed or now >= later.claim_by
+  outcome_is_on_time = after.prizes.all_changes(before.prizes, (_, _, prize) => {
+    later = prize else return true
+    match later.status {
+      :reserved => true
+      :claimed => now < later.claim_by
+      :lapsed => now >= later.claim_by
+    }
   })
 
-  vouchers_stay and outcome_is_final and lapses_on_time
+  vouchers_stay and outcome_is_final and outcome_is_on_time
 }
 
 // A sponsor only adds batches in their own name, and only adds vouchers to those.

@@ -1,5 +1,6 @@
 // These break each rule on purpose. The routes never do, so nothing else would notice if one were
 // weakened or left out of `State.rules`.
+import settings
 import time
 import server/attachments
 import server/saved_state
@@ -7,6 +8,8 @@ import ./state { Batch, Custody, Status }
 import ./terms { Award, Terms }
 
 const deadline = Moment.epoch() + 72h
+
+with settings.Given = settings.give(Timing { to_claim: 72h, to_spend: 24h * 14 })
 
 fn add_batch(edit state: State, id: Str, currency: Str = "EUR", region: Str = "DE", day: Int = 17) {
   terms = Terms { value: 10, currency, regions: [region], expires: time.Date.from_day_number(day) }
@@ -38,7 +41,11 @@ fn add_prize(edit state: State, id: Str, value: Int, vouchers: [Str]) {
 
 // Returns the name of the first rule that the edit breaks, or "". It starts from a voucher in
 // stock, one in the prize "reserved", and two in the prize "claimed".
-fn broken_by(make_edit: fn(edit State), now: Moment = deadline, caller: Str = "acme") -> Text {
+fn broken_by(
+  make_edit: fn(edit State),
+  now: Moment = Moment.epoch(),
+  caller: Str = "acme",
+) -> Text {
   var before = State {}
   add_batch(edit before, "batch")
   for id in ["free", "held", "owed", "seen"] { add_voucher(edit before, id, id) }
@@ -89,6 +96,22 @@ test "a voucher is worth what its batch says" {
   expect broken_by(state => add_voucher(edit state, "new", "new", batch: "unknown")) == rule
 }
 
+test "a prize's dates follow the settings" {
+  slip = each(-1ms, 1ms)
+  field = each("registered_at", "claim_by", "good_until", "status")
+  broken = broken_by(state => {
+    add_prize(edit state, "new", 10, ["free"])
+    _ = state.prizes.update("new", prize => match field {
+      "registered_at" => prize.registered_at += slip
+      "claim_by" => prize.claim_by += slip
+      "good_until" => prize.good_until += slip
+      else => prize.status = :claimed
+    })
+  })
+
+  expect broken == "a prize's dates follow the settings"
+}
+
 test "a winner can spend their vouchers" {
   (currency, region, day) = each(("USD", "DE", 17), ("EUR", "FR", 17), ("EUR", "DE", 16))
   broken = broken_by(state => {
@@ -100,6 +123,20 @@ test "a winner can spend their vouchers" {
   expect broken == "a winner can spend their vouchers"
 }
 
+test "a voucher needs its full time left, even for a prize whose own dates it meets" {
+  swap_in_later = broken_by(state => {
+    set_custody(edit state, "held", :in_stock)
+    set_custody(edit state, "free", :held(prize: "reserved"))
+  }, now: Moment.epoch() + 1ms)
+
+  expect swap_in_later == "a winner can spend their vouchers"
+}
+
+fn claim_prize(edit state: State) {
+  set_status(edit state, "reserved", :claimed)
+  set_custody(edit state, "held", :served(prize: "reserved", at: Moment.epoch()))
+}
+
 fn lapse(edit state: State) {
   set_status(edit state, "reserved", :lapsed)
   set_custody(edit state, "held", :in_stock)
@@ -107,8 +144,10 @@ fn lapse(edit state: State) {
 
 test "a winner keeps what was reserved" {
   rule = "a winner keeps what was reserved"
-  expect broken_by(lapse) == ""
+  expect broken_by(lapse, now: deadline) == ""
   expect broken_by(lapse, now: deadline - 1ms) == rule
+  expect broken_by(claim_prize, now: deadline - 1ms) == ""
+  expect broken_by(claim_prize, now: deadline) == rule
   expect broken_by(state => set_status(edit state, "claimed", :reserved)) == rule
   swapped = broken_by(state => {
     set_custody(edit state, "owed", :in_stock)

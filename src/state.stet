@@ -1,13 +1,14 @@
 // The stored data, and the rules that it follows. Rows are kept in memory, and each change is
 // synced to a log on disk before its response is sent.
 import error
+import settings
 import time
 import server/attachments
 import server/saved_state { Tx }
 import server/store
 import ./rules
 import ./terms { Amount, Award, Terms }
-import ./timing { lasts_until }
+import ./timing { Timing, lasts_until }
 
 // A bearer key that the service has issued. `holder` is the id of the caller that it signs in.
 pub data Key { holder: Text }
@@ -152,8 +153,17 @@ pub State is saved_state.Stored {
       tx.keeps_rule("a voucher is worth what its batch says", rules.keep_values(before, after))
     proved require values
 
-    spendable =
-      tx.keeps_rule("a winner can spend their vouchers", rules.keep_spendable(before, after))
+    timing = settings.Given<Timing>.get()
+    deadlines = tx.keeps_rule(
+      "a prize's dates follow the settings",
+      rules.keep_deadlines(before, after, tx.now, timing),
+    )
+    proved require deadlines
+
+    spendable = tx.keeps_rule(
+      "a winner can spend their vouchers",
+      rules.keep_spendable(before, after, tx.now, timing),
+    )
     proved require spendable
 
     promises = tx.keeps_rule(

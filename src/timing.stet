@@ -2,7 +2,7 @@
 import settings
 import time
 
-pub data Timing { to_claim: Duration, to_spend: Duration }
+pub data Timing { to_claim: Duration, to_spend: Duration } where to_claim >= 1h and to_spend >= 24h
 
 pub fn Timing.from_settings() -> Timing {
   hours = settings.int("CLAIM_HOURS", min: 1, max: 87_600) else 72
