@@ -98,6 +98,9 @@ pub Winner is verbs.Caller<Text> {
   checks = ["winner"]
 
   fn admit(take by: SignedIn<Text>, _given: (), edit _tx: NoDatabase) -> Winner {
+    // The claim on `download` is about `prize`, and this ties that to the key's holder.
+    claim if succeeds { old by.id == "winner:{result.prize}" }
+
     prize: Text = by.id.strip_prefix(winner_prefix) else fail error.forbidden()
     Winner { caller: by, prize }
   }

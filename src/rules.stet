@@ -143,3 +143,60 @@ pub inline fn keep_sponsors(before: State, after: State, caller: Str) -> Bool {
 
   own_batches and own_vouchers
 }
+
+// ## Keys and callers
+//
+// These spell out the callers' ids, so that a slip in access.stet is caught here.
+
+// A key is for a sponsor or a registered prize, so none can sign in as the operator or the game, or
+// wait for a prize that's registered later. It never passes to another holder.
+pub inline fn keep_key_holders(before: State, after: State) -> Bool {
+  after.keys.all_changes(before.keys, (_, was, key) => {
+    holder = key?.holder else return true
+    if was is some(earlier) and earlier.holder != holder { return false }
+    holder.starts_with("sponsor:")
+      or (holder.strip_prefix("winner:") is some(prize) and after.prizes.has(prize))
+  })
+}
+
+// Nobody has two keys, so issuing one ends the last.
+pub spec fn has_one_key_each(state: State) -> Bool {
+  every hash: Text {
+    every other_hash: Text {
+      if state.keys.row(hash) is some(key) and state.keys.row(other_hash) is some(other) {
+        hash == other_hash or key.holder != other.holder
+      }
+    }
+  }
+}
+
+pub proof fn new_state_has_one_key_each() { claim has_one_key_each(State {}) }
+
+// Nobody loses their key without being given another.
+pub inline fn keep_keys_replaced(before: State, after: State) -> Bool {
+  after.keys.all_old_rows(before.keys, was => after.keys.count_by(it => it.holder, was.holder) == 1)
+}
+
+// Only the operator issues or ends a sponsor's key, and only the game a winner's.
+pub inline fn keep_issuers(before: State, after: State, caller: Str) -> Bool {
+  after.keys.all_changes(before.keys, (_, was, key) => {
+    holder = key?.holder else was?.holder else return true
+    caller == if holder.starts_with("winner:") { "game" } else { "operator" }
+  })
+}
+
+// Only a sponsor adds a batch, only the game adds a prize, and only its winner claims it or is
+// served its vouchers.
+pub inline fn keep_roles(before: State, after: State, caller: Str) -> Bool {
+  uploads = after.batches.all_changes(before.batches, (_, _, _) => caller.starts_with("sponsor:"))
+  prizes = after.prizes.all_changes(before.prizes, (id, was, prize) => {
+    if was is none { return caller == "game" }
+    prize?.status != :claimed or caller == "winner:{id}"
+  })
+
+  downloads = after.vouchers.all_changes(before.vouchers, (_, _, voucher) => {
+    voucher?.custody is not some(:served(id, _)) or caller == "winner:{id}"
+  })
+
+  uploads and prizes and downloads
+}

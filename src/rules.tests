@@ -4,16 +4,17 @@ import settings
 import time
 import server/attachments
 import server/saved_state
-import ./state { Batch, Custody, Status }
+import ./state { Batch, Custody, Key, Status }
 import ./terms { Award, Terms }
 
+const acme = "sponsor:acme"
 const deadline = Moment.epoch() + 72h
 
 with settings.Given = settings.give(Timing { to_claim: 72h, to_spend: 24h * 14 })
 
 fn add_batch(edit state: State, id: Str, currency: Str = "EUR", region: Str = "DE", day: Int = 17) {
   terms = Terms { value: 10, currency, regions: [region], expires: time.Date.from_day_number(day) }
-  state.batches.put(id, Batch { sponsor: "acme", terms, uploaded_at: Moment.epoch() })
+  state.batches.put(id, Batch { sponsor: acme, terms, uploaded_at: Moment.epoch() })
 }
 
 fn add_voucher(edit state: State, id: Str, bytes: Str, batch: Str = "batch", value: Int = 10) {
@@ -39,13 +40,12 @@ fn add_prize(edit state: State, id: Str, value: Int, vouchers: [Str]) {
   for voucher in vouchers { set_custody(edit state, voucher, :held(prize: id)) }
 }
 
+fn put_key(edit state: State, hash: Str, holder: Str) { state.keys.put(hash, Key { holder }) }
+
 // Returns the name of the first rule that the edit breaks, or "". It starts from a voucher in
-// stock, one in the prize "reserved", and two in the prize "claimed".
-fn broken_by(
-  make_edit: fn(edit State),
-  now: Moment = Moment.epoch(),
-  caller: Str = "acme",
-) -> Text {
+// stock, one in the prize "reserved", and two in the prize "claimed". That prize's winner
+// has a key, and so has acme.
+fn broken_by(make_edit: fn(edit State), now: Moment = Moment.epoch(), caller: Str = acme) -> Text {
   var before = State {}
   add_batch(edit before, "batch")
   for id in ["free", "held", "owed", "seen"] { add_voucher(edit before, id, id) }
@@ -53,6 +53,8 @@ fn broken_by(
   add_prize(edit before, "claimed", 20, ["owed", "seen"])
   set_custody(edit before, "seen", :served(prize: "claimed", at: Moment.epoch()))
   set_status(edit before, "claimed", :claimed)
+  put_key(edit before, "acme's", acme)
+  put_key(edit before, "ann's", "winner:claimed")
 
   var after = copy before, tx = saved_state.fake_tx(caller, now)
   make_edit(edit after)
@@ -69,17 +71,21 @@ test "no record is removed or rewritten" {
   expect broken_by(state => add_prize(edit state, "reserved", 20, ["free"])) == rule
 }
 
+fn serve_owed(edit state: State) {
+  set_custody(edit state, "owed", :served("claimed", deadline))
+}
+
 test "a voucher that may have been seen stays put" {
   rule = "a voucher that may have been seen stays put"
   expect broken_by(state => set_custody(edit state, "seen", :in_stock)) == rule
   expect broken_by(state => set_custody(edit state, "seen", :held(prize: "claimed"))) == rule
   expect broken_by(state => set_custody(edit state, "held", :served("reserved", deadline))) == rule
-  expect broken_by(state => set_custody(edit state, "owed", :served("claimed", deadline))) == ""
+  expect broken_by(serve_owed, caller: "winner:claimed") == ""
 }
 
 test "a prize's vouchers add up to its value" {
   rule = "a prize's vouchers add up to its value"
-  expect broken_by(state => add_prize(edit state, "new", 10, ["free"])) == ""
+  expect broken_by(state => add_prize(edit state, "new", 10, ["free"]), caller: "game") == ""
   for value in [9, 11] {
     expect broken_by(state => add_prize(edit state, "new", value, ["free"])) == rule
   }
@@ -144,9 +150,9 @@ fn lapse(edit state: State) {
 
 test "a winner keeps what was reserved" {
   rule = "a winner keeps what was reserved"
-  expect broken_by(lapse, now: deadline) == ""
+  expect broken_by(lapse, now: deadline, caller: "") == ""
   expect broken_by(lapse, now: deadline - 1ms) == rule
-  expect broken_by(claim_prize, now: deadline - 1ms) == ""
+  expect broken_by(claim_prize, now: deadline - 1ms, caller: "winner:reserved") == ""
   expect broken_by(claim_prize, now: deadline) == rule
   expect broken_by(state => set_status(edit state, "claimed", :reserved)) == rule
   swapped = broken_by(state => {
@@ -166,10 +172,59 @@ test "no two vouchers have the same bytes" {
 test "a batch belongs to its uploader" {
   broken = broken_by(state => {
     add_batch(edit state, "new")
-    _ = state.batches.update("new", batch => { batch.sponsor = "bolt" })
+    _ = state.batches.update("new", batch => { batch.sponsor = "sponsor:bolt" })
   })
 
   rule = "a batch belongs to its uploader"
   expect broken == rule
-  expect broken_by(state => add_voucher(edit state, "new", "new"), caller: "bolt") == rule
+  expect broken_by(state => add_voucher(edit state, "new", "new"), caller: "sponsor:bolt") == rule
+}
+
+test "a key is for one sponsor or winner" {
+  rule = "a key is for one sponsor or winner"
+  for holder in ["operator", "game", "", "acme", "winner:unknown"] {
+    expect broken_by(state => put_key(edit state, "new", holder), caller: "operator") == rule
+  }
+
+  expect broken_by(state => put_key(edit state, "ann's", "winner:reserved"), caller: "game") == rule
+}
+
+test "a key only ends when it's replaced" {
+  expect broken_by(state => state.keys.remove("ann's"), caller: "game")
+    == "a key only ends when it's replaced"
+}
+
+// Every kind of caller. A job's id is blank.
+const callers = ["operator", "game", acme, "winner:reserved", "winner:claimed", ""]
+
+// Expects that one caller may make the edit, and that it breaks the rule for all the others.
+fn expect_only(allowed: Str, rule: Str, make_edit: fn(edit State)) {
+  for caller in callers {
+    expect broken_by(make_edit, caller: caller) == if caller == allowed { "" } else { rule }
+  }
+}
+
+test "only its issuer changes a key" {
+  rule = "only its issuer changes a key"
+  expect_only("operator", rule, state => put_key(edit state, "new", "sponsor:bolt"))
+  expect_only("game", rule, state => put_key(edit state, "new", "winner:reserved"))
+  expect_only("game", rule, state => {
+    state.keys.remove("ann's")
+    put_key(edit state, "new", "winner:claimed")
+  })
+}
+
+test "each caller keeps to their role" {
+  rule = "each caller keeps to their role"
+  expect_only("game", rule, state => add_prize(edit state, "new", 10, ["free"]))
+  expect_only("winner:claimed", rule, serve_owed)
+  expect_only("winner:reserved", rule, state => set_status(edit state, "reserved", :claimed))
+  for caller in callers {
+    broken = broken_by(state => {
+      add_batch(edit state, "new")
+      _ = state.batches.update("new", batch => { batch.sponsor = caller })
+    }, caller: caller)
+
+    expect broken == if caller == acme { "" } else { rule }
+  }
 }

@@ -134,7 +134,7 @@ pub State is saved_state.Stored {
   }
 
   // This runs after every change, whichever route or job made it. If a rule is broken, nothing is
-  // saved. Each is also proved of every change.
+  // saved. Those with a `proved require` are also proved of every change.
   fn rules(before: State, after: State, edit tx: Tx) {
     State { keys: _, batches: _, vouchers: _, prizes: _ } = after  // A new table needs a rule too.
 
@@ -178,10 +178,21 @@ pub State is saved_state.Stored {
     )
     proved require sponsors
 
+    holders =
+      tx.keeps_rule("a key is for one sponsor or winner", rules.keep_key_holders(before, after))
+    proved require holders
+
     // The guard asks the index, and the proof is about the rows themselves.
     tx.guard_rule("no two vouchers have the same bytes", rules.keep_bytes_unique(before, after))
     if not tx.skips_proof {
       proved require if rules.has_unique_bytes(before) { rules.has_unique_bytes(after) }
+      proved require if rules.has_one_key_each(before) { rules.has_one_key_each(after) }
     }
+
+    // These are only checked. A proof doesn't know that `tx.user_id` is the handler's caller, or
+    // that an index counts a new row.
+    tx.guard_rule("a key only ends when it's replaced", rules.keep_keys_replaced(before, after))
+    tx.guard_rule("only its issuer changes a key", rules.keep_issuers(before, after, tx.user_id))
+    tx.guard_rule("each caller keeps to their role", rules.keep_roles(before, after, tx.user_id))
   }
 }
