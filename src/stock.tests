@@ -1,0 +1,109 @@
+// Compares `reserve` with a search of every voucher in the tables, so that a slip in narrowing the
+// stock to a few offers can't refuse a payable prize, or pass over a sooner voucher.
+import server/attachments
+import ./plain_choice { Piece, best_rank, rank }
+import ./state { Batch, Voucher }
+import ./terms { Terms }
+
+// A prize that's registered at the start of day 0 needs vouchers that expire on day 2 or later.
+const one_day_each = Timing { to_claim: 24h, to_spend: 24h }
+
+// Prizes are in euros, for DE. The others sort next to that in an index.
+table Market   | currency: Str | regions: Str {
+  home         | "EUR"         | "DE"
+  listed_first | "EUR"         | "DE FR"
+  listed_last  | "EUR"         | "AT D DE"
+  nearby       | "EUR"         | "D DE-BY"
+  dollars      | "USD"         | "DE"
+}
+
+type Value = Int where 1 <= it <= 4
+type Day = Int where 1 <= it <= 5
+type Count = Int where 1 <= it <= 7
+data Lot { market: Market, value: Value, day: Day, count: Count }
+
+fn stock_of(lots: [Lot]) -> State {
+  var state = State {}
+  for i, lot in lots {
+    batch = "{i}"
+    terms = Terms {
+      value: lot.value,
+      currency: lot.market.currency,
+      regions: lot.market.regions.words().map(region => "{region}"),
+      expires: time.Date.from_day_number(lot.day),
+    }
+
+    state.batches.insert(batch, Batch { sponsor: "{i % 2}", terms, uploaded_at: Moment.epoch() })
+    for n in 0..lot.count {
+      id = "{batch}.{n}"
+      file = attachments.fake_file(id)
+      state.vouchers.insert(id, Voucher { batch, value: lot.value, name: "", file })
+    }
+  }
+
+  state
+}
+
+fn lot_of(lots: [Lot], voucher: Voucher) -> Lot {
+  lots[voucher.batch.to_int() else panic("a batch's id is its position")]
+}
+
+// Registers a prize, and expects it to get the best combination, or be refused if there's none.
+fn check_prize(edit state: State, lots: [Lot], id: Str, value: Amount, hour: Int) {
+  var usable = Map<Text, Piece>()
+  for (voucher_id, voucher) in state.vouchers.all().to_list() {
+    lot = lot_of(lots, voucher)
+    is_suitable = lot.market is :home | :listed_first | :listed_last and lot.day * 24 >= hour + 48
+    if is_suitable and voucher.custody is :in_stock {
+      usable[voucher_id] = Piece { value: lot.value, day: lot.day }
+    }
+  }
+
+  award = Award { winner: "ann", value, currency: "EUR", region: "DE" }
+  now = Moment.epoch() + 1h * hour
+  best = best_rank(usable.values(), value) else {
+    expect reserve(edit state, id, award, one_day_each, now) fails error.Error { status: 409, .. }
+    expect not state.prizes.has(id)
+    return
+  }
+
+  reserve(edit state, id, award, one_day_each, now)
+  given = state.vouchers.all().to_list().filter(((_, voucher)) => voucher.custody == :held(id))
+  expect given.all(((voucher_id, _)) => usable.has(voucher_id))
+  expect rank(given.map(((voucher_id, _)) => usable[voucher_id])) == best
+}
+
+type Lots = List<Lot> where it.size <= 10
+type PrizeValue = Int where 1 <= it <= 21
+type Hour = Int where 0 <= it <= 25
+type Prizes = List<(PrizeValue, Hour)> where 1 <= it.size <= 6
+
+// Each prize meets the batches that the earlier ones have emptied or broken into.
+test "each prize gets the best combination in the whole stock" (lots: Lots, prizes: Prizes) {
+  var state = stock_of(lots)
+  for i, (value, hour) in prizes { check_prize(edit state, lots, "p{i}", value, hour) }
+}
+
+test "vouchers that a prize can't have don't crowd out those that it can" {
+  // The first batches are too near their expiry, or for other markets. The soonest comes last.
+  lots = [
+    Lot { market: :home, value: 2, day: 2, count: 7 },
+    Lot { market: :nearby, value: 2, day: 3, count: 7 },
+    Lot { market: :dollars, value: 2, day: 3, count: 7 },
+    Lot { market: :home, value: 2, day: 5, count: 7 },
+    Lot { market: :listed_first, value: 2, day: 4, count: 2 },
+    Lot { market: :listed_last, value: 2, day: 3, count: 6 },
+  ]
+
+  var state = stock_of(lots)
+  for i in 0..4 { check_prize(edit state, lots, "p{i}", 10, hour: 1) }
+  expect state.prizes.size() == 3
+}
+
+test "a long run of batches doesn't hide the last one" {
+  lots = List.filled(1_500, Lot { market: :home, value: 2, day: 3, count: 1 })
+    + [Lot { market: :home, value: 1, day: 5, count: 1 }]
+  var state = stock_of(lots)
+  check_prize(edit state, lots, "p", 9, hour: 0)
+  expect state.prizes.has("p")
+}
