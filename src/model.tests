@@ -1,66 +1,139 @@
 // Runs generated steps against the server, and against a plain model of what its callers were
-// promised. The model knows vouchers by their bytes, and doesn't say which combination is chosen.
+// promised. The model knows vouchers by their bytes, and accepts any of the combinations that tie.
+import json
+import time
 import server/scenarios { TestClient, move_clock, power_loss, start, wait }
-import ./scenes { register, sponsor, terms, upload, voucher_ids, winner, with_server }
+import ./plain_choice { Piece, best_rank, rank }
+import ./scenes { register, sponsor, upload, voucher_ids, winner, with_server }
 
-type Code = Int where 0 <= it <= 7
+type Code = Int where 0 <= it <= 19
 type Value = Int where 1 <= it <= 3
+type PrizeValue = Int where 1 <= it <= 8
 type Pick = Int where 0 <= it <= 3
+type Supplier = acme | bolt
+
+// Where a batch can be spent, and where a winner lives.
+table Market | currency: Str | regions: Str {
+  germany    | "EUR"         | "DE"
+  both       | "EUR"         | "AT DE"
+  dollars    | "USD"         | "DE"
+}
+
+table Home | currency: Str | region: Str {
+  germany  | "EUR"         | "DE"
+  austria  | "EUR"         | "AT"
+  dollars  | "USD"         | "DE"
+}
+
+// Days count from the scene's first. Each step is taken a little after 09:00, so a voucher has 3
+// days to be claimed and 14 to be spent if it expires at least 18 days from today.
+const days_needed = 18
+
+table Expiry | day: Int {
+  barely     | 18
+  soon       | 21
+  later      | 24
+  distant    | 300
+}
+
+table Pause     | days: Int {
+  one_day       | 1
+  two_days      | 2
+  eighteen_days | 18
+}
+
+data Lot { supplier: Supplier, market: Market, value: Value, expiry: Expiry }
 
 type Step =
-  | stock(Value, Code, Code)
-  | win(Value)
+  | stock(Lot, Code, Code, Code)
+  | win(PrizeValue, Home)
   | download(prize: Pick, voucher: Pick)
-  | pass_two_days
+  | try_another_voucher(prize: Pick, voucher: Code)
+  | replace_key(prize: Pick)
+  | pass(Pause)
   | lose_power
 
 type Steps = List<Step> where it.size <= 30
 
-data Item { code: Text, value: Int, is_seen: Bool = false }
+data Item { code: Text, lot: Lot, is_seen: Bool = false }
+
+fn Item.piece(self) -> Piece { Piece { value: @lot.value, day: @lot.expiry.day } }
+
 data Win { winner: TestClient, vouchers: List<Text>, days: Int = 0, is_touched: Bool = false }
 
 fn Win.has_lapsed(self) -> Bool { @days >= 3 and not @is_touched }
 
 // `items` is by voucher id.
-type Model { sponsor: TestClient, items: Map<Text, Item> = Map(), wins: List<Win> = [] }
-
-fn Model.free(self) -> List<Text> {
-  @items.keys().filter(id => @wins.all(win => win.has_lapsed() or not win.vouchers.has(id)))
+type Model {
+  sponsors: List<TestClient>,
+  first_day: time.Date,
+  today: Int = 0,
+  items: Map<Text, Item> = Map(),
+  wins: List<Win> = [],
 }
 
-fn Model.stock(edit self, value: Int, codes: [Str]) {
-  fresh = Set.of(codes.map(code => "{code}"))
-    .keys()
-    .filter(code => @items.all((_, item) => item.code != code))
-  reply = upload(@sponsor, terms(value), codes)
-  expect reply.int_at("added.size") == fresh.size
-  for i, code in fresh {
-    @items[reply.text_at("added.{i}.voucher")] = Item { code, value }
+fn Model.standing(self, id: Str) -> Str {
+  item = @items[id]
+  if item.is_seen { return "served" }
+  if @wins.first_where(win => not win.has_lapsed() and win.vouchers.has(id)) is some(win) {
+    return if win.is_touched { "owed" } else { "reserved" }
+  }
+
+  days_left = item.lot.expiry.day - @today
+  if days_left >= days_needed {
+    "available"
+  } else if days_left > 0 {
+    "short_dated"
+  } else {
+    "expired"
   }
 }
 
-fn Model.win(edit self, value: Int) {
-  (id, free) = ("p{@wins.size}", @free())
-  var sums: List<Int> = [0]
-  for voucher in free { sums += sums.map(sum => sum + @items[voucher].value) }
+fn Model.stock(edit self, lot: Lot, codes: [Int]) {
+  names = codes.map(code => "{code}")
+  fresh = Set.of(names).keys().filter(code => @items.all((_, item) => item.code != code))
+  expires = time.Date.from_day_number(@first_day.day_number() + lot.expiry.day)
+  regions = lot.market.regions.words().map(region => "&region={region}").join("")
+  query = "value={lot.value}&currency={lot.market.currency}&expires={expires}{regions}"
+  reply = upload(@sponsors[Int(lot.supplier)], query, names.map(name => name[..]))
+  if not fresh.is_empty() and lot.expiry.day - @today < days_needed {
+    expect reply.text_at("error") == "expires_too_soon"
+    return
+  }
 
-  reply = register(id, value)
-  expect reply.status() == if sums.has(value) { 201 } else { 409 }
-  if reply.status() == 409 { return }
-
-  vouchers = voucher_ids(reply)
-  expect vouchers.all(voucher => free.has(voucher) and not @items[voucher].is_seen)
-  expect vouchers.sum(voucher => @items[voucher].value) == value
-  @wins.push(Win { winner: winner(id), vouchers })
+  expect reply.int_at("added.size") == fresh.size
+  for i, code in fresh {
+    @items[reply.text_at("added.{i}.voucher")] = Item { code, lot }
+  }
 }
 
-fn Model.download(edit self, prize: Pick, voucher: Pick) {
-  if @wins.is_empty() { return }
-  edit win = @wins[prize % @wins.size]
-  id = win.vouchers[voucher % win.vouchers.size]
+fn Model.win(edit self, value: Int, home: Home) {
+  usable = @items.keys().filter(id => {
+    market = @items[id].lot.market
+    @standing(id) == "available"
+      and market.currency == home.currency
+      and market.regions.words().has(home.region)
+  })
+
+  best = best_rank(usable.map(id => @items[id].piece()), value)
+  prize = "p{@wins.size}"
+  reply = register(prize, value, home.region, home.currency)
+  expect reply.status() == if best is none { 409 } else { 201 }
+  if best is none { return }
+
+  vouchers = voucher_ids(reply)
+  expect vouchers.all(id => usable.has(id) and not @items[id].is_seen)
+  expect vouchers.sum(id => @items[id].lot.value) == value
+  expect rank(vouchers.map(id => @items[id].piece())) == best
+  @wins.push(Win { winner: winner(prize), vouchers })
+}
+
+// The winner asks for a voucher, which may not be theirs.
+fn Model.download(edit self, prize: Size, id: Str) {
+  edit win = @wins[prize]
   reply = win.winner.get("/my/vouchers/{id}")
-  if win.has_lapsed() {
-    expect reply.status() == 410
+  if win.has_lapsed() or not win.vouchers.has(id) {
+    expect reply.status() == if win.has_lapsed() { 410 } else { 404 }
     return
   }
 
@@ -69,44 +142,71 @@ fn Model.download(edit self, prize: Pick, voucher: Pick) {
   @items[id].is_seen = true
 }
 
-fn Model.check_reconciliation(self) {
-  if @items.is_empty() { return }
-  report = @sponsor.get("/reconciliation")
-  touched = @wins.filter(win => win.is_touched).flat_map(win => win.vouchers)
-  expected = [
-    ("uploaded", @items.keys()),
-    ("available", @free()),
-    ("served", touched.filter(id => @items[id].is_seen)),
-    ("owed", touched.filter(id => not @items[id].is_seen)),
-    ("reserved", @items.keys().filter(id => not touched.has(id) and not @free().has(id))),
-  ]
+fn Model.replace_key(edit self, prize: Size) {
+  ended = replace(edit @wins[prize].winner, winner("p{prize}"))
+  expect ended.get("/my/vouchers/{@wins[prize].vouchers[0]}").status() == 401
+}
 
-  for (standing, ids) in expected {
-    expect report.int_at("currencies.EUR.{standing}.value") == ids.sum(id => @items[id].value)
+fn Model.take_step(edit self, step: Step) {
+  prizes = @wins.size
+  match step {
+    :stock(lot, first, second, third) => @stock(lot, [first, second, third])
+    :win(value, home) => @win(value, home)
+    :download(prize, voucher) => if prizes > 0 {
+      vouchers = @wins[prize % prizes].vouchers
+      @download(prize % prizes, vouchers[voucher % vouchers.size])
+    }
+    :try_another_voucher(prize, voucher) => if prizes > 0 {
+      @download(prize % prizes, @items.keys()[voucher % @items.size])
+    }
+    :replace_key(prize) => if prizes > 0 { @replace_key(prize % prizes) }
+    :pass(pause) => {
+      move_clock(24h * pause.days)
+      wait(5s)
+      @today += pause.days
+      for edit win in @wins { win.days += pause.days }
+    }
+    :lose_power => {
+      power_loss()
+      start([])
+    }
+  }
+}
+
+const totals = ["uploaded", "available", "short_dated", "expired", "reserved", "owed", "served"]
+
+fn Model.check_reconciliation(self, supplier: Supplier) {
+  report = @sponsors[Int(supplier)].get("/reconciliation")
+  own = @items.keys().filter(id => @items[id].lot.supplier == supplier)
+  for currency in ["EUR", "USD"] {
+    in_currency = own.filter(id => @items[id].lot.market.currency == currency)
+    expect report.contains(currency) == not in_currency.is_empty()
+    if in_currency.is_empty() { continue }
+
+    for total in totals {
+      ids = in_currency.filter(id => total == "uploaded" or @standing(id) == total)
+      expected =
+        json.object().put("count", ids.size).put("value", ids.sum(id => Int(@items[id].lot.value)))
+      expect report.json_at("currencies.{currency}.{total}") == expected.finish()
+    }
   }
 }
 
 test "the server keeps its promises through any steps" (steps: Steps) with scenarios {
+  set_time_limit(120s)
   with_server(() => {
-    var model = Model { sponsor: sponsor("acme") }
-    model.stock(1, ["0", "1"])
-    for step in steps {
-      match step {
-        :stock(value, first, second) => model.stock(value, ["{first}", "{second}"])
-        :win(value) => model.win(value)
-        :download(prize, voucher) => model.download(prize, voucher)
-        :pass_two_days => {
-          move_clock(48h)
-          wait(5s)
-          for edit win in model.wins { win.days += 2 }
-        }
-        :lose_power => {
-          power_loss()
-          start([])
-        }
-      }
+    var model = Model {
+      sponsors: Supplier.all.map(supplier => sponsor(supplier.name)),
+      first_day: time.date(Clock.now()),
+    }
 
-      model.check_reconciliation()
+    // Even a short run then has a prize to download, and a choice to make.
+    model.stock(Lot { supplier: :acme, market: :both, value: 1, expiry: :distant }, [0, 1, 2])
+    model.stock(Lot { supplier: :bolt, market: :germany, value: 2, expiry: :later }, [3, 4])
+    model.win(3, :germany)
+    for step in steps {
+      model.take_step(step)
+      for supplier in Supplier.all { model.check_reconciliation(supplier) }
     }
   })
 }
