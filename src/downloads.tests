@@ -72,13 +72,14 @@ test "nothing about a voucher's file is shown or logged while it could still ret
     code = "SECRET-CODE"
     path = prize_of("p", [code])[0]
     ann = winner("p")
+    hash = codec.hex(sha256.sha256(code))
     for reply in [ann.get("/my/prize"), game().get("/prizes/p"), ann.call("HEAD", path, "")] {
-      expect not reply.contains(code) and not reply.contains(codec.hex(sha256.sha256(code))[..16])
+      expect not reply.contains(code) and not reply.contains(hash[..16])
     }
 
     expect ann.get("/my/prize").text_at("status") == "reserved"
     expect ann.get(path).contains(code)
-    expect since.places_reached(code).is_empty()
+    expect since.places_reached(code).is_empty() and since.places_reached(hash[..16]).is_empty()
   })
 }
 
