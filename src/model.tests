@@ -200,9 +200,13 @@ test "the server keeps its promises through any steps" (steps: Steps) with scena
       first_day: time.date(Clock.now()),
     }
 
-    // Even a short run then has a prize to download, and a choice to make.
-    model.stock(Lot { supplier: :acme, market: :both, value: 1, expiry: :distant }, [0, 1, 2])
-    model.stock(Lot { supplier: :bolt, market: :germany, value: 2, expiry: :later }, [3, 4])
+    // Even a short run then has a prize to download, more of one value than a prize can take, and a
+    // batch that's about to be too old. Most of these codes are ones that no step uploads.
+    model.stock(Lot { supplier: :acme, market: :both, value: 1, expiry: :distant }, [
+      0, 20, 21, 22, 23,
+    ])
+    model.stock(Lot { supplier: :bolt, market: :both, value: 1, expiry: :later }, [1, 24])
+    model.stock(Lot { supplier: :bolt, market: :germany, value: 2, expiry: :barely }, [25, 26, 27])
     model.win(3, :germany)
     for step in steps {
       model.take_step(step)
