@@ -4,7 +4,7 @@ import server/http { Request }
 import server/saved_state
 import server/verbs { Verbs }
 import ./access { Winner }
-import ./state { database, State, Voucher }
+import ./state { Contents, database, State, Voucher }
 import ./stock
 
 pub fn add_routes(edit router: http.Router<Text>) {
@@ -19,11 +19,14 @@ fn download(winner: Winner, edit out: http.Stream, request: Request, id: Str) {
   claim before attachments.send(_, _, file, _, _, _) {
     any saved_state.Database<State>.state(_) returned saved {
       saved.vouchers.row(id) is some(sent)
-        and sent.file == file
+        and sent.stored_file() == file
         and sent.custody is :served(to, _)
         and to == winner.prize
     }
   }
+
+  // Nor can a header or a refusal come from the name or file of any other voucher.
+  claim before Voucher.open(opened) { opened.custody is :served(to, _) and to == winner.prize }
 
   // A download that's resumed or repeated saves nothing.
   if served_voucher(database.state(), winner.prize, id) is none {
@@ -34,13 +37,13 @@ fn download(winner: Winner, edit out: http.Stream, request: Request, id: Str) {
   }
 
   voucher = served_voucher(database.state(), winner.prize, id) else panic("that was just saved")
-  folder = database.upload_folder()
+  Contents { name, file } = voucher.open()
   attachments.send(
     request,
-    folder,
-    voucher.file,
+    database.upload_folder(),
+    file,
     "application/octet-stream",
-    voucher.name,
+    name,
     edit out,
   )
 }

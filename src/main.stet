@@ -20,6 +20,12 @@ import ./uploads
 claim never uses attachments.send except [downloads.download]
 claim never uses attachments.show
 
+// Only these two read a stored voucher's name or file, and each has a claim about whose.
+claim never uses state.Voucher.open except [downloads.download, reconciliation.report_for]
+
+// This confirms a guess at a voucher's bytes, which an upload can't avoid.
+claim never uses state.State.original_of except [uploads.receive]
+
 fn add_routes(edit router: http.Router<Text>) {
   keys.add_routes(edit router)
   uploads.add_routes(edit router)

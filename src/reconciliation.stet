@@ -7,7 +7,7 @@ import time
 import server/http { Request }
 import server/verbs { Verbs }
 import ./access { Sponsor }
-import ./state { Batch, database, State, Voucher }
+import ./state { Batch, Contents, database, State, Voucher }
 import ./terms { Amount, Terms }
 import ./timing { Timing, lasts_until }
 
@@ -143,20 +143,30 @@ data BatchReport is Json { batch: BatchSummary, vouchers: List<VoucherRecord> }
 
 fn show_batch(sponsor: Sponsor, request: Request, id: Str) -> BatchReport {
   as_of = AsOf.present()
-  database.read(request, state => {
-    batch = error.found(sponsor.own_batch(state, id))
-    vouchers = state.vouchers.all_with_key(it => it.batch, id).map(row => {
-      voucher = row.value()
-      VoucherRecord {
-        id: row.key(),
-        name: voucher.name,
-        sha256: voucher.file.sha256,
-        standing: standing_of(state, batch, voucher, as_of),
-        prize: voucher.prize(),
-        served_at: if voucher.custody is :served(_, at) { at } else { none },
-      }
-    })
+  database.read(request, state => report_for(state, sponsor, id, as_of))
+}
 
-    BatchReport { batch: summary_of(state, id, batch, as_of), vouchers }
+fn report_for(state: State, sponsor: Sponsor, id: Str, as_of: AsOf) -> BatchReport {
+  // Only the caller's own vouchers have their names and hashes read.
+  claim before Voucher.open(opened) { is_theirs(state, sponsor, opened.batch) }
+
+  batch = error.found(sponsor.own_batch(state, id))
+  vouchers = state.vouchers.all_with_key(it => it.batch, id).map(row => {
+    voucher = row.value()
+    Contents { name, file } = voucher.open()
+    VoucherRecord {
+      id: row.key(),
+      name,
+      sha256: file.sha256,
+      standing: standing_of(state, batch, voucher, as_of),
+      prize: voucher.prize(),
+      served_at: if voucher.custody is :served(_, at) { at } else { none },
+    }
   })
+
+  BatchReport { batch: summary_of(state, id, batch, as_of), vouchers }
+}
+
+spec fn is_theirs(state: State, sponsor: Sponsor, batch_id: Str) -> Bool {
+  state.batches.row(batch_id) is some(batch) and batch.sponsor == sponsor.caller.id
 }

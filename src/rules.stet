@@ -7,8 +7,10 @@ import ./timing { Timing }
 pub inline fn keep_history(before: State, after: State) -> Bool {
   batches_are_kept = after.batches.all_old_rows(before.batches, _ => false)
   vouchers_are_kept = after.vouchers.all_changes(before.vouchers, (_, was, voucher) => {
-    was is not some(earlier)
-      or (voucher is some(later) and later == Voucher { ..earlier, custody: later.custody })
+    var earlier = was else return true
+    later = voucher else return false
+    earlier.custody = later.custody
+    later == earlier
   })
 
   prizes_are_kept = after.prizes.all_changes(before.prizes, (_, was, prize) => {
@@ -61,7 +63,7 @@ pub inline fn keep_values(before: State, after: State) -> Bool {
 pub inline fn keep_bytes_unique(before: State, after: State) -> Bool {
   after.vouchers.all_changes(before.vouchers, (_, was, voucher) => {
     added = voucher else return true
-    was is not none or after.vouchers.count_by(it => it.sha256, added.file.sha256) == 1
+    was is not none or after.count_copies(added) == 1
   })
 }
 
@@ -70,7 +72,7 @@ pub spec fn has_unique_bytes(state: State) -> Bool {
   every id: Text {
     every other_id: Text {
       if state.vouchers.row(id) is some(voucher) and state.vouchers.row(other_id) is some(other) {
-        id == other_id or voucher.file.sha256 != other.file.sha256
+        id == other_id or voucher.stored_file().sha256 != other.stored_file().sha256
       }
     }
   }

@@ -18,7 +18,7 @@ fn add_batch(edit state: State, id: Str, currency: Str = "EUR", region: Str = "D
 }
 
 fn add_voucher(edit state: State, id: Str, bytes: Str, batch: Str = "batch", value: Int = 10) {
-  state.vouchers.put(id, Voucher { batch, value, name: "", file: attachments.fake_file(bytes) })
+  state.vouchers.put(id, Voucher(batch, value, "", attachments.fake_file(bytes)))
 }
 
 fn set_custody(edit state: State, id: Str, custody: Custody) {

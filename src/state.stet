@@ -51,14 +51,28 @@ pub type FileName = Text where it.size <= 255
 // A voucher is never removed, since its row is what stops the same bytes from coming back.
 //
 // Its file's name and hash are as secret as its bytes: a name may be the code, and a short code can
-// be found from its hash. So a voucher is known by a random id.
-pub data Voucher {
-  batch: Text,
-  value: Amount,
+// be found from its hash. So a voucher is known by a random id, and those fields are private.
+pub type Voucher {
+  pub readonly batch: Text,
+  pub readonly value: Amount,
   name: FileName,
   file: attachments.File,
-  custody: Custody = :in_stock,
+  pub custody: Custody = :in_stock,
 }
+
+pub Voucher is store.Row
+Voucher is Equal
+
+pub fn Voucher.new(batch: Str, value: Amount, name: FileName, file: attachments.File) -> Voucher {
+  Voucher { batch, value, name, file }
+}
+
+pub data Contents { name: FileName, file: attachments.File }
+
+// The only way for other modules to read a voucher's name or file. main.stet says who may call it.
+pub fn Voucher.open(self) -> Contents { Contents { name: @name, file: @file } }
+
+pub spec fn Voucher.stored_file(self) -> attachments.File { @file }
 
 // The id of the prize that it's part of.
 pub fn Voucher.prize(self) -> Text? {
@@ -68,11 +82,11 @@ pub fn Voucher.prize(self) -> Text? {
   }
 }
 
-pub data VoucherIndexes {
-  sha256: store.Index<Text>,
-  batch: store.Index<Text>,
-  in_stock: store.Index<Text>,  // by batch
-  prize: store.Index<Text>,
+pub type VoucherIndexes {
+  sha256: store.Index<Text>,  // This is private, since a walk of it would give away the hashes.
+  pub batch: store.Index<Text>,
+  pub in_stock: store.Index<Text>,  // by batch
+  pub prize: store.Index<Text>,
 }
 
 pub VoucherIndexes is store.Indexes<Text, Voucher> {
@@ -115,6 +129,16 @@ pub State is store.Tables
 
 pub fn State.batch_of(self, voucher: Voucher) -> Batch {
   @batches.get(voucher.batch) else panic("a voucher's batch is never removed")
+}
+
+// Returns the voucher that has this file's bytes, and its id.
+pub fn State.original_of(self, file: attachments.File) -> (Text, Voucher)? {
+  @vouchers.find(it => it.sha256, file.sha256)
+}
+
+// How many vouchers have the same bytes as this one, including itself.
+pub fn State.count_copies(self, voucher: Voucher) -> Int {
+  @vouchers.count_by(it => it.sha256, voucher.file.sha256)
 }
 
 pub const database = saved_state.Database<State>.new()

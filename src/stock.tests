@@ -37,7 +37,7 @@ fn stock_of(lots: [Lot]) -> State {
     for n in 0..lot.count {
       id = "{batch}.{n}"
       file = attachments.fake_file(id)
-      state.vouchers.insert(id, Voucher { batch, value: lot.value, name: "", file })
+      state.vouchers.insert(id, Voucher(batch, lot.value, "", file))
     }
   }
 

@@ -77,14 +77,14 @@ fn add_batch(
     invariant if added.is_empty() { identical(state.vouchers, (old state).vouchers) }
 
     name = names[i]
-    if state.vouchers.find(it => it.sha256, file.sha256) is some((id, original)) {
+    if state.original_of(file) is some((id, original)) {
       is_own = original.batch == batch or state.batch_of(original).sponsor == tx.user_id
       duplicates.push(FileOutcome { name, voucher: if is_own { id } else { none } })
       continue
     }
 
     id = tx.new_id()
-    state.vouchers.insert(id, Voucher { batch, value: terms.value, name, file })
+    state.vouchers.insert(id, Voucher(batch, terms.value, name, file))
     added.push(FileOutcome { name, voucher: id })
   }
 
