@@ -92,16 +92,21 @@ data Reconciliation is Json { as_of: Moment, currencies: Map<Text, Totals> }
 
 fn show_totals(sponsor: Sponsor, request: Request) -> Reconciliation {
   as_of = AsOf.present()
-  database.read(request, state => {
-    var currencies = Map<Text, Totals>()
-    for row in state.batches.all_with_key(it => it.sponsor, sponsor.caller.id) {
-      batch = row.value()
-      edit totals = currencies.get_or_insert(batch.terms.currency, Totals {})
-      totals.add_batch(state, row.key(), batch, as_of)
-    }
+  database.read(request, state => totals_for(state, sponsor, as_of))
+}
 
-    Reconciliation { as_of: as_of.now, currencies }
-  })
+fn totals_for(state: State, sponsor: Sponsor, as_of: AsOf) -> Reconciliation {
+  // Only the caller's own vouchers are counted.
+  claim before standing_of(_, _, counted, _) { is_theirs(state, sponsor, counted.batch) }
+
+  var currencies = Map<Text, Totals>()
+  for row in state.batches.all_with_key(it => it.sponsor, sponsor.caller.id) {
+    batch = row.value()
+    edit totals = currencies.get_or_insert(batch.terms.currency, Totals {})
+    totals.add_batch(state, row.key(), batch, as_of)
+  }
+
+  Reconciliation { as_of: as_of.now, currencies }
 }
 
 // ## Batches
@@ -122,11 +127,20 @@ BatchList is Json { writes_null = true }
 
 fn list_batches(sponsor: Sponsor, request: Request, wanted: Wanted) -> BatchList {
   as_of = AsOf.present()
-  database.read(request, state => {
-    own = state.batches.all_with_key(it => it.sponsor, sponsor.caller.id)
-    page = own.page(wanted.from, wanted.limit, (id, batch) => summary_of(state, id, batch, as_of))
-    BatchList { batches: page.items, next: page.next }
-  })
+  database.read(request, state => list_for(state, sponsor, wanted, as_of))
+}
+
+fn list_for(state: State, sponsor: Sponsor, wanted: Wanted, as_of: AsOf) -> BatchList {
+  // Only the caller's own batches are summarized, and only their own vouchers are counted.
+  claim before summary_of(_, id, listed, _) {
+    is_theirs(state, sponsor, id) and listed.sponsor == sponsor.caller.id
+  }
+
+  claim before standing_of(_, _, counted, _) { is_theirs(state, sponsor, counted.batch) }
+
+  own = state.batches.all_with_key(it => it.sponsor, sponsor.caller.id)
+  page = own.page(wanted.from, wanted.limit, (id, batch) => summary_of(state, id, batch, as_of))
+  BatchList { batches: page.items, next: page.next }
 }
 
 // A sponsor learns which prize has a voucher, but not who won it.
@@ -147,7 +161,11 @@ fn show_batch(sponsor: Sponsor, request: Request, id: Str) -> BatchReport {
 }
 
 fn report_for(state: State, sponsor: Sponsor, id: Str, as_of: AsOf) -> BatchReport {
-  // Only the caller's own vouchers have their names and hashes read.
+  // A sponsor gets a report on each of their own batches, and on no other.
+  claim succeeds == is_theirs(state, sponsor, id)
+
+  // Only their own vouchers are counted, or have their names and hashes read.
+  claim before standing_of(_, _, counted, _) { is_theirs(state, sponsor, counted.batch) }
   claim before Voucher.open(opened) { is_theirs(state, sponsor, opened.batch) }
 
   batch = error.found(sponsor.own_batch(state, id))
@@ -167,6 +185,7 @@ fn report_for(state: State, sponsor: Sponsor, id: Str, as_of: AsOf) -> BatchRepo
   BatchReport { batch: summary_of(state, id, batch, as_of), vouchers }
 }
 
+// Whether there's such a batch, and this sponsor uploaded it.
 spec fn is_theirs(state: State, sponsor: Sponsor, batch_id: Str) -> Bool {
   state.batches.row(batch_id) is some(batch) and batch.sponsor == sponsor.caller.id
 }

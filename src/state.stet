@@ -29,6 +29,11 @@ pub data BatchIndexes {
 
 pub BatchIndexes is store.Indexes<Text, Batch> {
   fn add_keys(edit self, _id: Text, batch: Batch) {
+    // The proofs in reconciliation.stet can't see this through the loop.
+    claim every id: Text {
+      @sponsor.has(id) == ((old @sponsor).has(id) or id == batch.sponsor)
+    }
+
     @sponsor.add(batch.sponsor)
     terms = batch.terms
     @currency.add((terms.currency, terms.expires))
