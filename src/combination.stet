@@ -43,6 +43,8 @@ spec fn is_best(best: List<Offer>?, offers: [Offer], amount: Int, most: Int) -> 
   }
 }
 
+// The first has more of its value expiring sooner, or else the same value on every day and no more
+// vouchers.
 spec fn is_as_good(first: [Offer], second: [Offer]) -> Bool {
   is_sooner = any day: time.Date { leads_on(first, second, day) }
   is_level = every day: time.Date { due_on(first, day) == due_on(second, day) }
@@ -71,21 +73,16 @@ fn best_of(offers: [Offer], amount: Size, most: Size) -> List<Offer>? {
   if amount == 0 { return [] }
 
   var best: List<Offer>? = none, at = offers.partition_point(offer => offer.value > amount)
-  prove every picked: List<Offer> {
-    if is_among(picked, offers) and pays(picked, amount, most) { is_among(picked, offers[at..]) }
-  } by {
-    skips_too_large(picked, offers, at, amount, most)
-  }
-
   while at < offers.size and offers[at].value * most >= amount {
     invariant if best is some(chosen) { pays(chosen, amount, most) and is_among(chosen, offers) }
+
+    // Every combination is either still to be tried, or no better than the best so far.
     invariant every picked: List<Offer> {
       if is_among(picked, offers) and pays(picked, amount, most) {
         is_among(picked, offers[at..]) or is_matched_by(picked, best)
       }
     }
 
-    spec was = best
     largest = offers[at]
     others = offers[at + 1..]
 
@@ -93,21 +90,12 @@ fn best_of(offers: [Offer], amount: Size, most: Size) -> List<Offer>? {
     best_rest = best_of(others, amount - largest.value, most - 1)
     if best_rest is some(rest) {
       found = rest + [largest]
-      prove offers == offers[..at] + [largest] + others
-      prove is_among(found, offers)
       spec tried = found
       if best is not some(earlier) or is_better(found, earlier) { best = found }
-      prove is_matched_by(tried, best)
       prove every picked: List<Offer> {
         if is_as_good(tried, picked) { is_matched_by(picked, best) }
       } by {
         as_good_is_transitive(best else [], tried, picked)
-      }
-
-      prove every picked: List<Offer> {
-        if is_matched_by(picked, was) { is_matched_by(picked, best) }
-      } by {
-        as_good_is_transitive(best else [], was else [], picked)
       }
     }
 

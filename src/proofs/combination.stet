@@ -35,41 +35,14 @@ proof fn adding_keeps_as_good(rest: [Offer], largest: Offer, picked: [Offer], at
     due_on(middle, day) == due_on(picked.without(at), day) + due_on([largest], day)
   }
 
-  prove every day: time.Date {
-    due_on(picked, day) == due_on(picked.without(at), day) + due_on([picked[at]], day)
-  }
-
   prove is_as_good(rest + [largest], middle)
   prove largest.expires == picked[at].expires or leads_on(middle, picked, largest.expires)
   prove is_as_good(middle, picked)
-  as_good_is_transitive(rest + [largest], middle, picked)
-}
-
-// A combination that has none of the first few offers is among the others.
-proof fn skips_start(picked: [Offer], offers: [Offer], count: Int) {
-  require 0 <= count <= offers.size, is_among(picked, offers)
-  require every offer in picked { not offers[..count].has(offer) }
-  claim is_among(picked, offers[count..])
-
-  prove offers == offers[..count] + offers[count..]
 }
 
 proof fn members_are_offers(picked: [Offer], offers: [Offer]) {
   require is_among(picked, offers)
   claim every offer in picked { offers.has(offer) }
-
-  prove every offer in picked { picked.count_of(offer) > 0 }
-}
-
-// Offers that are worth more than the amount are no help.
-proof fn skips_too_large(picked: [Offer], offers: [Offer], count: Int, amount: Int, most: Int) {
-  require 0 <= count <= offers.size, every i in 0..count { offers[i].value > amount }
-  require is_among(picked, offers), pays(picked, amount, most)
-  claim is_among(picked, offers[count..])
-
-  prove every offer in picked { offer.value <= amount }
-
-  skips_start(picked, offers, count)
 }
 
 // A few small offers can't reach a large amount.
@@ -80,7 +53,6 @@ proof fn is_too_small(picked: [Offer], offers: [Offer], amount: Int, most: Int) 
 
   members_are_offers(picked, offers)
   if not offers.is_empty() {
-    prove every offer in picked { offer.value <= offers[0].value }
     prove picked.sum(offer => offer.value) <= offers[0].value * picked.size
   }
 }
@@ -102,16 +74,9 @@ proof fn first_is_best_start(
   claim is_among(picked, offers[count..])
     or (rest is some(found) and is_as_good(found + [offers[0]], picked))
 
-  prove offers == [offers[0]] + offers[1..]
-
   if (picked.find(offers[0]) else picked.find_where(offer => offers[..count].has(offer)))
       is some(at) {
-    prove picked[at].value == offers[0].value and offers[0].expires <= picked[at].expires
     prove is_among(picked.without(at), offers[1..])
-    prove pays(picked.without(at), amount - offers[0].value, most - 1)
-    prove is_matched_by(picked.without(at), rest)
     if rest is some(found) { adding_keeps_as_good(found, offers[0], picked, at) }
-  } else {
-    skips_start(picked, offers, count)
   }
 }
