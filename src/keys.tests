@@ -1,6 +1,9 @@
+import shlex
 import tasks
-import server/scenarios { anonymous, kill, set_disk_fault, start, wait }
-import ./scenes { operator, register, sponsor, terms, upload, voucher_ids, winner, with_server }
+import server/scenarios { anonymous, kill, run_command, set_disk_fault, start, wait }
+import ./scenes {
+  operator, operator_token, register, sponsor, terms, upload, voucher_ids, winner, with_server,
+}
 
 with scenarios
 
@@ -55,5 +58,13 @@ test "a key that ends after its download has signed in gets no voucher" {
     set_disk_fault(:ok)
     expect reply.text_at("error") == "key_revoked"
     expect new_key.get("/my/prize").text_at("status") == "reserved"
+  })
+}
+
+test "the server won't start if the game's token is also the operator's" {
+  with_server(() => {
+    kill()
+    refused = run_command("GAME_TOKEN={shlex.join([operator_token])}")
+    expect refused.exit_code == 2 and refused.stderr.contains("is the same as OPERATOR_TOKEN")
   })
 }
