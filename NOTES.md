@@ -9,17 +9,20 @@ SPEC.md is silent on these. Each says what the program does for now.
 - **Is a winner whose reservation lapsed still owed the prize?** That's left to the game server, which can register it again under a new id.
 - **Can a sponsor correct or withdraw a batch?** No. Nor does uploading the same files with other terms change them, so a wrong value or region stays wrong.
 - **Can one prize mix sponsors?** Yes. All sponsors' vouchers are one stock. It never mixes currencies.
+- **May a sponsor learn anything of another's stock?** They learn three things. A duplicate confirms an exact guess at a file, so a file that's just a short code could be found by trying many. `too_many_values` says that a currency is full. And which of their own vouchers are chosen hints at what else there was. The first can't be hidden from an honest reconciliation, so only let in sponsors who are trusted that far.
 - **Do winners need a plain link?** They send a key in a header, so the game's client makes the download. A link would be opened by mail scanners, which would see the voucher and claim the prize.
 
 ## Rules that must always hold
 
 1. Once any byte of a voucher may have been served, it never goes to another winner.
-2. A prize's vouchers add up to its exact value.
+2. A prize's vouchers add up to its exact value, at the values that their batches were given.
 3. Uploading identical bytes again never increases the stock.
 4. A winner only gets vouchers that they can spend: in their currency and region, and with time left.
 5. A prize that's registered twice is only paid once.
 6. A winner keeps their vouchers until their deadline, and for good once they've begun a download.
 7. Only its winner can read a voucher, and only its sponsor can see its records.
+8. A key is for one sponsor or one prize, and only the newest works. Only the operator issues a sponsor's, and only the game a winner's.
+9. A prize is paid whenever five or fewer suitable vouchers add up to it, and by the best such combination.
 
 ## Other rules
 

@@ -69,20 +69,34 @@ NOTES.md has the open questions and the finer rules.
 
 ## What's proved, checked and tested
 
-The proofs trust the server library's sign-in, store and file handling.
+The proofs trust the server library's sign-in, store, hashing and file handling, and the machine's clock. They say nothing of how long a reply takes.
 
-**Proved,** for every route and job:
-- A voucher's file is only sent once it's saved as served to the prize whose key asked for it.
+**Proved of the stored records,** for every route and job, starting from an empty store:
 - A served voucher's record never changes again, so it can't pass to another prize.
+- No two vouchers have the same SHA-256, so uploading identical bytes again never adds one.
 - No batch, voucher or prize is removed, and none's value or terms change. So a prize's id is only used once.
-- A voucher only leaves a prize that has lapsed, and a prize only lapses if it's unclaimed at its deadline.
-- A combination that the search returns is at most five vouchers, and worth exactly the prize.
+- A voucher has its batch's value, and a batch and its vouchers belong to the caller who added them.
+- A prize's deadline is `CLAIM_HOURS` after it's registered, and the date that its vouchers must last until is `SPEND_DAYS` after that. Reading those settings is only tested.
+- A prize is only claimed before its deadline, and only lapses if it's unclaimed by then. A voucher only leaves a prize that has lapsed.
+- A key is for one sponsor or one registered prize, and is never the operator's or the game's. It isn't edited to name another holder, and nobody has two.
+
+**Proved of what's read:**
+- A voucher's file is only sent once it's saved as served to the prize whose key asked for it.
+- A stored voucher's name, hash and file are only read for that winner once it's served, or for its own sponsor's report. The exception is the test for duplicates, which only an upload can use. It's only tested that an upload gives away nothing else of the files that it has just been sent, or of another sponsor's duplicate.
+- A sponsor gets a report on each of their own batches and on no other. Their reports, totals and list only count their own vouchers and summarize their own batches. That the figures are right, and that nothing else in those replies depends on another sponsor, is only tested.
+
+**Proved of the search:** if any five or fewer of the vouchers that it's offered are worth exactly the prize, it returns the best such combination, and otherwise none. Narrowing the stock to those offers is only tested.
 
 **Checked on every change,** which is refused if it fails:
 - A prize's stored vouchers add up to its value, or to nothing once it has lapsed.
-- Each was in stock, is in the winner's currency and region, and lasts until the date that was set for the prize.
-- No two vouchers have the same SHA-256.
+- Each was in stock, is in the winner's currency and region, and had at least `CLAIM_HOURS` and `SPEND_DAYS` left when it was reserved.
+- Only the operator issues a sponsor's key, and only the game a winner's. A key only ends when it's replaced.
+- Only a sponsor adds a batch, only the game adds a prize, and only its winner claims a prize or has its vouchers marked as served.
 
 Reserving and lapsing recheck each voucher that they move, and the proofs about stored records rely on that.
 
-**Only tested:** that the search finds the best combination whenever there is one (against all subsets), the dates set for a prize, that reservations do lapse, resuming, the reconciliation, who may call what, that no other reply or log gives away a voucher's name or hash, and surviving crashes and full disks.
+**Only tested:**
+- That a prize gets the best combination in the whole stock, against a search of every subset, both on the tables and through the server.
+- That what's saved is what the request asked for, and that a new key goes to the holder who was named.
+- That outsiders are sent the same replies whatever an unserved voucher's file is, whatever another sponsor has uploaded, and whoever won a prize. Each scene is played with two secrets, and the replies are compared. NOTES.md says what a sponsor can still learn.
+- That the log has no voucher's name, bytes or hash, that reservations do lapse, resuming, who may call each route, and surviving crashes and full disks.
