@@ -1,6 +1,7 @@
 // Checks the built server on real sockets and files, with the largest inputs that it allows.
 //
 // It runs in an empty folder, with the program's path in PROGRAM, and its address in PORT and URL.
+import error
 import exec
 import json { Json }
 import multipart
@@ -16,7 +17,7 @@ data Line is Json { id: Text, value: Int }
 data Prize is Json { vouchers: List<Line> }
 
 // Starts the server, and waits until it says that it's ready.
-fn start() -> exec.Child {
+fn start(memory: Str = "4G") -> exec.Child {
   program = settings.program("PROGRAM") else panic("PROGRAM isn't set")
   options = exec.Start {
     output: :pipe,
@@ -24,6 +25,7 @@ fn start() -> exec.Child {
     env: [
       exec.Variable { name: "OPERATOR_TOKEN", value: operator_token },
       exec.Variable { name: "GAME_TOKEN", value: game_token },
+      exec.Variable { name: "STET_MEMORY", value: memory },
     ],
     overrides: exec.any_environment(),
   }
@@ -78,6 +80,31 @@ fn check_largest_stock(sponsor: web.Client) {
   if count != 1_501 { panic("the reconciliation is wrong") }
 }
 
+fn winner(prize: Str) -> web.Client {
+  client(client(game_token).post_json<Issued>("/prizes/{prize}/key", "\{}").key)
+}
+
+// Uploads the batches that take the most memory, until one is refused for lack of it.
+fn fill_memory(sponsor: web.Client) {
+  regions = List.filled_by(250, i => "REGIO{i.zero_pad(3)}")
+  for i in 0..10_000 {
+    files = numbered_files("filler {i}", 1, 20)
+    upload(sponsor, 2, regions, 90, files) catch error.Error { code: "507", .. } { return }
+  }
+
+  panic("the memory never filled")
+}
+
+// A winner's deadline doesn't wait for room, so they need no more of it once they're registered.
+fn check_claim_when_full(sponsor: web.Client) {
+  upload(sponsor, 1, ["IT"], 90, [copy "the last code".bytes])
+  id = register("last", 1, "IT").vouchers[0].id
+  fill_memory(sponsor)
+  if winner("last").get("/my/vouchers/{id}").body != "the last code".bytes {
+    panic("the download differs")
+  }
+}
+
 fn main() {
   var server = start()
   sponsor = client(client(operator_token).post_json<Issued>("/sponsors/acme/key", "\{}").key)
@@ -86,9 +113,9 @@ fn main() {
   check_largest_stock(sponsor)
 
   id = register("large", 1, "FR").vouchers[0].id
-  winner = client(client(game_token).post_json<Issued>("/prizes/large/key", "\{}").key)
+  ann = winner("large")
   start_only = web.Request { max_body: 1_000, truncate_body: true }
-  first = winner.request("/my/vouchers/{id}", start_only)
+  first = ann.request("/my/vouchers/{id}", start_only)
   etag = first.header("etag") else panic("a download has no etag")
 
   // The winner hung up early, and resumes after a crash.
@@ -96,8 +123,12 @@ fn main() {
   server = start()
   range = "bytes={first.body.size}-"
   resume = web.Request { headers: [("range", range), ("if-range", etag)], max_body: 64 << 20 }
-  rest = winner.request("/my/vouchers/{id}", resume)
+  rest = ann.request("/my/vouchers/{id}", resume)
   if rest.status != 206 or first.body + rest.body != largest { panic("the download differs") }
+
+  _ = exec.stop(server, :kill, 0s)
+  server = start(memory: "32M")
+  check_claim_when_full(sponsor)
 
   if exec.stop(server, :term, 10s) is not :exited(0) { panic("the server didn't stop cleanly") }
 }
