@@ -37,4 +37,5 @@ SPEC.md is silent on these. Each says what the program does for now.
 - An upload is accepted or refused as a whole. It's refused if a part isn't a file, a file is empty, or a file's name is over 255 bytes.
 - An upload with new vouchers is refused if they expire too soon to be given (`expires_too_soon`), or would be a 101st different value available in their currency, among all sponsors (`too_many_values`). That limit keeps the search quick.
 - Bytes that another sponsor uploaded first stay that sponsor's. The second is told that they're a duplicate, but not whose.
+- When memory is full, new batches and prizes get 507. A registered winner can still be given a key and download.
 - A sponsor can store a million files and 100 GiB in all, including those that have been served.

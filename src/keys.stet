@@ -21,7 +21,8 @@ fn issue_sponsor_key(operator: Operator, request: Request, name: Name) -> Respon
 
 // This is apart from registering the prize, so that repeating that can't end the winner's key.
 fn issue_winner_key(game: Game, request: Request, id: Name) -> Response {
-  database.write(request, game.caller, (state, _) => {
+  database.write(request, game.caller, (state, tx) => {
+    tx.allow_when_full()  // The winner can't claim without it, and their deadline doesn't wait.
     if not state.prizes.has(id) { fail error.not_found() }
     issue(edit state, access.winner_id(id))
   })
