@@ -1,5 +1,5 @@
 import tasks
-import server/scenarios { day, kill, move_clock, start, stored_rows }
+import server/scenarios { day, kill, move_clock, start, stored_rows, wait }
 import ./scenes { operator, register, sponsor, terms, upload, upload_parts, with_server }
 
 with scenarios
@@ -85,5 +85,18 @@ test "a currency has at most 100 values available" {
     expect upload(acme, terms(102), ["D"]).status() == 409
     expect register("p", 2).status() == 201
     expect upload(acme, terms(102), ["D"]).status() == 201
+  })
+}
+
+test "a reservation that lapses can't bring back a 101st value" {
+  with_server(() => {
+    acme = sponsor("acme")
+    for value in 1..=100 { _ = upload(acme, terms(value), ["code {value}"]) }
+    expect register("p", 1).status() == 201
+    _ = upload(acme, terms(101), ["code 101"])
+
+    move_clock(72h)
+    wait(5s)
+    expect acme.get("/reconciliation").int_at("currencies.EUR.available.count") == 100
   })
 }
