@@ -1,6 +1,9 @@
 import tasks
+import server/saved_state
 import server/scenarios { day, kill, move_clock, start, stored_rows, wait }
 import ./scenes { operator, register, sponsor, terms, upload, upload_parts, with_server }
+import ./stock
+import ./terms as values { Award }
 
 with scenarios
 
@@ -99,4 +102,108 @@ test "a reservation that lapses can't bring back a 101st value" {
     wait(5s)
     expect acme.get("/reconciliation").int_at("currencies.EUR.available.count") == 100
   })
+}
+
+// ## The limit on values, through any history
+
+// The stock begins with 98 larger values, so there's room for two of these.
+type Value = Int where 1 <= it <= 4
+type Days = Int where 1 <= it <= 4
+
+type Step =
+  | add(Value, days_to_spare: Days)
+  | win(Value, is_claimed: Bool)
+  | pass(Days)
+  | set_days_to_spend(Days)
+
+type Shop {
+  state: State = State {},
+  now: Moment = Moment.epoch(),
+  timing: Timing = Timing { to_claim: 24h, to_spend: 24h },
+}
+
+// The values of the vouchers that last until then, and that the filter keeps.
+fn Shop.values(self, until: Moment, keeps: fn(Voucher) -> Bool) -> Set<Amount> {
+  vouchers = @state.vouchers.all().values().filter(voucher => {
+    keeps(voucher) and @state.batch_of(voucher).terms.expires.start_of_day() >= until
+  })
+
+  Set.of(vouchers.map(voucher => voucher.value))
+}
+
+// Returns false if the upload is refused for its value.
+fn Shop.add(edit self, value: Amount, days_to_spare: Int) -> Bool {
+  @now += 1s  // A fake change takes its ids from its time.
+  expires = time.date(@timing.good_until(@now) + day * days_to_spare)
+  sent = Terms { value, currency: "EUR", regions: ["DE"], expires }
+  file = attachments.fake_file("{@state.vouchers.size()}")
+  var after = copy @state, tx = saved_state.fake_tx("sponsor:acme", @now)
+  with settings.Given = settings.give(@timing) {
+    _ = add_batch(edit after, edit tx, sent, [""], [file]) catch error.Error {
+      code: "too_many_values",
+      ..,
+    } {
+      return false
+    }
+  }
+
+  @state = after
+  true
+}
+
+fn Shop.win(edit self, value: Amount, is_claimed: Bool) {
+  id = "p{@state.prizes.size()}"
+  award = Award { winner: "ann", value, currency: "EUR", region: "DE" }
+  stock.reserve(
+    edit @state,
+    id,
+    award,
+    @timing,
+    @now,
+  ) catch error.Error { code: "out_of_stock", .. } {
+    return
+  }
+
+  first = @state.vouchers.all_with_key(it => it.prize, id).keys()[0]
+  if is_claimed { stock.mark_served(edit @state, id, first, @now) }
+}
+
+fn check_value_limit(steps: [Step]) {
+  var shop = Shop {}
+  for value in 1_001..=1_098 { expect shop.add(value, 100_000) }
+
+  for step in steps {
+    match step {
+      :add(value, days_to_spare) => if not shop.add(value, days_to_spare) {
+        unclaimed = shop.values(shop.now, voucher => {
+          voucher.prize() is not some(id) or shop.state.prizes.get(id)?.status != :claimed
+        })
+
+        expect unclaimed.size == 100 and not unclaimed.has(value)
+      }
+      :win(value, is_claimed) => shop.win(value, is_claimed)
+      :pass(days) => {
+        shop.now += day * days
+        for id in shop.state.prizes.all().keys() { stock.lapse(edit shop.state, id, shop.now) }
+      }
+      :set_days_to_spend(days) => shop.timing.to_spend = day * days
+    }
+
+    good_until = shop.timing.good_until(shop.now)
+    expect shop.values(good_until, voucher => voucher.custody is :in_stock).size <= 100
+  }
+}
+
+test "a prize never meets over 100 values, and none is refused needlessly" (steps: List<Step>) {
+  check_value_limit(steps)
+}
+
+test "a shorter SPEND_DAYS can't bring back a 101st value" {
+  check_value_limit([
+    :add(1, 1),
+    :set_days_to_spend(4),
+    :add(2, 1),
+    :add(3, 1),
+    :set_days_to_spend(1),
+  ])
 }
