@@ -35,7 +35,7 @@ SPEC.md is silent on these. Each says what the program does for now.
 - Currencies and regions are codes in capitals, and have to match exactly, so `US` doesn't cover `US-CA`. A batch has at most 250 regions, of up to 8 characters each.
 - A sponsor's name and a prize's id are 1 to 64 letters, digits, hyphens or underscores. Sponsors see prize ids, but not winners' names.
 - An upload is accepted or refused as a whole. It's refused if a part isn't a file, a file is empty, or a file's name is over 255 bytes.
-- An upload with new vouchers is refused if they expire too soon to be given (`expires_too_soon`), or would be a 101st different value available in their currency, among all sponsors (`too_many_values`). That limit keeps the search quick.
+- An upload with new vouchers is refused if they expire too soon to be given (`expires_too_soon`), or would be a 101st different value in their currency, among all sponsors (`too_many_values`). A value counts until all its vouchers have expired or are in claimed prizes. That limit keeps the search quick.
 - Bytes that another sponsor uploaded first stay that sponsor's. The second is told that they're a duplicate, but not whose.
 - When memory is full, new batches and prizes get 507. A registered winner can still be given a key and download.
 - A sponsor can store a million files and 100 GiB in all, including those that have been served.

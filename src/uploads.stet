@@ -91,32 +91,38 @@ fn add_batch(
   if added.is_empty() { return Receipt { batch: none, added, duplicates } }
 
   // This comes last, so that repeating an upload which succeeded is never refused.
-  check_usable(state, terms, settings.Given<Timing>.get().good_until(tx.now))
+  check_usable(state, terms, tx.now)
   state.batches.insert(batch, Batch { sponsor: tx.user_id, terms, uploaded_at: tx.now })
   Receipt { batch, added, duplicates }
 }
 
 // Fails if no winner could be given the batch, or if it would slow the search for all of them.
 // Bytes that are accepted can't be uploaded again, so a mistaken date is better refused.
-fn check_usable(state: State, terms: Terms, good_until: Moment) {
-  if not lasts_until(terms.expires, good_until) {
+fn check_usable(state: State, terms: Terms, now: Moment) {
+  if not lasts_until(terms.expires, settings.Given<Timing>.get().good_until(now)) {
     fail error.bad_request("a winner wouldn't have time to spend these", code: "expires_too_soon")
   }
 
-  values = values_available(state, terms.currency, good_until)
+  values = values_on_offer(state, terms.currency, now)
   if values.size >= max_values and not values.has(terms.value) {
     fail error.conflict("that currency has {max_values} values in stock", code: "too_many_values")
   }
 }
 
-fn values_available(state: State, currency: Str, good_until: Moment) -> Set<Amount> {
+// The values that a prize may yet be offered. These include a reserved voucher's, since it may
+// lapse, and a short-dated one's, since the settings may change.
+fn values_on_offer(state: State, currency: Str, now: Moment) -> Set<Amount> {
   var values = Set<Amount>()
   batches = state.batches.all_by(it => it.currency).under(currency)
-  for row in batches.from((currency, time.date(good_until))) {
-    terms = row.value().terms
-    is_in_stock = state.vouchers.count_by(it => it.in_stock, row.key()) > 0
-    if is_in_stock and lasts_until(terms.expires, good_until) { values.add(terms.value) }
+  for row in batches.after((currency, time.date(now))) {
+    if has_unclaimed(state, row.key()) { values.add(row.value().terms.value) }
   }
 
   values
+}
+
+fn has_unclaimed(state: State, batch: Str) -> Bool {
+  state.vouchers.all_with_key(it => it.batch, batch).any(row => {
+    row.value().prize() is not some(id) or state.prizes.get(id)?.status == :reserved
+  })
 }

@@ -1,7 +1,9 @@
 import tasks
 import server/saved_state
 import server/scenarios { day, kill, move_clock, start, stored_rows, wait }
-import ./scenes { operator, register, sponsor, terms, upload, upload_parts, with_server }
+import ./scenes {
+  operator, register, sponsor, terms, upload, upload_parts, voucher_ids, winner, with_server,
+}
 import ./stock
 import ./terms as values { Award }
 
@@ -69,7 +71,7 @@ test "a batch that expires too soon is refused, and can be sent again with the r
   })
 }
 
-test "a currency has at most 100 values available" {
+test "a currency has at most 100 values" {
   with_server(() => {
     acme = sponsor("acme")
     _ = upload(acme, terms(1, "2027-03-19"), ["code 1"])
@@ -82,11 +84,15 @@ test "a currency has at most 100 values available" {
     expect upload(acme, "value=101&currency=USD&region=US&expires=2028-01-01", ["C"]).status()
       == 201
 
-    // A value stops counting once it's too near its expiry, or all given out.
+    // A value stops counting once its vouchers have expired, or their prizes are claimed.
+    move_clock(day * 17)
+    expect upload(acme, terms(101), ["A"]).status() == 409
     move_clock(day)
     expect upload(acme, terms(101), ["A"]).status() == 201
     expect upload(acme, terms(102), ["D"]).status() == 409
-    expect register("p", 2).status() == 201
+    id = voucher_ids(register("p", 2))[0]
+    expect upload(acme, terms(102), ["D"]).status() == 409
+    expect winner("p").get("/my/vouchers/{id}").status() == 200
     expect upload(acme, terms(102), ["D"]).status() == 201
   })
 }
