@@ -137,23 +137,25 @@ fn Shop.values(self, until: Moment, keeps: fn(Voucher) -> Bool) -> Set<Amount> {
   Set.of(vouchers.map(voucher => voucher.value))
 }
 
-// Returns false if the upload is refused for its value.
-fn Shop.add(edit self, value: Amount, days_to_spare: Int) -> Bool {
+fn Shop.add(edit self, value: Amount, days_to_spare: Int) {
   @now += 1s  // A fake change takes its ids from its time.
   expires = time.date(@timing.good_until(@now) + day * days_to_spare)
   sent = Terms { value, currency: "EUR", regions: ["DE"], expires }
   file = attachments.fake_file("{@state.vouchers.size()}")
-  var after = copy @state, tx = saved_state.fake_tx("sponsor:acme", @now)
+  var tx = saved_state.fake_tx("sponsor:acme", @now)
   with settings.Given = settings.give(@timing) {
-    _ = add_batch(edit after, edit tx, sent, [""], [file]) catch error.Error {
-      code: "too_many_values",
-      ..,
-    } {
-      return false
-    }
+    _ = add_batch(edit @state, edit tx, sent, [""], [file])
+  }
+}
+
+// Returns false, and undoes the upload as the store would, if it's refused for its value.
+fn Shop.try_add(edit self, value: Amount, days_to_spare: Int) -> Bool {
+  before = copy @state
+  @add(value, days_to_spare) catch error.Error { code: "too_many_values", .. } {
+    @state = before
+    return false
   }
 
-  @state = after
   true
 }
 
@@ -176,11 +178,11 @@ fn Shop.win(edit self, value: Amount, is_claimed: Bool) {
 
 fn check_value_limit(steps: [Step]) {
   var shop = Shop {}
-  for value in 1_001..=1_098 { expect shop.add(value, 100_000) }
+  for value in 1_001..=1_098 { shop.add(value, 100_000) }
 
   for step in steps {
     match step {
-      :add(value, days_to_spare) => if not shop.add(value, days_to_spare) {
+      :add(value, days_to_spare) => if not shop.try_add(value, days_to_spare) {
         unclaimed = shop.values(shop.now, voucher => {
           voucher.prize() is not some(id) or shop.state.prizes.get(id)?.status != :claimed
         })
@@ -212,4 +214,23 @@ test "a shorter SPEND_DAYS can't bring back a 101st value" {
     :add(3, 1),
     :set_days_to_spend(1),
   ])
+}
+
+// ## Many batches
+
+// Other writers wait for a change, so its work mustn't grow with the number of batches. A test's
+// CPU time is counted in calls and loop passes, so this limit is the same on any machine.
+fn expect_quick(changes: Int, work: concurrent fn(edit Shop)) {
+  tasks.isolated(limits: tasks.Limits { cpu: :total(100us * changes) }, () => {
+    var shop = Shop {}
+    work(edit shop)
+  })
+}
+
+test "a sponsor who uploads one voucher at a time doesn't slow each upload and prize" {
+  expect_quick(2_000, shop => {
+    for _ in 0..1_000 { shop.add(1, 100) }
+    for _ in 0..1_000 { shop.win(1, is_claimed: true) }
+    expect shop.state.prizes.size() == 1_000
+  })
 }
