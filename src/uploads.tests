@@ -176,6 +176,11 @@ fn Shop.win(edit self, value: Amount, is_claimed: Bool) {
   if is_claimed { stock.mark_served(edit @state, id, first, @now) }
 }
 
+fn Shop.pass(edit self, days: Int) {
+  @now += day * days
+  for id in @state.prizes.all().keys() { stock.lapse(edit @state, id, @now) }
+}
+
 fn check_value_limit(steps: [Step]) {
   var shop = Shop {}
   for value in 1_001..=1_098 { shop.add(value, 100_000) }
@@ -190,10 +195,7 @@ fn check_value_limit(steps: [Step]) {
         expect unclaimed.size == 100 and not unclaimed.has(value)
       }
       :win(value, is_claimed) => shop.win(value, is_claimed)
-      :pass(days) => {
-        shop.now += day * days
-        for id in shop.state.prizes.all().keys() { stock.lapse(edit shop.state, id, shop.now) }
-      }
+      :pass(days) => shop.pass(days)
       :set_days_to_spend(days) => shop.timing.to_spend = day * days
     }
 
@@ -232,5 +234,27 @@ test "a sponsor who uploads one voucher at a time doesn't slow each upload and p
     for _ in 0..1_000 { shop.add(1, 100) }
     for _ in 0..1_000 { shop.win(1, is_claimed: true) }
     expect shop.state.prizes.size() == 1_000
+  })
+}
+
+// What became of each earlier batch.
+type Fate = in_stock | reserved | claimed | lapsed | just_too_old | expired
+
+test "whatever became of the earlier batches, they don't slow an upload or a prize" {
+  set_time_limit(120s)
+  fate = each(Fate.all)
+  value = each(1, 2)  // the earlier batches' value, or a new one
+  expect_quick(4_000, shop => {
+    for _ in 0..1_000 {
+      shop.add(1, 1)
+      if fate is :reserved | :claimed | :lapsed { shop.win(1, is_claimed: fate is :claimed) }
+    }
+
+    if fate is :lapsed | :just_too_old { shop.pass(1) }
+    if fate is :expired { shop.pass(3) }
+    for _ in 0..1_000 {
+      shop.add(value, 100)
+      shop.win(value, is_claimed: true)
+    }
   })
 }
