@@ -92,11 +92,13 @@ The proofs trust the server library's sign-in, store, hashing and file handling,
 - Each was in stock, is in the winner's currency and region, and had at least `CLAIM_HOURS` and `SPEND_DAYS` left when it was reserved.
 - Only the operator issues a sponsor's key, and only the game a winner's. A key only ends when it's replaced.
 - Only a sponsor adds a batch, only the game adds a prize, and only its winner claims a prize or has its vouchers marked as served.
+- Each batch that the change touches is correctly marked as in stock, reserved or used up. Prizes and uploads skip batches by that mark.
 
 Reserving and lapsing recheck each voucher that they move, and the proofs about stored records rely on that.
 
 **Only tested:**
 - That a prize gets the best combination in the whole stock, against a search of every subset, both on the tables and through the server.
+- That a prize never has over 100 values to search, and that earlier batches don't slow an upload or a prize.
 - That what's saved is what the request asked for, and that a new key goes to the holder who was named.
 - That outsiders are sent the same replies whatever an unserved voucher's file is, whatever another sponsor has uploaded, and whoever won a prize. Each scene is played with two secrets, and the replies are compared. NOTES.md says what a sponsor can still learn.
 - That the log has no voucher's name, bytes or hash, that reservations do lapse, resuming, who may call each route, and surviving crashes and full disks.

@@ -1,11 +1,16 @@
 // What every change to the stored data has to keep true. Each function is given the state before
 // and after a change, and says whether the change is allowed.
-import ./state { Prize, State, Voucher }
+import ./state { Batch, Prize, State, Voucher }
 import ./timing { Timing }
 
-// Nothing is removed, and all that changes is a voucher's custody or a prize's status.
+// Nothing is removed, and all that changes is a batch's supply, a voucher's custody or a prize's
+// status.
 pub inline fn keep_history(before: State, after: State) -> Bool {
-  batches_are_kept = after.batches.all_old_rows(before.batches, _ => false)
+  batches_are_kept = after.batches.all_changes(before.batches, (_, was, batch) => {
+    was is not some(earlier)
+      or (batch is some(later) and later == Batch { ..earlier, supply: later.supply })
+  })
+
   vouchers_are_kept = after.vouchers.all_changes(before.vouchers, (_, was, voucher) => {
     var earlier = was else return true
     later = voucher else return false
@@ -131,6 +136,26 @@ pub inline fn keep_reservations(before: State, after: State, now: Moment) -> Boo
   vouchers_stay and outcome_is_final and outcome_is_on_time
 }
 
+// A wrong supply would hide a batch from prizes, or from the limit on values.
+pub inline fn keep_supplies(before: State, after: State) -> Bool {
+  batches = after.batches.all_changes(before.batches, (id, _, _) => has_right_supply(after, id))
+  vouchers = after.vouchers.all_changes(before.vouchers, (_, _, voucher) => {
+    voucher is not some(later) or has_right_supply(after, later.batch)
+  })
+
+  prizes = after.prizes.all_changes(before.prizes, (id, _, _) => {
+    after.vouchers
+      .all_with_key(it => it.prize, id)
+      .all(row => has_right_supply(after, row.value().batch))
+  })
+
+  batches and vouchers and prizes
+}
+
+fn has_right_supply(state: State, batch: Str) -> Bool {
+  state.batches.get(batch)?.supply == state.supply_of(batch)
+}
+
 // A sponsor only adds batches in their own name, and only adds vouchers to those.
 pub inline fn keep_sponsors(before: State, after: State, caller: Str) -> Bool {
   own_batches =
@@ -190,7 +215,10 @@ pub inline fn keep_issuers(before: State, after: State, caller: Str) -> Bool {
 // Only a sponsor adds a batch, only the game adds a prize, and only its winner claims it or is
 // served its vouchers.
 pub inline fn keep_roles(before: State, after: State, caller: Str) -> Bool {
-  uploads = after.batches.all_changes(before.batches, (_, _, _) => caller.starts_with("sponsor:"))
+  uploads = after.batches.all_changes(before.batches, (_, was, _) => {
+    was is not none or caller.starts_with("sponsor:")
+  })
+
   prizes = after.prizes.all_changes(before.prizes, (id, was, prize) => {
     if was is none { return caller == "game" }
     prize?.status != :claimed or caller == "winner:{id}"

@@ -4,7 +4,7 @@ import settings
 import time
 import server/attachments
 import server/saved_state
-import ./state { Batch, Custody, Key, Status }
+import ./state { Batch, Custody, Key, Status, Supply }
 import ./terms { Award, Terms }
 
 const acme = "sponsor:acme"
@@ -42,13 +42,13 @@ fn add_prize(edit state: State, id: Str, value: Int, vouchers: [Str]) {
 
 fn put_key(edit state: State, hash: Str, holder: Str) { state.keys.put(hash, Key { holder }) }
 
-// Returns the name of the first rule that the edit breaks, or "". It starts from a voucher in
+// Returns the name of the first rule that the edit breaks, or "". It starts from two vouchers in
 // stock, one in the prize "reserved", and two in the prize "claimed". That prize's winner
 // has a key, and so has acme.
 fn broken_by(make_edit: fn(edit State), now: Moment = Moment.epoch(), caller: Str = acme) -> Text {
   var before = State {}
   add_batch(edit before, "batch")
-  for id in ["free", "held", "owed", "seen"] { add_voucher(edit before, id, id) }
+  for id in ["free", "spare", "held", "owed", "seen"] { add_voucher(edit before, id, id) }
   add_prize(edit before, "reserved", 10, ["held"])
   add_prize(edit before, "claimed", 20, ["owed", "seen"])
   set_custody(edit before, "seen", :served(prize: "claimed", at: Moment.epoch()))
@@ -67,6 +67,7 @@ test "no record is removed or rewritten" {
   expect broken_by(state => state.vouchers.remove("free")) == rule
   expect broken_by(state => add_voucher(edit state, "free", "other bytes")) == rule
   expect broken_by(state => add_batch(edit state, "batch", region: "FR")) == rule
+  expect broken_by(state => state.batches.remove("batch")) == rule
   expect broken_by(state => state.prizes.remove("reserved")) == rule
   expect broken_by(state => add_prize(edit state, "reserved", 20, ["free"])) == rule
 }
@@ -169,6 +170,25 @@ test "no two vouchers have the same bytes" {
     == "no two vouchers have the same bytes"
 }
 
+fn set_supply(edit state: State, supply: Supply) {
+  expect state.batches.update("batch", batch => { batch.supply = supply })
+}
+
+test "a batch's supply matches its vouchers" {
+  rule = "a batch's supply matches its vouchers"
+  for supply in Supply.all {
+    untouched = broken_by(state => set_supply(edit state, supply))
+    expect untouched == if supply is :in_stock { "" } else { rule }
+
+    emptied = broken_by(state => {
+      add_prize(edit state, "new", 20, ["free", "spare"])
+      set_supply(edit state, supply)
+    }, caller: "game")
+
+    expect emptied == if supply is :reserved { "" } else { rule }
+  }
+}
+
 test "a batch belongs to its uploader" {
   broken = broken_by(state => {
     add_batch(edit state, "new")
@@ -222,6 +242,7 @@ test "each caller keeps to their role" {
   for caller in callers {
     broken = broken_by(state => {
       add_batch(edit state, "new")
+      add_voucher(edit state, "new", "new", batch: "new")
       _ = state.batches.update("new", batch => { batch.sponsor = caller })
     }, caller: caller)
 

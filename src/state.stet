@@ -18,13 +18,22 @@ pub KeyIndexes is store.Indexes<Text, Key> {
   fn add_keys(edit self, _hash: Text, key: Key) { @holder.add_unique(key.holder) }
 }
 
+// What's left of a batch.
+pub type Supply =
+  | in_stock  // It has a voucher in stock.
+  | reserved  // It has none, but one may come back.
+  | used_up   // All of its vouchers are in claimed prizes.
+
 // `sponsor` is the id of the caller who uploaded it.
-pub data Batch { sponsor: Text, terms: Terms, uploaded_at: Moment }
+//
+// `supply` keeps a batch out of the indexes that it would only slow. One that was saved without
+// that field reads as `:in_stock`, so look at its vouchers before relying on that.
+pub data Batch { sponsor: Text, terms: Terms, uploaded_at: Moment, supply: Supply = :in_stock }
 
 pub data BatchIndexes {
   sponsor: store.Index<Text>,
-  currency: store.Index<(Text, time.Date)>,      // and then by expiry
-  market: store.Index<(Text, Text, time.Date)>,  // by currency, region and expiry
+  unclaimed: store.Index<(Text, Int, time.Date)>,       // by currency, value and expiry
+  in_stock: store.Index<(Text, Text, Int, time.Date)>,  // by currency, region, value and expiry
 }
 
 pub BatchIndexes is store.Indexes<Text, Batch> {
@@ -35,9 +44,11 @@ pub BatchIndexes is store.Indexes<Text, Batch> {
     }
 
     @sponsor.add(batch.sponsor)
-    terms = batch.terms
-    @currency.add((terms.currency, terms.expires))
-    for region in terms.regions { @market.add((terms.currency, region, terms.expires)) }
+    Terms { value, currency, regions, expires } = batch.terms
+    if batch.supply is not :used_up { @unclaimed.add((currency, value, expires)) }
+    if batch.supply is :in_stock {
+      for region in regions { @in_stock.add((currency, region, value, expires)) }
+    }
   }
 }
 
@@ -91,6 +102,7 @@ pub type VoucherIndexes {
   sha256: store.Index<Text>,  // This is private, since a walk of it would give away the hashes.
   pub batch: store.Index<Text>,
   pub in_stock: store.Index<Text>,  // by batch
+  pub held: store.Index<Text>,      // by batch
   pub prize: store.Index<Text>,
 }
 
@@ -99,6 +111,7 @@ pub VoucherIndexes is store.Indexes<Text, Voucher> {
     @sha256.add_unique(voucher.file.sha256)
     @batch.add(voucher.batch)
     if voucher.prize() is some(prize) { @prize.add(prize) } else { @in_stock.add(voucher.batch) }
+    if voucher.custody is :held(_) { @held.add(voucher.batch) }
   }
 }
 
@@ -134,6 +147,16 @@ pub State is store.Tables
 
 pub fn State.batch_of(self, voucher: Voucher) -> Batch {
   @batches.get(voucher.batch) else panic("a voucher's batch is never removed")
+}
+
+// Works out a batch's supply from its vouchers.
+pub fn State.supply_of(self, batch: Str) -> Supply {
+  if @vouchers.count_by(it => it.in_stock, batch) > 0 { return :in_stock }
+  may_come_back = @vouchers.all_with_key(it => it.held, batch).any(row => {
+    row.value().custody is :held(id) and @prizes.get(id)?.status == :reserved
+  })
+
+  if may_come_back { :reserved } else { :used_up }
 }
 
 // Returns the voucher that has this file's bytes, and its id.
@@ -223,5 +246,6 @@ pub State is saved_state.Stored {
     tx.guard_rule("a key only ends when it's replaced", rules.keep_keys_replaced(before, after))
     tx.guard_rule("only its issuer changes a key", rules.keep_issuers(before, after, tx.user_id))
     tx.guard_rule("each caller keeps to their role", rules.keep_roles(before, after, tx.user_id))
+    tx.guard_rule("a batch's supply matches its vouchers", rules.keep_supplies(before, after))
   }
 }

@@ -5,7 +5,7 @@ import ./combination { Offer, max_vouchers }
 import ./rules
 import ./state { Prize, State }
 import ./terms { Amount, Award }
-import ./timing { Timing }
+import ./timing { Timing, first_lasting_until }
 
 // Adds the prize, and reserves its vouchers. Fails if the stock can't pay it exactly.
 pub fn reserve(edit state: State, id: Str, award: Award, timing: Timing, now: Moment) {
@@ -36,29 +36,32 @@ pub fn reserve(edit state: State, id: Str, award: Award, timing: Timing, now: Mo
   }
 
   if total != award.value { panic("a combination is worth its prize") }
+  update_supplies(edit state, batches_in(state, id))
 }
 
 // Returns the vouchers in stock that suit the prize. Of each value, only the few that expire
-// soonest could be chosen, so the rest are left out.
+// soonest could be chosen, so this skips the rest without reading them.
 fn offers_for(state: State, prize: Prize) -> List<Offer> {
   Award { currency, region, .. } = prize.award
-  var offers = List<Offer>(), counts = Map<Amount, Int>()
-  for row in state.batches
-      .all_by(it => it.market)
-      .under((currency, region))
-      .from((currency, region, time.date(prize.good_until))) {
-    batch = row.value()
-    (value, expires) = (batch.terms.value, batch.terms.expires)
-    wanted = max_vouchers - (counts.get(value) else 0)
-    if wanted == 0 or not batch.suits(prize) { continue }
+  soonest = first_lasting_until(prize.good_until)
+  var offers = List<Offer>(), value = 0
+  loop {
+    market = state.batches.all_by(it => it.in_stock).under((currency, region))
+    next = market.after((currency, region, value)).first() else return offers
+    value = next.value().terms.value
 
-    for id in state.vouchers.all_with_key(it => it.in_stock, row.key()).limit(wanted).keys() {
-      offers.push(Offer { id, value, expires })
-      counts.increment(value)
+    var wanted = max_vouchers
+    batches = state.batches.all_by(it => it.in_stock).under((currency, region, value))
+    for row in batches.from((currency, region, value, soonest)) {
+      terms = row.value().terms
+      for id in state.vouchers.all_with_key(it => it.in_stock, row.key()).limit(wanted).keys() {
+        offers.push(Offer { id, value: terms.value, expires: terms.expires })
+        wanted -= 1
+      }
+
+      if wanted == 0 { break }
     }
   }
-
-  offers
 }
 
 // Records that the prize's winner is about to be sent this voucher, which claims the whole prize.
@@ -78,6 +81,7 @@ pub fn mark_served(edit state: State, prize_id: Str, voucher_id: Str, now: Momen
   state.vouchers.put(voucher_id, voucher)
   prize.status = :claimed
   state.prizes.put(prize_id, prize)
+  update_supplies(edit state, batches_in(state, prize_id))
 }
 
 // Returns an untouched prize's vouchers to stock, once its deadline has passed.
@@ -85,6 +89,7 @@ pub fn lapse(edit state: State, id: Str, now: Moment) {
   var prize = state.prizes.get(id) else panic("a prize is never removed")
   if prize.status is not :reserved or now < prize.claim_by { return }
 
+  batches = batches_in(state, id)
   var total = 0
   for voucher_id in state.vouchers.all_with_key(it => it.prize, id).keys() {
     invariant every other: Text {
@@ -101,6 +106,23 @@ pub fn lapse(edit state: State, id: Str, now: Moment) {
   if total != prize.award.value { panic("a prize's vouchers add up to its value") }
   prize.status = :lapsed
   state.prizes.put(id, prize)
+  update_supplies(edit state, batches)
+}
+
+// The batches that a prize's vouchers come from.
+fn batches_in(state: State, prize: Str) -> List<Text> {
+  state.vouchers.all_with_key(it => it.prize, prize).map(row => row.value().batch)
+}
+
+fn update_supplies(edit state: State, batches: [Text]) {
+  for id in batches {
+    var batch = state.batches.get(id) else panic("a voucher's batch is never removed")
+    supply = state.supply_of(id)
+    if supply == batch.supply { continue }
+
+    batch.supply = supply
+    state.batches.put(id, batch)
+  }
 }
 
 // How much the value of the vouchers in a prize has gone up.

@@ -107,3 +107,16 @@ test "a long run of batches doesn't hide the last one" {
   check_prize(edit state, lots, "p", 9, hour: 0)
   expect state.prizes.has("p")
 }
+
+test "a batch that was emptied before supplies were saved is passed over" {
+  lots = [
+    Lot { market: :home, value: 2, day: 3, count: 1 },
+    Lot { market: :home, value: 2, day: 4, count: 1 },
+  ]
+
+  var state = stock_of(lots)
+  check_prize(edit state, lots, "p", 2, hour: 0)
+  expect state.batches.update("0", batch => { batch.supply = :in_stock })
+  check_prize(edit state, lots, "q", 2, hour: 0)
+  expect state.prizes.has("q")
+}

@@ -19,3 +19,9 @@ pub fn Timing.good_until(self, now: Moment) -> Moment { @claim_by(now) + @to_spe
 
 // Issuers differ on whether a voucher works on its expiry date, so that day isn't counted on.
 pub fn lasts_until(expires: time.Date, moment: Moment) -> Bool { expires.start_of_day() >= moment }
+
+// The soonest expiry date that lasts until then.
+pub fn first_lasting_until(moment: Moment) -> time.Date {
+  date = time.date(moment)
+  if lasts_until(date, moment) { date } else { time.date(moment + 24h) }
+}

@@ -103,26 +103,28 @@ fn check_usable(state: State, terms: Terms, now: Moment) {
     fail error.bad_request("a winner wouldn't have time to spend these", code: "expires_too_soon")
   }
 
-  values = values_on_offer(state, terms.currency, now)
-  if values.size >= max_values and not values.has(terms.value) {
+  if not is_on_offer(state, terms.currency, terms.value, now)
+      and count_values_on_offer(state, terms.currency, now) >= max_values {
     fail error.conflict("that currency has {max_values} values in stock", code: "too_many_values")
   }
 }
 
-// The values that a prize may yet be offered. These include a reserved voucher's, since it may
+// Whether a prize may yet be offered this value. That includes a reserved voucher's, since it may
 // lapse, and a short-dated one's, since the settings may change.
-fn values_on_offer(state: State, currency: Str, now: Moment) -> Set<Amount> {
-  var values = Set<Amount>()
-  batches = state.batches.all_by(it => it.currency).under(currency)
-  for row in batches.after((currency, time.date(now))) {
-    if has_unclaimed(state, row.key()) { values.add(row.value().terms.value) }
-  }
-
-  values
+fn is_on_offer(state: State, currency: Str, value: Amount, now: Moment) -> Bool {
+  batches = state.batches.all_by(it => it.unclaimed).under((currency, value))
+  batches.after((currency, value, time.date(now)))
+    .any(row => state.supply_of(row.key()) is not :used_up)
 }
 
-fn has_unclaimed(state: State, batch: Str) -> Bool {
-  state.vouchers.all_with_key(it => it.batch, batch).any(row => {
-    row.value().prize() is not some(id) or state.prizes.get(id)?.status == :reserved
-  })
+// This skips from one value to the next, without reading the batches in between.
+fn count_values_on_offer(state: State, currency: Str, now: Moment) -> Int {
+  var count = 0, previous = 0
+  loop {
+    batches = state.batches.all_by(it => it.unclaimed).under(currency)
+    next = batches.after((currency, previous)).first() else return count
+    value = next.value().terms.value
+    if is_on_offer(state, currency, value, now) { count += 1 }
+    previous = value
+  }
 }

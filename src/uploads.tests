@@ -218,6 +218,17 @@ test "a shorter SPEND_DAYS can't bring back a 101st value" {
   ])
 }
 
+test "a batch that was used up before supplies were saved doesn't count toward the limit" {
+  var shop = Shop {}
+  for value in 1..=100 { shop.add(value, 100) }
+  shop.win(1, is_claimed: true)
+  for id in shop.state.batches.all().keys() {
+    expect shop.state.batches.update(id, batch => { batch.supply = :in_stock })
+  }
+
+  expect shop.try_add(101, 100) and not shop.try_add(102, 100)
+}
+
 // ## Many batches
 
 // Other writers wait for a change, so its work mustn't grow with the number of batches. A test's
@@ -256,5 +267,7 @@ test "whatever became of the earlier batches, they don't slow an upload or a pri
       shop.add(value, 100)
       shop.win(value, is_claimed: true)
     }
+
+    expect shop.state.prizes.size() >= 1_000
   })
 }
