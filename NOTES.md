@@ -9,8 +9,14 @@ SPEC.md is silent on these. Each says what the program does for now.
 - **Is a winner whose reservation lapsed still owed the prize?** That's left to the game server, which can register it again under a new id.
 - **Can a sponsor correct or withdraw a batch?** No. Nor does uploading the same files with other terms change them, so a wrong value or region stays wrong.
 - **Can one prize mix sponsors?** Yes. All sponsors' vouchers are one stock. It never mixes currencies.
-- **May a sponsor learn anything of another's stock?** They learn three things. A duplicate confirms an exact guess at a file, so a file that's just a short code could be found by trying many. `too_many_values` says that a currency is full. And which of their own vouchers are chosen hints at what else there was. The first can't be hidden from an honest reconciliation, so only let in sponsors who are trusted that far.
+- **May a sponsor learn anything of another's stock?** They learn three things. A duplicate confirms an exact guess at a file, so a file that's just a short code could be found by trying many, at over 1,000 a second. A guess that's sent with a past expiry date uses no quota and saves nothing, and the voucher stays in stock. `too_many_values` says that a currency is full. And which of their own vouchers are chosen hints at what else there was. The first can't be hidden from an honest reconciliation, so only let in sponsors who are trusted that far, or have every file include a long random part.
 - **Do winners need a plain link?** They send a key in a header, so the game's client makes the download. A link would be opened by mail scanners, which would see the voucher and claim the prize.
+- **Should a plain `Range` resume a download?** It needs the ETag too, as `If-Range` or `If-Match`, and otherwise gets the whole file. So `curl -C -` by itself can't resume. A voucher's bytes never change, so allowing it would be safe.
+- **How far are the game and the operator trusted?** Fully. The game can issue itself any winner's key, and download vouchers that they've already been served. The operator can issue itself a sponsor's key, and read their files' names and hashes. Either ends the holder's own key.
+- **May one sponsor crowd out the others?** They can. One who uploads 100 values, even for a region that has no winners, stops everyone from adding another in that currency until those expire. Their quota also lets them fill the memory, which stops new prizes. The alternative is a share of each for every sponsor.
+- **What if a voucher's file is lost or damaged on disk?** Its download gets 503, but still claims the prize. It isn't replaced, and uploading it again is a duplicate, so the file has to come from a backup.
+- **Does a deadline run while the service is down?** Yes, so a long outage can lapse prizes that their winners tried to claim.
+- **What should follow a restore from a backup?** Nothing detects one, so a voucher that was served since can go to a second winner. Nor is there a way to withdraw the restored stock.
 
 ## Rules that must always hold
 
@@ -20,14 +26,13 @@ SPEC.md is silent on these. Each says what the program does for now.
 4. A winner only gets vouchers that they can spend: in their currency and region, and with time left.
 5. A prize that's registered twice is only paid once.
 6. A winner keeps their vouchers until their deadline, and for good once they've begun a download.
-7. Only its winner can read a voucher, and only its sponsor can see its records.
+7. Only its winner's key can read a voucher, and only its sponsor's can see its records.
 8. A key is for one sponsor or one prize, and only the newest works. Only the operator issues a sponsor's, and only the game a winner's.
 9. A prize is paid whenever five or fewer suitable vouchers add up to it, and by the best such combination.
 
 ## Other rules
 
-- A download counts as served even if it gets a 304 or a 416, or the connection drops before the first byte. A HEAD is refused, and doesn't count.
-- A `Range` without a matching `If-Range` gets the whole file.
+- A download counts as served even if it gets a 304, a 412 or a 416, or the connection drops before the first byte. A HEAD is refused, and doesn't count.
 - A claimed prize can be downloaded again at any time, even after its vouchers expire.
 - A voucher counts as expired from 00:00 UTC on its expiry date.
 - A prize's deadlines are fixed when it's registered. Changing the settings only affects later prizes.

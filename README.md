@@ -15,7 +15,7 @@ An HTTP store of single-use voucher files. Sponsors upload them in batches, the 
 | `SPEND_DAYS` | 14 | How long after that deadline their vouchers have to last |
 | `HOST`, `PORT`, `DATA` | 127.0.0.1, 8080, data | Where it listens, and the folder for its data |
 
-It speaks plain HTTP, so put it behind a proxy that has TLS. The data folder holds the vouchers unencrypted. Rows are kept in memory, at about 1 KB a voucher. **Restoring an older copy of the folder forgets what was served since,** so its stock is no longer safe to give out.
+It speaks plain HTTP, so put it behind a proxy that has TLS. The data folder holds the vouchers unencrypted. Rows are kept in memory, at about 1 KB a voucher and 100 bytes for each region of a batch that's in stock. **Restoring an older copy of the folder forgets what was served since,** so its stock is no longer safe to give out.
 
 ## A prize from start to finish
 
@@ -81,7 +81,7 @@ The proofs trust the server library's sign-in, store, hashing and file handling,
 - A key is for one sponsor or one registered prize, and is never the operator's or the game's. It isn't edited to name another holder, and nobody has two.
 
 **Proved of what's read:**
-- A voucher's file is only sent once it's saved as served to the prize whose key asked for it.
+- A voucher's file is only sent once it's saved as served to the prize whose key asked for it. The game can get a key to any prize.
 - A stored voucher's name, hash and file are only read for that winner once it's served, or for its own sponsor's report. The exception is the test for duplicates, which only an upload can use. It's only tested that an upload gives away nothing else of the files that it has just been sent, or of another sponsor's duplicate.
 - A sponsor gets a report on each of their own batches and on no other. Their reports, totals and list only count their own vouchers and summarize their own batches. That the figures are right, and that nothing else in those replies depends on another sponsor, is only tested.
 
@@ -101,4 +101,4 @@ Reserving and lapsing recheck each voucher that they move, and the proofs about 
 - That a prize never has over 100 values to search, and that earlier batches don't slow an upload or a prize.
 - That what's saved is what the request asked for, and that a new key goes to the holder who was named.
 - That outsiders are sent the same replies whatever an unserved voucher's file is, whatever another sponsor has uploaded, and whoever won a prize. Each scene is played with two secrets, and the replies are compared. NOTES.md says what a sponsor can still learn.
-- That the log has no voucher's name, bytes or hash, that reservations do lapse, resuming, who may call each route, and surviving crashes and full disks.
+- That the log has no voucher's name, bytes or hash, that reservations do lapse, resuming, who may call each route, surviving crashes and full disks, and claiming a prize when memory is full.

@@ -1,6 +1,6 @@
 // Who is calling, and what they may see. Each kind of caller is a type, which a handler takes as
-// its first parameter. No kind includes another, so even the operator can't read a voucher
-// directly.
+// its first parameter. No kind includes another, though the operator and the game can issue
+// themselves a sponsor's or a winner's key.
 import codec
 import error
 import settings
