@@ -4,19 +4,10 @@
 
 SPEC.md is silent on these. Each says what the program does for now.
 
-- **Does "small" or "soonest" come first?** Small is a limit of five vouchers. Within it, soonest wins, so five 10s that expire in March are given before one 50 that expires in June.
-- **What if a winner opens one voucher of several, and never comes back?** The reservation is no longer untouched, so all of it stays theirs for good. Taking the rest back would leave the prize short.
-- **Is a winner whose reservation lapsed still owed the prize?** That's left to the game server, which can register it again under a new id.
-- **Can a sponsor correct or withdraw a batch?** No. Nor does uploading the same files with other terms change them, so a wrong value or region stays wrong.
-- **Can one prize mix sponsors?** Yes. All sponsors' vouchers are one stock. It never mixes currencies.
-- **May a sponsor learn anything of another's stock?** They learn three things. A duplicate confirms an exact guess at a file, so a file that's just a short code could be found by trying many, at over 1,000 a second. A guess that's sent with a past expiry date uses no quota and saves nothing, and the voucher stays in stock. `too_many_values` says that a currency is full. And which of their own vouchers are chosen hints at what else there was. The first can't be hidden from an honest reconciliation, so only let in sponsors who are trusted that far, or have every file include a long random part.
-- **Do winners need a plain link?** They send a key in a header, so the game's client makes the download. A link would be opened by mail scanners, which would see the voucher and claim the prize.
+- **Can a sponsor correct or withdraw a batch?** No. Nor does uploading the same files with other terms change them, so a wrong value or region stays wrong. Stock that was restored from a backup can't be withdrawn either.
+- **May a sponsor guess at another's files?** A duplicate confirms an exact guess at a file, so a file that's just a short code could be found by trying many, at over 1,000 a second. A guess that's sent with a past expiry date uses no quota and saves nothing, and the voucher stays in stock. A duplicate can't be hidden from an honest reconciliation, so only let in sponsors who are trusted that far, or have every file include a long random part.
 - **Should a plain `Range` resume a download?** It needs the ETag too, as `If-Range` or `If-Match`, and otherwise gets the whole file. So `curl -C -` by itself can't resume. A voucher's bytes never change, so allowing it would be safe.
-- **How far are the game and the operator trusted?** Fully. The game can issue itself any winner's key, and download vouchers that they've already been served. The operator can issue itself a sponsor's key, and read their files' names and hashes. Either ends the holder's own key.
-- **May one sponsor crowd out the others?** They can. One who uploads 100 values, even for a region that has no winners, stops everyone from adding another in that currency until those expire. Their quota also lets them fill the memory, which stops new prizes. The alternative is a share of each for every sponsor.
 - **What if a voucher's file is lost or damaged on disk?** Its download gets 503, but still claims the prize. It isn't replaced, and uploading it again is a duplicate, so the file has to come from a backup.
-- **Does a deadline run while the service is down?** Yes, so a long outage can lapse prizes that their winners tried to claim.
-- **What should follow a restore from a backup?** Nothing detects one, so a voucher that was served since can go to a second winner. Nor is there a way to withdraw the restored stock.
 
 ## Rules that must always hold
 
@@ -33,6 +24,10 @@ SPEC.md is silent on these. Each says what the program does for now.
 ## Other rules
 
 - A download counts as served even if it gets a 304, a 412 or a 416, or the connection drops before the first byte. A HEAD is refused, and doesn't count.
+- Winners get no plain link. They send their key in a header.
+- A prize that's partly opened stays whole, and its winner's for good.
+- Whether a lapsed prize is still owed is up to the game server, which can register it again under a new id.
+- Deadlines run while the service is down.
 - A claimed prize can be downloaded again at any time, even after its vouchers expire.
 - A voucher counts as expired from 00:00 UTC on its expiry date.
 - A prize's deadlines are fixed when it's registered. Changing the settings only affects later prizes.
@@ -41,6 +36,8 @@ SPEC.md is silent on these. Each says what the program does for now.
 - A sponsor's name and a prize's id are 1 to 64 letters, digits, hyphens or underscores. Sponsors see prize ids, but not winners' names.
 - An upload is accepted or refused as a whole. It's refused if a part isn't a file, a file is empty, or a file's name is over 255 bytes.
 - An upload with new vouchers is refused if they expire too soon to be given (`expires_too_soon`), or would be a 101st different value in their currency, among all sponsors (`too_many_values`). A value counts until all its vouchers have expired or are in claimed prizes. That limit keeps the search quick.
+- One prize may mix sponsors. They share the 100 values and the memory, so one can use up either. They may learn that those are full, or what the choice of their own vouchers hints at.
+- The game and the operator are fully trusted. The game can issue itself any winner's key, and the operator any sponsor's.
 - Bytes that another sponsor uploaded first stay that sponsor's. The second is told that they're a duplicate, but not whose.
 - When memory is full, new batches and prizes get 507. A registered winner can still be given a key and download.
 - A sponsor can store a million files and 100 GiB in all, including those that have been served.
