@@ -1,7 +1,9 @@
 import codec
 import sha256
 import tasks
-import server/scenarios { anonymous, checkpoint, move_clock, power_loss, set_disk_fault, start }
+import server/scenarios {
+  anonymous, checkpoint, kill, main_host, move_clock, power_loss, set_disk_fault, start,
+}
 import ./scenes {
   game, operator, register, sponsor, terms, upload, upload_parts, voucher_ids, winner, with_server,
 }
@@ -48,6 +50,99 @@ test "a download resumes after a power loss, with a new key, past the deadline, 
     expect rest.header("content-range") == "bytes 4-9/10"
     expect ann.with_header("range", "bytes=10-").get(path).status() == 416
     expect old_key.get(path).status() == 401
+  })
+}
+
+test "a plain range is a download like any other, even when it's the first" {
+  with_server(() => {
+    acme = sponsor("acme")
+    batch = upload(acme, terms(1_000), ["ABCDEFGHIJ"]).text_at("batch")
+    path = "/my/vouchers/{voucher_ids(register("p1", 1_000))[0]}"
+    ann = winner("p1")
+
+    rest = ann.with_header("range", "bytes=4-").get(path)
+    expect rest.status() == 206 and rest.body == "EFGHIJ"
+    expect rest.header("content-range") == "bytes 4-9/10"
+    expect game().get("/prizes/p1").text_at("status") == "claimed"
+    expect acme.get("/batches/{batch}").text_at("vouchers.0.standing") == "served"
+
+    whole = ann.get(path)
+    for name in ["etag", "content-disposition", "cache-control", "content-type"] {
+      expect rest.header(name) == whole.header(name)
+    }
+  })
+}
+
+test "one range gets its bytes, and any other gets the whole file, with or without the ETag" {
+  with_server(() => {
+    path = prize_of("p", ["ABCDEFGHIJ"])[0]
+    ann = winner("p")
+    cases = [
+      ("bytes=2-4", 206, "CDE"),
+      ("bytes=-3", 206, "HIJ"),
+      ("bytes=8-99", 206, "IJ"),
+      ("bytes=0-1,5-6", 200, "ABCDEFGHIJ"),
+      ("bytes=four-", 200, "ABCDEFGHIJ"),
+    ]
+
+    for client in [ann.with_header("if-range", ann.get(path).header("etag")), ann] {
+      for (range, status, body) in cases {
+        reply = client.with_header("range", range).get(path)
+        expect reply.status() == status and reply.body == body
+      }
+
+      past_end = client.with_header("range", "bytes=10-").get(path)
+      expect past_end.status() == 416 and past_end.header("content-range") == "bytes */10"
+    }
+
+    stale = ann.with_header("range", "bytes=4-").with_header("if-range", `"other"`).get(path)
+    expect stale.status() == 200 and stale.body == "ABCDEFGHIJ"
+  })
+}
+
+type FileSize = Int where 1 <= it <= 200_000
+
+test "a download that's resumed from any byte gives exactly the rest" (size: FileSize, at: Size) {
+  with_server(() => {
+    bytes = List.filled_by(size, i => u8(i % 251))
+    _ = upload_parts(sponsor("acme"), terms(10), [:file("f", "gift.pdf", "", bytes)])
+    path = "/my/vouchers/{voucher_ids(register("p", 10))[0]}"
+    ann = winner("p")
+    for client in [ann, ann.with_header("if-range", ann.get(path).header("etag"))] {
+      for from in [0, at % size, size - 1] {
+        rest = client.with_header("range", "bytes={from}-").get(path)
+        expect rest.status() == 206 and rest.bytes() == bytes[from..]
+      }
+    }
+  })
+}
+
+test "a range says nothing about another winner's voucher" {
+  with_server(() => {
+    (path, _) = (prize_of("p1", ["ABCDEFGHIJ"])[0], prize_of("p2", ["B"]))
+    expect winner("p1").get(path).status() == 200
+
+    bob = winner("p2").with_header("range", "bytes=10-")
+    reply = bob.get(path)
+    expect reply.status() == 404 and reply.body == bob.get("/my/vouchers/unknown").body
+    expect not reply.contains("content-range") and not reply.contains("etag")
+  })
+}
+
+test "no range of a damaged file is sent" {
+  with_server(() => {
+    path = prize_of("p", ["ABCDEFGHIJ"])[0]
+    ann = winner("p")
+    kill()
+    main_host().edit_disk(disk => {
+      for _, edit bytes in disk.files {
+        if bytes.starts_with("ABCDEFGHIJ") { bytes[5] = 'X' }
+      }
+    })
+
+    start([])
+    expect ann.get(path).status() == 503
+    expect ann.with_header("range", "bytes=4-").get(path).status() == 503
   })
 }
 
