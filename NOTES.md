@@ -6,7 +6,6 @@ SPEC.md is silent on these. Each says what the program does for now.
 
 - **Can a sponsor correct or withdraw a batch?** No. Nor does uploading the same files with other terms change them, so a wrong value or region stays wrong. Stock that was restored from a backup can't be withdrawn either.
 - **May a sponsor guess at another's files?** A duplicate confirms an exact guess at a file, so a file that's just a short code could be found by trying many, at over 1,000 a second. A guess that's sent with a past expiry date uses no quota and saves nothing, and the voucher stays in stock. A duplicate can't be hidden from an honest reconciliation, so only let in sponsors who are trusted that far, or have every file include a long random part.
-- **Should a plain `Range` resume a download?** It needs the ETag too, as `If-Range` or `If-Match`, and otherwise gets the whole file. So `curl -C -` by itself can't resume. A voucher's bytes never change, so allowing it would be safe.
 - **What if a voucher's file is lost or damaged on disk?** Its download gets 503, but still claims the prize. It isn't replaced, and uploading it again is a duplicate, so the file has to come from a backup.
 
 ## Rules that must always hold
@@ -20,10 +19,13 @@ SPEC.md is silent on these. Each says what the program does for now.
 7. Only its winner's key can read a voucher, and only its sponsor's can see its records.
 8. A key is for one sponsor or one prize, and only the newest works. Only the operator issues a sponsor's, and only the game a winner's.
 9. A prize is paid whenever five or fewer suitable vouchers add up to it, and by the best such combination.
+10. No part of a voucher is sent before it's recorded as served to that winner.
+11. A download that's resumed from any byte, with or without the ETag, gives exactly the rest of the file.
 
 ## Other rules
 
 - A download counts as served even if it gets a 304, a 412 or a 416, or the connection drops before the first byte. A HEAD is refused, and doesn't count.
+- One range gets 206, or 416 if it starts at or past the end. Several ranges, a malformed one or an `If-Range` that doesn't match get the whole file.
 - Winners get no plain link. They send their key in a header.
 - A prize that's partly opened stays whole, and its winner's for good.
 - Whether a lapsed prize is still owed is up to the game server, which can register it again under a new id.

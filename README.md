@@ -35,10 +35,10 @@ call $GAME_TOKEN -X PUT $api/prizes/spin-1 -H 'Content-Type: application/json' \
   -d '{"winner": "ann", "value": 2000, "currency": "EUR", "region": "DE"}'
 winner=$(call $GAME_TOKEN -X POST $api/prizes/spin-1/key | field '["key"]')
 
-# The winner downloads a voucher, and then resumes from its sixth byte.
+# The winner downloads five bytes of a voucher, and then resumes.
 voucher=$(call $winner $api/my/prize | field '["vouchers"][0]["id"]')
-call $winner --etag-save etag.txt $api/my/vouchers/$voucher
-call $winner -H "If-Range: $(cat etag.txt)" -r 5- $api/my/vouchers/$voucher
+call $winner -r 0-4 -o voucher.txt $api/my/vouchers/$voucher
+call $winner -C - -o voucher.txt $api/my/vouchers/$voucher
 
 call $sponsor $api/reconciliation
 ```
@@ -56,7 +56,7 @@ call $sponsor $api/reconciliation
 | Game | `GET /prizes/:id` | Shows it as `reserved`, `claimed` or `lapsed`, with its vouchers' ids, values and expiry dates |
 | Game | `POST /prizes/:id/key` | Issues the winner's key, and ends their last one |
 | Winner | `GET /my/prize` | Shows their prize, without claiming it |
-| Winner | `GET /my/vouchers/:id` | Downloads a voucher, which claims the whole prize, or gets 410 `lapsed`. To resume, send `Range` and the ETag as `If-Range` |
+| Winner | `GET /my/vouchers/:id` | Downloads a voucher, which claims the whole prize, or gets 410 `lapsed`. To resume, send `Range`, as `curl -C -` and `wget -c` do |
 | Anyone | `GET /healthz` | Says whether it's up |
 
 Values are whole numbers of the currency's smallest unit. A batch is at most 1,000 files and 64 MiB.
