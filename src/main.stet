@@ -13,7 +13,7 @@ import ./downloads
 import ./keys
 import ./prizes
 import ./reconciliation
-import ./state { database, store_options }
+import ./state { database }
 import ./timing { Timing }
 import ./uploads
 
@@ -37,7 +37,10 @@ fn add_routes(edit router: http.Router<Text>) {
   router.health("/healthz", () => true)
 }
 
-fn main() {
+fn main() { serve(state.quota) }
+
+// Tests pass a quota that's small enough to use up.
+pub fn serve(quota: attachments.Options) {
   system.private_file_modes()  // so that this machine's other users can't read the vouchers
   host = settings.host("HOST") else "127.0.0.1"
   port = settings.port("PORT") else 8080
@@ -47,6 +50,7 @@ fn main() {
 
   // Check the settings first, since opening the data may upgrade it, and that can't be undone.
   http_config.validate(host)
+  store_options = saved_state.Options { files: quota }
   with saved_state.Store = database.open(store_options), settings.Given = settings.give(timing) {
     cores.each(config.core_count(port), _ => {
       http.serve(

@@ -7,13 +7,9 @@ import ./main
 pub const operator_token = "the-operator's-token"
 pub const game_token = "the-game-server's-token"
 
-pub fn with_server(scene: fn()) {
-  scenarios.run(
-    main.main,
-    settings: ["OPERATOR_TOKEN={operator_token}", "GAME_TOKEN={game_token}"],
-    scene,
-  )
-}
+pub const tokens: [Str] = ["OPERATOR_TOKEN={operator_token}", "GAME_TOKEN={game_token}"]
+
+pub fn with_server(scene: fn()) { scenarios.run(main.main, settings: tokens, scene) }
 
 pub fn operator() -> TestClient {
   as_user("operator").with_header("authorization", "Bearer {operator_token}")

@@ -172,9 +172,7 @@ pub fn State.count_copies(self, voucher: Voucher) -> Int {
 pub const database = saved_state.Database<State>.new()
 
 // Files are kept for good, so these are each sponsor's quotas for all time.
-pub const store_options = saved_state.Options {
-  files: attachments.Options { max_bytes_per_owner: 100 << 30, max_files_per_owner: 1_000_000 },
-}
+pub const quota = attachments.Options { max_bytes_per_owner: 100 << 30, max_files_per_owner: 1_000_000 }
 
 pub State is saved_state.Stored {
   keeps_files = true
