@@ -2,14 +2,14 @@
 // so a right guess has to get the same answer as a wrong one.
 import runtime
 import server/attachments
-import server/scenarios { TestClient, stored_rows }
+import server/scenarios { TestClient, kill, start, stored_rows }
 import ./main as service
 import ./scenes { sponsor, terms, upload, with_server }
 
 with scenarios
 
 const past = "2020-01-01"
-const small_quota = attachments.Options { max_files_per_owner: 4, max_bytes_per_owner: 24 }
+const small_quota = attachments.Options { max_files_per_owner: 4, max_bytes_per_owner: 33 }
 
 fn main() { service.serve(small_quota) }
 
@@ -81,7 +81,7 @@ test "a guess that's one file too many is refused, even if it's right" {
 test "a guess that's one byte too many is refused, even if it's right" {
   with_small_quota(() => {
     bolt = guesser()
-    expect upload(bolt, terms(500), ["A".repeat(20)]).status() == 201
+    expect upload(bolt, terms(500), ["A".repeat(29)]).status() == 201
     expect_both_refused(bolt, terms(500), ["B"], 403, "over_quota")
   })
 }
@@ -98,5 +98,87 @@ test "a duplicate still gets 200 if it's the sponsor's own, or if its terms are 
     other = upload(sponsor("bolt"), terms(500, "2099-01-01"), ["4711"])
     expect other.status() == 200 and other.json_at("batch") == "null"
     expect other.json_at("duplicates.0.voucher") == "null"
+  })
+}
+
+// ## Any upload
+
+type Source = own | other_sponsor | new
+type Number = Int where 0 <= it <= 2
+
+// The same pick twice is the same bytes twice.
+data Pick { source: Source, number: Number }
+
+type Picks = List<Pick> where 1 <= it.size <= 3
+type Stored = Int where 0 <= it <= 3
+
+data Attempt {
+  stored: Stored,  // how many files the sponsor has already
+  picks: Picks,
+  is_expired: Bool,
+  is_101st_value: Bool,
+  is_memory_full: Bool,
+  is_after_restart: Bool,
+}
+
+// With these sizes, either quota can be the first to run out. As with the real quota, no upload is
+// larger than all of it.
+fn code(letter: Str, number: Int) -> Text { "{letter}{number}".pad_end([11, 2, 11][number], '-') }
+
+// Each sponsor's files begin with its initial, and its new ones with that in capitals.
+fn Pick.code(self, name: Str, other_initial: Str) -> Text {
+  match @source {
+    :own => code(name[..1], @number)
+    :other_sponsor => code(other_initial, @number)
+    :new => code(name[..1].upper_ascii(), @number)
+  }
+}
+
+fn sponsor_with(name: Str, count: Int) -> TestClient {
+  client = sponsor(name)
+  for i in 0..count {
+    expect upload(client, terms(1), [code(name[..1], i)]).status() == 201
+  }
+
+  client
+}
+
+// Goes by README.md, and takes every file that the sponsor doesn't have to be new.
+fn Attempt.is_acceptable(self) -> Bool {
+  stored = Set.of(List.filled_by(@stored, i => code("b", i)))
+  all = stored.union(Set.of(@picks.map(pick => pick.code("bolt", "a"))))
+  if all.size == stored.size { return true }
+  if @is_expired or @is_101st_value or @is_memory_full { return false }
+  all.size <= small_quota.max_files_per_owner
+    and all.keys().sum(file => file.size) <= small_quota.max_bytes_per_owner
+}
+
+// bolt and core have the same history and send the same upload, except that where bolt has one of
+// acme's files, core has one that nobody has sent.
+test "whether and how an upload is refused doesn't depend on others' files" (attempt: Attempt) {
+  set_time_limit(120s)
+  with_small_quota(() => {
+    _ = sponsor_with("acme", 3)
+    (bolt, core) = (sponsor_with("bolt", attempt.stored), sponsor_with("core", attempt.stored))
+    if attempt.is_101st_value { use_up_values() }
+    if attempt.is_after_restart {
+      kill()
+      start([])
+    }
+
+    runtime.simulate_memory_shortage(attempt.is_memory_full)
+    query = in_pounds(101, if attempt.is_expired { past } else { "2099-01-01" })
+    right_codes = attempt.picks.map(pick => pick.code("bolt", "a"))
+    wrong_codes = attempt.picks.map(pick => pick.code("core", "z"))
+    before = stored_rows()
+    right = upload(bolt, query, right_codes.map(it => it[..]))
+    wrong = upload(core, query, wrong_codes.map(it => it[..]))
+    if attempt.is_acceptable() {
+      expect right.status() < 300 and wrong.status() < 300
+    } else {
+      expect wrong.status() >= 400
+      expect right.status() == wrong.status() and right.body == wrong.body
+      expect stored_rows() == before
+    }
   })
 }

@@ -96,7 +96,11 @@ fn Model.stock(edit self, lot: Lot, codes: [Int]) {
   regions = lot.market.regions.words().map(region => "&region={region}").join("")
   query = "value={lot.value}&currency={lot.market.currency}&expires={expires}{regions}"
   reply = upload(@sponsors[Int(lot.supplier)], query, names.map(name => name[..]))
-  if not fresh.is_empty() and lot.expiry.day - @today < days_needed {
+  is_repeat = names.all(code => {
+    @items.any((_, item) => item.code == code and item.lot.supplier == lot.supplier)
+  })
+
+  if not is_repeat and lot.expiry.day - @today < days_needed {
     expect reply.text_at("error") == "expires_too_soon"
     return
   }

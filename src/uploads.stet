@@ -70,6 +70,9 @@ fn add_batch(
   names: [FileName],
   files: [attachments.File],
 ) -> Receipt {
+  // A refusal costs nothing, so it's decided before anyone's files are searched for these.
+  claim if fails { State.original_of never called }
+
   batch = tx.new_id()
   var added = List<FileOutcome>(), duplicates = List<FileOutcome>()
   for i, file in files {
