@@ -5,7 +5,6 @@
 SPEC.md is silent on these. Each says what the program does for now.
 
 - **Can a sponsor correct or withdraw a batch?** No. Nor does uploading the same files with other terms change them, so a wrong value or region stays wrong. Stock that was restored from a backup can't be withdrawn either.
-- **May a sponsor guess at another's files?** A duplicate confirms an exact guess at a file, so a file that's just a short code could be found by trying many, at over 1,000 a second. A guess that's sent with a past expiry date uses no quota and saves nothing, and the voucher stays in stock. A duplicate can't be hidden from an honest reconciliation, so only let in sponsors who are trusted that far, or have every file include a long random part.
 - **What if a voucher's file is lost or damaged on disk?** Its download gets 503, but still claims the prize. It isn't replaced, and uploading it again is a duplicate, so the file has to come from a backup.
 
 ## Rules that must always hold
@@ -21,6 +20,7 @@ SPEC.md is silent on these. Each says what the program does for now.
 9. A prize is paid whenever five or fewer suitable vouchers add up to it, and by the best such combination.
 10. No part of a voucher is sent before it's recorded as served to that winner.
 11. A download that's resumed from any byte, with or without the ETag, gives exactly the rest of the file.
+12. Sending terms that are refused tells a sponsor nothing about which files another sponsor has.
 
 ## Other rules
 
@@ -37,9 +37,9 @@ SPEC.md is silent on these. Each says what the program does for now.
 - Currencies and regions are codes in capitals, and have to match exactly, so `US` doesn't cover `US-CA`. A batch has at most 250 regions, of up to 8 characters each.
 - A sponsor's name and a prize's id are 1 to 64 letters, digits, hyphens or underscores. Sponsors see prize ids, but not winners' names.
 - An upload is accepted or refused as a whole. It's refused if a part isn't a file, a file is empty, or a file's name is over 255 bytes.
-- An upload with new vouchers is refused if they expire too soon to be given (`expires_too_soon`), or would be a 101st different value in their currency, among all sponsors (`too_many_values`). A value counts until all its vouchers have expired or are in claimed prizes. That limit keeps the search quick.
+- An upload with any file that isn't already the sponsor's own is refused if its vouchers would expire too soon to be given (`expires_too_soon`), or would be a 101st different value in their currency, among all sponsors (`too_many_values`). A value counts until all its vouchers have expired or are in claimed prizes. That limit keeps the search quick.
 - One prize may mix sponsors. They share the 100 values and the memory, so one can use up either. They may learn that those are full, or what the choice of their own vouchers hints at.
 - The game and the operator are fully trusted. The game can issue itself any winner's key, and the operator any sponsor's.
 - Bytes that another sponsor uploaded first stay that sponsor's. The second is told that they're a duplicate, but not whose.
-- When memory is full, new batches and prizes get 507. A registered winner can still be given a key and download.
-- A sponsor can store a million files and 100 GiB in all, including those that have been served.
+- When memory is full, new prizes get 507, and uploads do sooner. A registered winner can still be given a key and download.
+- A sponsor can store a million files and 100 GiB in all, including those that have been served. Past that, an upload gets 507 `too_many_files` or 403 `over_quota`.

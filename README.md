@@ -67,6 +67,14 @@ A voucher's standing is `available`, `short_dated` (too near its expiry to give)
 
 NOTES.md has the open questions and the finer rules.
 
+## For sponsors
+
+**Give every file a long random part,** such as 32 random hex digits. A sponsor who uploads another's exact bytes is told that they're a duplicate, so a file that's just a short code can be found by trying many. Each wrong guess uses the guesser's quota and stays on record.
+
+An upload of nothing but your own vouchers gets 200, whatever its date or value. Any other is checked as if other sponsors' files were new, so a refusal says nothing about them:
+- **The date, the value and the quota** are checked exactly. Another sponsor's file has to fit in your quota, though it doesn't use any.
+- **Memory** has a simpler rule. Such an upload gets 507 once the stored data is within 6 MiB of 70% of the memory limit (`STET_MEMORY`), which is before the store itself is full, at 75%. The rule only looks at stored data, as the upload begins. So if running requests use up the rest, as a large one can when the limit is under 64 MiB, a wrong guess may be refused where a right one gets 200.
+
 ## What's proved, checked and tested
 
 The proofs trust the server library's sign-in, store, hashing and file handling, and the machine's clock. They say nothing of how long a reply takes.
@@ -83,6 +91,7 @@ The proofs trust the server library's sign-in, store, hashing and file handling,
 **Proved of what's read:**
 - A voucher's file is only sent once it's saved as served to the prize whose key asked for it. The game can get a key to any prize.
 - A stored voucher's name, hash and file are only read for that winner once it's served, or for its own sponsor's report. The exception is the test for duplicates, which only an upload can use. It's only tested that an upload gives away nothing else of the files that it has just been sent, or of another sponsor's duplicate.
+- An upload's checks of its date, value, quota and memory all come before it looks up who else has its files. Telling which files are the sponsor's own is only tested, and so is that the store refuses nothing more afterward.
 - A sponsor gets a report on each of their own batches and on no other. Their reports, totals and list only count their own vouchers and summarize their own batches. That the figures are right, and that nothing else in those replies depends on another sponsor, is only tested.
 
 **Proved of the search:** if any five or fewer of the vouchers that it's offered are worth exactly the prize, it returns the best such combination, and otherwise none. Narrowing the stock to those offers is only tested.
@@ -93,6 +102,7 @@ The proofs trust the server library's sign-in, store, hashing and file handling,
 - Only the operator issues a sponsor's key, and only the game a winner's. A key only ends when it's replaced.
 - Only a sponsor adds a batch, only the game adds a prize, and only its winner claims a prize or has its vouchers marked as served.
 - Each batch that the change touches is correctly marked as in stock, reserved or used up. Prizes and uploads skip batches by that mark.
+- The caller's count of files, which their quota goes by, rises by the number of vouchers added.
 
 Reserving and lapsing recheck each voucher that they move, and the proofs about stored records rely on that.
 
@@ -101,4 +111,5 @@ Reserving and lapsing recheck each voucher that they move, and the proofs about 
 - That a prize never has over 100 values to search, and that earlier batches don't slow an upload or a prize.
 - That what's saved is what the request asked for, and that a new key goes to the holder who was named.
 - That outsiders are sent the same replies whatever an unserved voucher's file is, whatever another sponsor has uploaded, and whoever won a prize. Each scene is played with two secrets, and the replies are compared. NOTES.md says what a sponsor can still learn.
-- That the log has no voucher's name, bytes or hash, that reservations do lapse, resuming, who may call each route, surviving crashes and full disks, and claiming a prize when memory is full.
+- That an upload with another sponsor's files is refused just as it would be with new ones, for any mix of a past date, a 101st value, full memory and a used quota.
+- That the log has no voucher's name, bytes or hash, that reservations do lapse, resuming from any byte with or without the ETag, who may call each route, surviving crashes and full disks, and claiming a prize when memory is full.

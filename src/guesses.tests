@@ -1,6 +1,7 @@
 // One sponsor guesses at another's codes, with uploads that can't be accepted. Those cost nothing,
 // so a right guess has to get the same answer as a wrong one.
 import runtime
+import tasks
 import server/attachments
 import server/scenarios { TestClient, kill, start, stored_rows }
 import ./main as service
@@ -83,6 +84,30 @@ test "a guess that's one byte too many is refused, even if it's right" {
     bolt = guesser()
     expect upload(bolt, terms(500), ["A".repeat(29)]).status() == 201
     expect_both_refused(bolt, terms(500), ["B"], 403, "over_quota")
+  })
+}
+
+test "of uploads at the same time, only those that fit in the quota find a duplicate" {
+  with_small_quota(() => {
+    bolt = guesser()
+    codes = ["A", "B", "C", "D", "E"]
+    replies = simulate(only: [], () => {
+      tasks.map_index(codes.size, i => upload(bolt, terms(500), [codes[i], "4711"]))
+    })
+
+    // Each needs room for two files, and stores one.
+    expect replies.map(reply => reply.status()).sorted() == [201, 201, 201, 507, 507]
+  })
+}
+
+test "whatever fails during an upload, the quota still ends at the same file" {
+  set_time_limit(120s)
+  with_small_quota(() => {
+    bolt = guesser()
+    expect upload(bolt, terms(500), ["A"]).status() == 201
+    _ = simulate(() => upload(bolt, terms(500), ["B", "C"]))
+    expect upload(bolt, terms(500), ["B", "C", "D"]).status() == 201
+    expect_both_refused(bolt, terms(500), [], 507, "too_many_files")
   })
 }
 

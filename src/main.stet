@@ -25,8 +25,9 @@ claim never uses attachments.show
 // Only these two read a stored voucher's name or file, and each has a claim about whose.
 claim never uses state.Voucher.open except [downloads.download, reconciliation.report_for]
 
-// This confirms a guess at a voucher's bytes, which an upload can't avoid.
+// These confirm a guess at a voucher's bytes, which an upload can't avoid.
 claim never uses state.State.original_of except [uploads.receive]
+claim never uses state.State.has_own_copy except [uploads.receive]
 
 fn add_routes(edit router: http.Router<Text>) {
   keys.add_routes(edit router)
@@ -52,16 +53,19 @@ pub fn serve(quota: attachments.Options) {
   http_config.validate(host)
   store_options = saved_state.Options { files: quota }
   with saved_state.Store = database.open(store_options), settings.Given = settings.give(timing) {
-    cores.each(config.core_count(port), _ => {
-      http.serve(
-        host,
-        port,
-        http_config,
-        request => access.sign_in(tokens, request),
-        http.coded_errors,
-        add_routes,
-        store: database.upkeep(),
-      )
-    })
+    quotas = uploads.Quotas(quota, database.state())
+    with settings.Given = settings.give(quotas) {
+      cores.each(config.core_count(port), _ => {
+        http.serve(
+          host,
+          port,
+          http_config,
+          request => access.sign_in(tokens, request),
+          http.coded_errors,
+          add_routes,
+          store: database.upkeep(),
+        )
+      })
+    }
   }
 }

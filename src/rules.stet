@@ -171,6 +171,11 @@ pub inline fn keep_sponsors(before: State, after: State, caller: Str) -> Bool {
   own_batches and own_vouchers
 }
 
+// If a sponsor's count fell behind, the end of their quota would give them free guesses.
+pub inline fn keep_counts(before: State, after: State, caller: Str) -> Bool {
+  after.added_by(caller) - before.added_by(caller) == after.vouchers.size() - before.vouchers.size()
+}
+
 // ## Keys and callers
 //
 // These spell out the callers' ids, so that a slip in access.stet is caught here.

@@ -19,6 +19,11 @@ fn add_batch(edit state: State, id: Str, currency: Str = "EUR", region: Str = "D
 
 fn add_voucher(edit state: State, id: Str, bytes: Str, batch: Str = "batch", value: Int = 10) {
   state.vouchers.put(id, Voucher(batch, value, "", attachments.fake_file(bytes)))
+  if state.batches.get(batch)?.sponsor is some(sponsor) { count(edit state, sponsor, 1) }
+}
+
+fn count(edit state: State, sponsor: Str, more: Int) {
+  state.added.put(sponsor, state.added_by(sponsor) + more)
 }
 
 fn set_custody(edit state: State, id: Str, custody: Custody) {
@@ -200,6 +205,15 @@ test "a batch belongs to its uploader" {
   expect broken_by(state => add_voucher(edit state, "new", "new"), caller: "sponsor:bolt") == rule
 }
 
+test "a sponsor's vouchers are counted" {
+  broken = broken_by(state => {
+    add_voucher(edit state, "new", "new")
+    count(edit state, acme, each(-1, 1))
+  })
+
+  expect broken == "a sponsor's vouchers are counted"
+}
+
 test "a key is for one sponsor or winner" {
   rule = "a key is for one sponsor or winner"
   for holder in ["operator", "game", "", "acme", "winner:unknown"] {
@@ -242,8 +256,8 @@ test "each caller keeps to their role" {
   for caller in callers {
     broken = broken_by(state => {
       add_batch(edit state, "new")
-      add_voucher(edit state, "new", "new", batch: "new")
       _ = state.batches.update("new", batch => { batch.sponsor = caller })
+      add_voucher(edit state, "new", "new", batch: "new")
     }, caller: caller)
 
     expect broken == if caller == acme { "" } else { rule }

@@ -141,6 +141,9 @@ pub type State {
   pub batches: store.Table<Text, Batch, store.InMemory, BatchIndexes> = store.Table(),
   pub vouchers: store.Table<Text, Voucher, store.InMemory, VoucherIndexes> = store.Table(),
   pub prizes: store.Table<Text, Prize, store.InMemory, PrizeIndexes> = store.Table(),
+
+  // How many vouchers each sponsor has added since the server started.
+  pub added: store.Table<Text, Int, store.Unsaved> = store.Table(),
 }
 
 pub State is store.Tables
@@ -164,6 +167,14 @@ pub fn State.original_of(self, file: attachments.File) -> (Text, Voucher)? {
   @vouchers.find(it => it.sha256, file.sha256)
 }
 
+// Whether this sponsor has a voucher with this file's bytes. Another's counts the same as none.
+pub fn State.has_own_copy(self, sponsor: Str, file: attachments.File) -> Bool {
+  (_, voucher) = @vouchers.find(it => it.sha256, file.sha256) else return false
+  @batch_of(voucher).sponsor == sponsor
+}
+
+pub fn State.added_by(self, sponsor: Str) -> Int { @added.get(sponsor) else 0 }
+
 // How many vouchers have the same bytes as this one, including itself.
 pub fn State.count_copies(self, voucher: Voucher) -> Int {
   @vouchers.count_by(it => it.sha256, voucher.file.sha256)
@@ -172,7 +183,10 @@ pub fn State.count_copies(self, voucher: Voucher) -> Int {
 pub const database = saved_state.Database<State>.new()
 
 // Files are kept for good, so these are each sponsor's quotas for all time.
-pub const quota = attachments.Options { max_bytes_per_owner: 100 << 30, max_files_per_owner: 1_000_000 }
+pub const quota = attachments.Options {
+  max_bytes_per_owner: 100 << 30,
+  max_files_per_owner: 1_000_000,
+}
 
 pub State is saved_state.Stored {
   keeps_files = true
@@ -186,7 +200,8 @@ pub State is saved_state.Stored {
   // This runs after every change, whichever route or job made it. If a rule is broken, nothing is
   // saved. Those with a `proved require` are also proved of every change.
   fn rules(before: State, after: State, edit tx: Tx) {
-    State { keys: _, batches: _, vouchers: _, prizes: _ } = after  // A new table needs a rule too.
+    // A new table needs a rule too.
+    State { keys: _, batches: _, vouchers: _, prizes: _, added: _ } = after
 
     history = tx.keeps_rule("no record is removed or rewritten", rules.keep_history(before, after))
     proved require history
@@ -245,5 +260,6 @@ pub State is saved_state.Stored {
     tx.guard_rule("only its issuer changes a key", rules.keep_issuers(before, after, tx.user_id))
     tx.guard_rule("each caller keeps to their role", rules.keep_roles(before, after, tx.user_id))
     tx.guard_rule("a batch's supply matches its vouchers", rules.keep_supplies(before, after))
+    tx.guard_rule("a sponsor's vouchers are counted", rules.keep_counts(before, after, tx.user_id))
   }
 }

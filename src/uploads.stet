@@ -5,6 +5,7 @@ import multipart
 import settings
 import time
 import server/attachments
+import server/config
 import server/http { Response }
 import server/saved_state { Tx }
 import server/verbs { Verbs }
@@ -36,17 +37,47 @@ FileOutcome is Json { writes_null = true }
 data Receipt { batch: Text?, added: List<FileOutcome>, duplicates: List<FileOutcome> }
 Receipt is Json { writes_null = true }
 
+// The store counts each sponsor's files but doesn't say how many, so they're counted at the start,
+// and in `State.added` from then on. That writes nothing, so a store that's full still starts.
+pub type Quotas { limits: attachments.Options, files_at_start: Map<Text, Int> }
+
+pub fn Quotas.new(limits: attachments.Options, state: State) -> Quotas {
+  var files_at_start = Map<Text, Int>()
+  for row in state.batches.all() {
+    count = state.vouchers.count_by(it => it.batch, row.key())
+    files_at_start.get_or_insert(row.value().sponsor, 0) += count
+  }
+
+  Quotas { limits, files_at_start }
+}
+
+// What one sponsor's upload has to fit in.
+data Room { limits: attachments.Options, files_at_start: Int, has_memory: Bool }
+
+// The store refuses a large change a little sooner than a small one, and this leaves room for that.
+const spare_memory = 6 << 20
+
+fn room_for(sponsor: Sponsor) -> Room {
+  quotas = settings.Given<Quotas>.get()
+  Room {
+    limits: quotas.limits,
+    files_at_start: quotas.files_at_start.get(sponsor.caller.id) else 0,
+    has_memory: config.has_memory_for_growth(spare_memory),
+  }
+}
+
 fn receive(sponsor: Sponsor, sent: SentTerms, form: multipart.Form) -> Response {
   SentTerms { value, currency, region, expires } = sent
   terms = Terms { value, currency, regions: Set.of(region).keys(), expires }
   names = file_names(form)
+  room = room_for(sponsor)
   receipt = attachments.create_many(
     sponsor.caller,
     sponsor.caller.id,
     database.upload_folder(),
     form.files.map(file => file.content[..]),
     database,
-    (state, tx, files) => add_batch(edit state, edit tx, terms, names, files),
+    (state, tx, files) => add_batch(edit state, edit tx, terms, names, files, room),
   )
 
   http.json_of(if receipt.batch is none { 200 } else { 201 }, receipt)
@@ -69,9 +100,18 @@ fn add_batch(
   terms: Terms,
   names: [FileName],
   files: [attachments.File],
+  room: Room,
 ) -> Receipt {
   // A refusal costs nothing, so it's decided before anyone's files are searched for these.
   claim if fails { State.original_of never called }
+
+  // Another sponsor's files are checked as if they were new. The sponsor's own aren't checked, so
+  // that sending them again is never refused.
+  unowned = files.filter(file => not state.has_own_copy(tx.user_id, file))
+  if not unowned.is_empty() {
+    check_usable(state, terms, tx.now)
+    check_room(state, tx, unowned, room)
+  }
 
   batch = tx.new_id()
   var added = List<FileOutcome>(), duplicates = List<FileOutcome>()
@@ -93,8 +133,7 @@ fn add_batch(
 
   if added.is_empty() { return Receipt { batch: none, added, duplicates } }
 
-  // This comes last, so that repeating an upload which succeeded is never refused.
-  check_usable(state, terms, tx.now)
+  state.added.put(tx.user_id, state.added_by(tx.user_id) + added.size)
   state.batches.insert(batch, Batch { sponsor: tx.user_id, terms, uploaded_at: tx.now })
   Receipt { batch, added, duplicates }
 }
@@ -109,6 +148,24 @@ fn check_usable(state: State, terms: Terms, now: Moment) {
   if not is_on_offer(state, terms.currency, terms.value, now)
       and count_values_on_offer(state, terms.currency, now) >= max_values {
     fail error.conflict("that currency has {max_values} values in stock", code: "too_many_values")
+  }
+}
+
+// Fails as the store would if these files were all new, and a little sooner for memory. The store
+// only checks what's really added, so by itself it would let a right guess through.
+fn check_room(state: State, tx: Tx, files: [attachments.File], room: Room) {
+  sizes = Map.of(files, file => (file.sha256, file.blob.size)).values()  // A repeat is stored once.
+  if tx.files.bytes_used_by(tx.user_id) + sizes.sum() > room.limits.max_bytes_per_owner {
+    fail error.forbidden(code: "over_quota")
+  }
+
+  files_used = room.files_at_start + state.added_by(tx.user_id)
+  if files_used + sizes.size > room.limits.max_files_per_owner {
+    fail error.with_client_message(error.new(507, code: "too_many_files"), "too_many_files")
+  }
+
+  if not room.has_memory {
+    fail error.with_client_message(error.new(507, code: "memory"), "there's no room to save it")
   }
 }
 

@@ -4,6 +4,7 @@ import server/scenarios { day, kill, move_clock, start, stored_rows, wait }
 import ./scenes {
   operator, register, sponsor, terms, upload, upload_parts, voucher_ids, winner, with_server,
 }
+import ./state { quota }
 import ./stock
 import ./terms as values { Award }
 
@@ -143,8 +144,9 @@ fn Shop.add(edit self, value: Amount, days_to_spare: Int) {
   sent = Terms { value, currency: "EUR", regions: ["DE"], expires }
   file = attachments.fake_file("{@state.vouchers.size()}")
   var tx = saved_state.fake_tx("sponsor:acme", @now)
+  room = Room { limits: quota, files_at_start: 0, has_memory: true }
   with settings.Given = settings.give(@timing) {
-    _ = add_batch(edit @state, edit tx, sent, [""], [file])
+    _ = add_batch(edit @state, edit tx, sent, [""], [file], room)
   }
 }
 

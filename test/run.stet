@@ -84,22 +84,42 @@ fn winner(prize: Str) -> web.Client {
   client(client(game_token).post_json<Issued>("/prizes/{prize}/key", "\{}").key)
 }
 
-// Uploads the batches that take the most memory, until one is refused for lack of it.
-fn fill_memory(sponsor: web.Client) {
+fn issue_sponsor_key(name: Str) -> Text {
+  client(operator_token).post_json<Issued>("/sponsors/{name}/key", "\{}").key
+}
+
+// Sends the batch that takes the most memory for one file, and returns false if there's no room.
+fn has_room_for(sponsor: web.Client, code: Str) -> Bool {
   regions = List.filled_by(250, i => "REGIO{i.zero_pad(3)}")
+  upload(sponsor, 2, regions, 90, [copy code.bytes]) catch error.Error { code: "507", .. } {
+    return false
+  }
+
+  true
+}
+
+// Uploads are refused first, so sponsors' keys take up the rest.
+fn fill_memory(sponsor: web.Client) {
   for i in 0..10_000 {
-    files = numbered_files("filler {i}", 1, 20)
-    upload(sponsor, 2, regions, 90, files) catch error.Error { code: "507", .. } { return }
+    if not has_room_for(sponsor, "filler {i}") { break }
+  }
+
+  for i in 0..100_000 {
+    _ = issue_sponsor_key("{i}".pad_end(64, '-')) catch error.Error { code: "507", .. } { return }
   }
 
   panic("the memory never filled")
 }
 
 // A winner's deadline doesn't wait for room, so they need no more of it once they're registered.
-fn check_claim_when_full(sponsor: web.Client) {
+// Nor does a full memory let one sponsor guess at another's codes.
+fn check_full_memory(sponsor: web.Client) {
   upload(sponsor, 1, ["IT"], 90, [copy "the last code".bytes])
   id = register("last", 1, "IT").vouchers[0].id
+  rival = client(issue_sponsor_key("bolt"))
   fill_memory(sponsor)
+  if has_room_for(rival, "the last code") { panic("a right guess isn't refused") }
+  if not has_room_for(sponsor, "the last code") { panic("a sponsor's own file is refused") }
   if winner("last").get("/my/vouchers/{id}").body != "the last code".bytes {
     panic("the download differs")
   }
@@ -107,7 +127,7 @@ fn check_claim_when_full(sponsor: web.Client) {
 
 fn main() {
   var server = start()
-  sponsor = client(client(operator_token).post_json<Issued>("/sponsors/acme/key", "\{}").key)
+  sponsor = client(issue_sponsor_key("acme"))
   largest = List.filled_by((64 << 20) - 300, i => u8(i % 251))
   upload(sponsor, 1, ["FR"], 90, [copy largest])
   check_largest_stock(sponsor)
@@ -128,7 +148,7 @@ fn main() {
 
   _ = exec.stop(server, :kill, 0s)
   server = start(memory: "32M")
-  check_claim_when_full(sponsor)
+  check_full_memory(sponsor)
 
   if exec.stop(server, :term, 10s) is not :exited(0) { panic("the server didn't stop cleanly") }
 }
