@@ -2,30 +2,37 @@
 
 ## Open questions
 
-SPEC.md is silent on these. Each says what the program does for now.
+SPEC.md and the tickets are silent on these. Each says what the program does for now.
 
-- **Can a sponsor correct or withdraw a batch?** No. Nor does uploading the same files with other terms change them, so a wrong value or region stays wrong. Stock that was restored from a backup can't be withdrawn either.
-- **What if a voucher's file is lost or damaged on disk?** Its download gets 503, but still claims the prize. It isn't replaced, and uploading it again is a duplicate, so the file has to come from a backup.
+- **Can a mispriced voucher be put right?** It can only be withdrawn. Its bytes are still a duplicate after that, so the sponsor has to issue a new code.
+- **If the settings have been shortened since a prize was registered, how long must a substitute last?** As long as that prize's first vouchers had to, if that's longer than a new prize needs. Otherwise it could expire before its winner's deadline, against rule 4.
 
 ## Rules that must always hold
 
-1. Once any byte of a voucher may have been served, it never goes to another winner.
-2. A prize's vouchers add up to its exact value, at the values that their batches were given.
+1. Once any byte of a voucher may have been served, it never goes to another winner, even after it's replaced.
+2. Unless it has lapsed, a prize has at most five vouchers, which add up to its exact value, at the values that their batches were given. That holds before and after every swap.
 3. Uploading identical bytes again never increases the stock.
 4. A winner only gets vouchers that they can spend: in their currency and region, and with time left.
 5. A prize that's registered twice is only paid once.
-6. A winner keeps their vouchers until their deadline, and for good once they've begun a download.
+6. A winner only loses a voucher by a lapse, or for substitutes of the same value. A prize can't lapse before its deadline, or once they've begun a download.
 7. Only its winner's key can read a voucher, and only its sponsor's can see its records.
 8. A key is for one sponsor or one prize, and only the newest works. Only the operator issues a sponsor's, and only the game a winner's.
-9. A prize is paid whenever five or fewer suitable vouchers add up to it, and by the best such combination.
+9. A prize is paid whenever five or fewer suitable vouchers add up to it, and by the best such combination. So is a swap's missing value, with the room that the prize has left.
 10. No part of a voucher is sent before it's recorded as served to that winner.
 11. A download that's resumed from any byte, with or without the ETag, gives exactly the rest of the file.
 12. Sending terms that are refused tells a sponsor nothing about which files another sponsor has.
+13. A voucher that was listed as withdrawn or pending is never put in a prize again, and a withdrawn one is never sent, even in a race with a download.
+14. Only its sponsor withdraws a voucher, and only the operator replaces one. A served voucher's prize and time served never change.
 
 ## Other rules
 
 - A download counts as served even if it gets a 304, a 412 or a 416, or the connection drops before the first byte. A HEAD is refused, and doesn't count.
 - One range gets 206, or 416 if it starts at or past the end. Several ranges, a malformed one or an `If-Range` that doesn't match get the whole file.
+- A reply to `Range` without `If-Range` has no file name, and allows a private cache that asks before each use.
+- A voucher whose file is lost or damaged on disk gets 503, but counts as served, so the operator can replace it.
+- A prize's named, unserved vouchers are swapped together or not at all. Prizes go oldest first, then by id, and no voucher that the request names is a substitute.
+- A pending voucher that a request doesn't name stays in its prize, and counts toward the five. New stock doesn't swap it by itself. Once it's downloaded it's `served`, and no longer pending.
+- A withdrawn voucher's record shows no prize, even if it was swapped out of one.
 - Winners get no plain link. They send their key in a header.
 - A prize that's partly opened stays whole, and its winner's for good.
 - Whether a lapsed prize is still owed is up to the game server, which can register it again under a new id.
@@ -37,9 +44,9 @@ SPEC.md is silent on these. Each says what the program does for now.
 - Currencies and regions are codes in capitals, and have to match exactly, so `US` doesn't cover `US-CA`. A batch has at most 250 regions, of up to 8 characters each.
 - A sponsor's name and a prize's id are 1 to 64 letters, digits, hyphens or underscores. Sponsors see prize ids, but not winners' names.
 - An upload is accepted or refused as a whole. It's refused if a part isn't a file, a file is empty, or a file's name is over 255 bytes.
-- An upload with any file that isn't already the sponsor's own is refused if its vouchers would expire too soon to be given (`expires_too_soon`), or would be a 101st different value in their currency, among all sponsors (`too_many_values`). A value counts until all its vouchers have expired or are in claimed prizes. That limit keeps the search quick.
-- One prize may mix sponsors. They share the 100 values and the memory, so one can use up either. They may learn that those are full, or what the choice of their own vouchers hints at.
+- An upload with any file that isn't already the sponsor's own is refused if its vouchers would expire too soon to be given (`expires_too_soon`), or would be a 101st different value in their currency, among all sponsors (`too_many_values`). A value counts until all its vouchers have expired, are withdrawn or pending, or are in claimed prizes or were replaced there. That limit keeps the search quick.
+- One prize may mix sponsors. They share the 100 values and the memory, so one can use up either. They may learn that those are full, or what the choice or the swapping of their own vouchers hints at.
 - The game and the operator are fully trusted. The game can issue itself any winner's key, and the operator any sponsor's.
 - Bytes that another sponsor uploaded first stay that sponsor's. The second is told that they're a duplicate, but not whose.
-- When memory is full, new prizes get 507, and uploads do sooner. A registered winner can still be given a key and download.
-- A sponsor can store a million files and 100 GiB in all, including those that have been served. Past that, an upload gets 507 `too_many_files` or 403 `over_quota`.
+- When memory is full, new prizes get 507, and uploads do sooner. A registered winner can still be given a key and download, and vouchers can still be withdrawn and replaced.
+- A sponsor can store a million files and 100 GiB in all, including those that have been served, withdrawn or replaced. Past that, an upload gets 507 `too_many_files` or 403 `over_quota`.
