@@ -19,7 +19,7 @@ SPEC.md and the tickets are silent on these. Each says what the program does for
 8. A key is for one sponsor or one prize, and only the newest works. Only the operator issues a sponsor's, and only the game a winner's.
 9. A prize is paid whenever five or fewer suitable vouchers add up to it, and by the best such combination. So is a swap's missing value, with the room that the prize has left.
 10. No part of a voucher is sent before it's recorded as served to that winner.
-11. A download that's resumed from any byte, with or without the ETag, gives exactly the rest of the file.
+11. A download that's resumed from any byte with its ETag gives exactly the rest of the file. Without the ETag it gives the whole file.
 12. Sending terms that are refused tells a sponsor nothing about which files another sponsor has.
 13. A voucher that was listed as withdrawn or pending is never put in a prize again, and a withdrawn one is never sent, even in a race with a download.
 14. Only its sponsor withdraws a voucher, and only the operator replaces one. A served voucher's prize and time served never change.
@@ -27,8 +27,7 @@ SPEC.md and the tickets are silent on these. Each says what the program does for
 ## Other rules
 
 - A download counts as served even if it gets a 304, a 412 or a 416, or the connection drops before the first byte. A HEAD is refused, and doesn't count.
-- One range gets 206, or 416 if it starts at or past the end. Several ranges, a malformed one or an `If-Range` that doesn't match get the whole file.
-- A reply to `Range` without `If-Range` has no file name, and allows a private cache that asks before each use.
+- One range, with the ETag in `If-Range` or `If-Match`, gets 206, or 416 if it starts at or past the end. Several ranges, a malformed one or an `If-Range` that doesn't match get the whole file.
 - A voucher whose file is lost or damaged on disk gets 503, but counts as served, so the operator can replace it.
 - A prize's named, unserved vouchers are swapped together or not at all. Prizes go oldest first, then by id, and no voucher that the request names is a substitute.
 - A pending voucher that a request doesn't name stays in its prize, and counts toward the five. New stock doesn't swap it by itself. Once it's downloaded it's `served`, and no longer pending.

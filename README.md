@@ -35,10 +35,10 @@ call $GAME_TOKEN -X PUT $api/prizes/spin-1 -H 'Content-Type: application/json' \
   -d '{"winner": "ann", "value": 2000, "currency": "EUR", "region": "DE"}'
 winner=$(call $GAME_TOKEN -X POST $api/prizes/spin-1/key | field '["key"]')
 
-# The winner downloads five bytes of a voucher, and then resumes.
+# The winner downloads a voucher, and then resumes from its sixth byte.
 voucher=$(call $winner $api/my/prize | field '["vouchers"][0]["id"]')
-call $winner -r 0-4 -o voucher.txt $api/my/vouchers/$voucher
-call $winner -C - -o voucher.txt $api/my/vouchers/$voucher
+call $winner --etag-save etag.txt $api/my/vouchers/$voucher
+call $winner -H "If-Range: $(cat etag.txt)" -r 5- $api/my/vouchers/$voucher
 
 call $sponsor $api/reconciliation
 ```
@@ -56,8 +56,10 @@ call $sponsor $api/reconciliation
 | Game | `GET /prizes/:id` | Shows it as `reserved`, `claimed` or `lapsed`, with its vouchers' ids, values and expiry dates |
 | Game | `POST /prizes/:id/key` | Issues the winner's key, and ends their last one |
 | Winner | `GET /my/prize` | Shows their prize, without claiming it |
-| Winner | `GET /my/vouchers/:id` | Downloads a voucher, which claims the whole prize, or gets 410 `lapsed`. To resume, send `Range`, as `curl -C -` and `wget -c` do |
+| Winner | `GET /my/vouchers/:id` | Downloads a voucher, which claims the whole prize, or gets 410 `lapsed`. To resume, send `Range`, and the ETag as `If-Range` |
 | Anyone | `GET /healthz` | Says whether it's up |
+
+**A `Range` without the ETag gets 200 and the whole file,** so `curl -C -` or `wget -c` by itself can't resume. The toolchain has no documented call that sends such a range of a stored file.
 
 Values are whole numbers of the currency's smallest unit. A batch is at most 1,000 files and 64 MiB.
 
@@ -112,4 +114,4 @@ Reserving and lapsing recheck each voucher that they move, and the proofs about 
 - That what's saved is what the request asked for, and that a new key goes to the holder who was named.
 - That outsiders are sent the same replies whatever an unserved voucher's file is, whatever another sponsor has uploaded, and whoever won a prize. Each scene is played with two secrets, and the replies are compared. NOTES.md says what a sponsor can still learn.
 - That an upload with another sponsor's files is refused just as it would be with new ones, for any mix of a past date, a 101st value, full memory and a used quota.
-- That the log has no voucher's name, bytes or hash, that reservations do lapse, resuming from any byte with or without the ETag, who may call each route, surviving crashes and full disks, and claiming a prize when memory is full.
+- That the log has no voucher's name, bytes or hash, that reservations do lapse, resuming from any byte, who may call each route, surviving crashes and full disks, and claiming a prize when memory is full.

@@ -1,5 +1,5 @@
 // A winner's download, which is the only way that a voucher's bytes leave the service.
-import server/blobs
+import server/attachments
 import server/http { Request }
 import server/saved_state
 import server/verbs { Verbs }
@@ -16,10 +16,10 @@ pub fn add_routes(edit router: http.Router<Text>) {
 // between leaves it with a winner who hasn't seen it yet, and never in stock once they have.
 fn download(winner: Winner, edit out: http.Stream, request: Request, id: Str) {
   // `database.state()` only has what's been synced to disk.
-  claim before blobs.send_with_headers(_, _, blob, _, _) {
+  claim before attachments.send(_, _, file, _, _, _) {
     any saved_state.Database<State>.state(_) returned saved {
       saved.vouchers.row(id) is some(sent)
-        and sent.stored_file().blob == blob
+        and sent.stored_file() == file
         and sent.custody is :served(to, _)
         and to == winner.prize
     }
@@ -38,11 +38,14 @@ fn download(winner: Winner, edit out: http.Stream, request: Request, id: Str) {
 
   voucher = served_voucher(database.state(), winner.prize, id) else panic("that was just saved")
   Contents { name, file } = voucher.open()
-
-  // A voucher's bytes never change, so a range is safe without the If-Range that `attachments.send`
-  // would ask for.
-  headers = http.user_file_download("application/octet-stream", name, [])
-  blobs.send_with_headers(request, database.upload_folder(), file.blob, headers, edit out)
+  attachments.send(
+    request,
+    database.upload_folder(),
+    file,
+    "application/octet-stream",
+    name,
+    edit out,
+  )
 }
 
 fn served_voucher(state: State, prize: Str, id: Str) -> Voucher? {

@@ -53,27 +53,27 @@ test "a download resumes after a power loss, with a new key, past the deadline, 
   })
 }
 
-test "a plain range is a download like any other, even when it's the first" {
+test "a plain range gets the whole file, and is a download like any other" {
   with_server(() => {
     acme = sponsor("acme")
     batch = upload(acme, terms(1_000), ["ABCDEFGHIJ"]).text_at("batch")
     path = "/my/vouchers/{voucher_ids(register("p1", 1_000))[0]}"
     ann = winner("p1")
 
-    rest = ann.with_header("range", "bytes=4-").get(path)
-    expect rest.status() == 206 and rest.body == "EFGHIJ"
-    expect rest.header("content-range") == "bytes 4-9/10"
+    reply = ann.with_header("range", "bytes=4-").get(path)
+    expect reply.status() == 200 and reply.body == "ABCDEFGHIJ"
+    expect not reply.contains("content-range")
     expect game().get("/prizes/p1").text_at("status") == "claimed"
     expect acme.get("/batches/{batch}").text_at("vouchers.0.standing") == "served"
 
     whole = ann.get(path)
     for name in ["etag", "content-disposition", "cache-control", "content-type"] {
-      expect rest.header(name) == whole.header(name)
+      expect reply.header(name) == whole.header(name)
     }
   })
 }
 
-test "one range gets its bytes, and any other gets the whole file, with or without the ETag" {
+test "one range with the ETag gets its bytes, and any other gets the whole file" {
   with_server(() => {
     path = prize_of("p", ["ABCDEFGHIJ"])[0]
     ann = winner("p")
@@ -85,7 +85,8 @@ test "one range gets its bytes, and any other gets the whole file, with or witho
       ("bytes=four-", 200, "ABCDEFGHIJ"),
     ]
 
-    for client in [ann.with_header("if-range", ann.get(path).header("etag")), ann] {
+    for name in ["if-range", "if-match"] {
+      client = ann.with_header(name, ann.get(path).header("etag"))
       for (range, status, body) in cases {
         reply = client.with_header("range", range).get(path)
         expect reply.status() == status and reply.body == body
@@ -93,6 +94,11 @@ test "one range gets its bytes, and any other gets the whole file, with or witho
 
       past_end = client.with_header("range", "bytes=10-").get(path)
       expect past_end.status() == 416 and past_end.header("content-range") == "bytes */10"
+    }
+
+    for range in cases.map(((range, _, _)) => range) + ["bytes=10-"] {
+      plain = ann.with_header("range", range).get(path)
+      expect plain.status() == 200 and plain.body == "ABCDEFGHIJ"
     }
 
     stale = ann.with_header("range", "bytes=4-").with_header("if-range", `"other"`).get(path)
@@ -108,11 +114,13 @@ test "a download that's resumed from any byte gives exactly the rest" (size: Fil
     _ = upload_parts(sponsor("acme"), terms(10), [:file("f", "gift.pdf", "", bytes)])
     path = "/my/vouchers/{voucher_ids(register("p", 10))[0]}"
     ann = winner("p")
-    for client in [ann, ann.with_header("if-range", ann.get(path).header("etag"))] {
-      for from in [0, at % size, size - 1] {
-        rest = client.with_header("range", "bytes={from}-").get(path)
-        expect rest.status() == 206 and rest.bytes() == bytes[from..]
-      }
+    etag = ann.get(path).header("etag")
+    for from in [0, at % size, size - 1] {
+      client = ann.with_header("range", "bytes={from}-")
+      rest = client.with_header("if-range", etag).get(path)
+      expect rest.status() == 206 and rest.bytes() == bytes[from..]
+      without_etag = client.get(path)
+      expect without_etag.status() == 200 and without_etag.bytes() == bytes
     }
   })
 }
@@ -133,6 +141,7 @@ test "no range of a damaged file is sent" {
   with_server(() => {
     path = prize_of("p", ["ABCDEFGHIJ"])[0]
     ann = winner("p")
+    etag = ann.get(path).header("etag")
     kill()
     main_host().edit_disk(disk => {
       for _, edit bytes in disk.files {
@@ -142,7 +151,9 @@ test "no range of a damaged file is sent" {
 
     start([])
     expect ann.get(path).status() == 503
-    expect ann.with_header("range", "bytes=4-").get(path).status() == 503
+    for client in [ann, ann.with_header("if-range", etag)] {
+      expect client.with_header("range", "bytes=4-").get(path).status() == 503
+    }
   })
 }
 

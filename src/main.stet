@@ -4,7 +4,6 @@ import cores
 import settings
 import system
 import server/attachments
-import server/blobs
 import server/config
 import server/http
 import server/saved_state
@@ -18,8 +17,7 @@ import ./timing { Timing }
 import ./uploads
 
 // The claim on `download` says when a voucher is sent, so nothing else may send one.
-claim never uses blobs.send_with_headers except [downloads.download]
-claim never uses attachments.send
+claim never uses attachments.send except [downloads.download]
 claim never uses attachments.show
 
 // Only these two read a stored voucher's name or file, and each has a claim about whose.

@@ -1,5 +1,5 @@
 #!/bin/bash
-# Checks that an ordinary tool can resume a download after a restart, with only the winner's key.
+# Checks that an ordinary tool can resume a download after a restart, given the file's ETag.
 set -euo pipefail
 
 if ! command -v curl > /dev/null; then
@@ -31,9 +31,17 @@ voucher=$(call "$sponsor" -F file=@uploaded \
 call $GAME_TOKEN -X PUT "$URL/prizes/p2" -H 'Content-Type: application/json' -o /dev/null \
   -d '{"winner": "ann", "value": 2000, "currency": "EUR", "region": "DE"}'
 winner=$(call $GAME_TOKEN -X POST "$URL/prizes/p2/key" | last_field key)
-head -c 100000 uploaded > downloaded
+call "$winner" --etag-save etag -o whole "$URL/my/vouchers/$voucher"
+head -c 100000 whole > downloaded
 
 stop
 start
-call "$winner" -C - -o downloaded "$URL/my/vouchers/$voucher"
+
+# Without the ETag the whole file is sent, which curl refuses (33) and doesn't append.
+status=0
+call "$winner" -C - -o downloaded "$URL/my/vouchers/$voucher" 2> /dev/null || status=$?
+[ $status = 33 ]
+head -c 100000 uploaded | cmp - downloaded
+
+call "$winner" -C - -H "If-Range: $(cat etag)" -o downloaded "$URL/my/vouchers/$voucher"
 cmp uploaded downloaded
