@@ -1,17 +1,11 @@
 // What happens at a prize's deadline.
 import tasks
 import server/scenarios { kill, move_clock, power_loss, start, wait }
-import ./scenes { game, register, sponsor, terms, upload, voucher_ids, winner, with_server }
+import ./scenes { game, register, skip, sponsor, terms, upload, voucher_ids, winner, with_server }
 
 with scenarios
 
 fn status_of(prize: Str) -> Text { game().get("/prizes/{prize}").text_at("status") }
-
-// Moves the clock, and gives the server time to notice.
-fn skip(duration: Duration) {
-  move_clock(duration)
-  wait(5s)
-}
 
 test "an untouched reservation returns to stock, and its first winner can't have it back" {
   with_server(() => {

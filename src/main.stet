@@ -15,6 +15,7 @@ import ./reconciliation
 import ./state { database }
 import ./timing { Timing }
 import ./uploads
+import ./withdrawals
 
 // The claim on `download` says when a voucher is sent, so nothing else may send one.
 claim never uses attachments.send except [downloads.download]
@@ -30,6 +31,7 @@ claim never uses state.State.has_own_copy except [uploads.receive]
 fn add_routes(edit router: http.Router<Text>) {
   keys.add_routes(edit router)
   uploads.add_routes(edit router)
+  withdrawals.add_routes(edit router)
   prizes.add_routes(edit router)
   downloads.add_routes(edit router)
   reconciliation.add_routes(edit router)

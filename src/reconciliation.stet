@@ -26,6 +26,7 @@ type Standing =
   | reserved     // in a prize that's untouched, so it may come back
   | owed         // in a claimed prize, but not downloaded yet
   | served
+  | withdrawn
 
 // The time of a report, and how long a voucher would have to last to be given then.
 data AsOf { now: Moment, good_until: Moment }
@@ -41,11 +42,12 @@ fn standing_of(state: State, batch: Batch, voucher: Voucher, as_of: AsOf) -> Sta
     :in_stock if lasts_until(expires, as_of.good_until) => :available
     :in_stock if time.date(as_of.now) < expires => :short_dated
     :in_stock => :expired
-    :held(id) => {
+    :held(id) | :pending(id) => {
       prize = state.prizes.get(id) else panic("a prize is never removed")
       if prize.status is :claimed { :owed } else { :reserved }
     }
     :served(_, _) => :served
+    :withdrawn => :withdrawn
   }
 }
 
@@ -62,6 +64,7 @@ data Totals {
   reserved: Tally = Tally {},
   owed: Tally = Tally {},
   served: Tally = Tally {},
+  withdrawn: Tally = Tally {},
 }
 
 fn Tally.add(edit self, value: Amount) {
@@ -78,6 +81,7 @@ fn Totals.add(edit self, standing: Standing, value: Amount) {
     :reserved => @reserved.add(value)
     :owed => @owed.add(value)
     :served => @served.add(value)
+    :withdrawn => @withdrawn.add(value)
   }
 }
 
@@ -149,6 +153,7 @@ data VoucherRecord {
   name: Text,
   sha256: Text,
   standing: Standing,
+  pending: Bool?,  // This is left out unless it's true.
   prize: Text?,
   served_at: Moment?,
 }
@@ -177,6 +182,7 @@ fn report_for(state: State, sponsor: Sponsor, id: Str, as_of: AsOf) -> BatchRepo
       name,
       sha256: file.sha256,
       standing: standing_of(state, batch, voucher, as_of),
+      pending: if voucher.custody is :pending(_) { true } else { none },
       prize: voucher.prize(),
       served_at: if voucher.custody is :served(_, at) { at } else { none },
     }

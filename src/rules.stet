@@ -36,6 +36,19 @@ pub inline fn keep_served(before: State, after: State) -> Bool {
   is_final and claims_prize
 }
 
+// A withdrawn voucher never changes again, so it's never served. A pending one can only be
+// withdrawn, or served to the winner who has it. So neither is put in a prize again.
+pub inline fn keep_withdrawn(before: State, after: State) -> Bool {
+  after.vouchers.all_changes(before.vouchers, (_, was, voucher) => {
+    match (was?.custody, voucher?.custody) {
+      (some(:withdrawn), _) => false
+      (some(:pending(id)), some(:served(to, _))) => to == id
+      (some(:pending(_)), later) => later is some(:withdrawn)
+      else => true
+    }
+  })
+}
+
 // The vouchers in a prize are worth just its value, and a lapsed prize has none.
 pub inline fn keep_totals(before: State, after: State) -> Bool {
   after.vouchers.totals_match(
@@ -52,7 +65,7 @@ pub inline fn keep_totals(before: State, after: State) -> Bool {
 pub fn prize_or_blank(voucher: Voucher) -> Text { voucher.prize() else "" }
 
 pub fn value_given(voucher: Voucher) -> Int {
-  if voucher.custody is :in_stock { 0 } else { voucher.value }
+  if voucher.prize() is none { 0 } else { voucher.value }
 }
 
 // `keep_totals` adds up the vouchers' own values, so each has to be the one that its sponsor gave.
@@ -234,4 +247,14 @@ pub inline fn keep_roles(before: State, after: State, caller: Str) -> Bool {
   })
 
   uploads and prizes and downloads
+}
+
+// Only its sponsor withdraws a voucher or makes it pending, though a lapse may finish the job.
+pub inline fn keep_withdrawers(before: State, after: State, caller: Str) -> Bool {
+  after.vouchers.all_changes(before.vouchers, (_, was, voucher) => {
+    later = voucher else return true
+    later.custody is not :pending(_) | :withdrawn
+      or after.batches.get(later.batch)?.sponsor == caller
+      or (was?.custody is some(:pending(id)) and after.prizes.get(id)?.status == :lapsed)
+  })
 }

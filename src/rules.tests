@@ -48,12 +48,18 @@ fn add_prize(edit state: State, id: Str, value: Int, vouchers: [Str]) {
 fn put_key(edit state: State, hash: Str, holder: Str) { state.keys.put(hash, Key { holder }) }
 
 // Returns the name of the first rule that the edit breaks, or "". It starts from two vouchers in
-// stock, one in the prize "reserved", and two in the prize "claimed". That prize's winner
-// has a key, and so has acme.
+// stock, one withdrawn, one in the prize "reserved", one pending in the prize "leaked", and two in
+// the prize "claimed". That prize's winner has a key, and so has acme.
 fn broken_by(make_edit: fn(edit State), now: Moment = Moment.epoch(), caller: Str = acme) -> Text {
   var before = State {}
   add_batch(edit before, "batch")
-  for id in ["free", "spare", "held", "owed", "seen"] { add_voucher(edit before, id, id) }
+  for id in ["free", "spare", "held", "owed", "seen", "pending", "gone"] {
+    add_voucher(edit before, id, id)
+  }
+
+  set_custody(edit before, "gone", :withdrawn)
+  add_prize(edit before, "leaked", 10, ["pending"])
+  set_custody(edit before, "pending", :pending(prize: "leaked"))
   add_prize(edit before, "reserved", 10, ["held"])
   add_prize(edit before, "claimed", 20, ["owed", "seen"])
   set_custody(edit before, "seen", :served(prize: "claimed", at: Moment.epoch()))
@@ -89,6 +95,22 @@ test "a voucher that may have been seen stays put" {
   expect broken_by(serve_owed, caller: "winner:claimed") == ""
 }
 
+test "a withdrawal is never undone" {
+  rule = "a withdrawal is never undone"
+  id = each("gone", "pending")
+  custody = each(
+    Custody.in_stock,
+    :held("leaked"),
+    :held("reserved"),
+    :pending("reserved"),
+    :served("claimed", deadline),
+  )
+
+  expect broken_by(state => set_custody(edit state, id, custody)) == rule
+  expect broken_by(state => set_custody(edit state, "seen", :withdrawn))
+    == "a voucher that may have been seen stays put"
+}
+
 test "a prize's vouchers add up to its value" {
   rule = "a prize's vouchers add up to its value"
   expect broken_by(state => add_prize(edit state, "new", 10, ["free"]), caller: "game") == ""
@@ -99,6 +121,7 @@ test "a prize's vouchers add up to its value" {
   expect broken_by(state => add_prize(edit state, "new", 10, ["held"])) == rule
   expect broken_by(state => set_custody(edit state, "free", :held(prize: "unknown"))) == rule
   expect broken_by(state => set_status(edit state, "reserved", :lapsed)) == rule
+  expect broken_by(state => set_custody(edit state, "pending", :withdrawn)) == rule
 }
 
 test "a voucher is worth what its batch says" {
@@ -229,7 +252,7 @@ test "a key only ends when it's replaced" {
 }
 
 // Every kind of caller. A job's id is blank.
-const callers = ["operator", "game", acme, "winner:reserved", "winner:claimed", ""]
+const callers = ["operator", "game", acme, "sponsor:bolt", "winner:reserved", "winner:claimed", ""]
 
 // Expects that one caller may make the edit, and that it breaks the rule for all the others.
 fn expect_only(allowed: Str, rule: Str, make_edit: fn(edit State)) {
@@ -260,6 +283,20 @@ test "each caller keeps to their role" {
       add_voucher(edit state, "new", "new", batch: "new")
     }, caller: caller)
 
-    expect broken == if caller == acme { "" } else { rule }
+    expect broken == if caller.starts_with("sponsor:") { "" } else { rule }
+  }
+}
+
+test "only its sponsor withdraws a voucher" {
+  rule = "only its sponsor withdraws a voucher"
+  expect_only(acme, rule, state => set_custody(edit state, "free", :withdrawn))
+  expect_only(acme, rule, state => set_custody(edit state, "held", :pending("reserved")))
+  for (prize, id, broken) in [("leaked", "pending", ""), ("reserved", "held", rule)] {
+    by_lapse = broken_by(state => {
+      set_status(edit state, prize, :lapsed)
+      set_custody(edit state, id, :withdrawn)
+    }, now: deadline, caller: "")
+
+    expect by_lapse == broken
   }
 }

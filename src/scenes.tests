@@ -1,7 +1,7 @@
 // Helpers for the tests that run the real server on a simulated network, disk and clock.
 import json
 import multipart
-import server/scenarios { Reply, TestClient, as_user }
+import server/scenarios { Reply, TestClient, as_user, move_clock, wait }
 import ./main
 
 pub const operator_token = "the-operator's-token"
@@ -10,6 +10,12 @@ pub const game_token = "the-game-server's-token"
 pub const tokens: [Str] = ["OPERATOR_TOKEN={operator_token}", "GAME_TOKEN={game_token}"]
 
 pub fn with_server(scene: fn()) { scenarios.run(main.main, settings: tokens, scene) }
+
+// Moves the clock, and gives the server time to notice.
+pub fn skip(duration: Duration) {
+  move_clock(duration)
+  wait(5s)
+}
 
 pub fn operator() -> TestClient {
   as_user("operator").with_header("authorization", "Bearer {operator_token}")
@@ -41,6 +47,33 @@ pub fn upload_parts(client: TestClient, query: Str, parts: [multipart.Part]) -> 
   form = multipart.encode(parts) catch _ { panic("a test sends a valid form") }
   client.with_header("content-type", form.content_type)
     .call_with_bytes("POST", "/batches?{query}", form.body)
+}
+
+// The ids of the vouchers that an upload added.
+pub fn added_ids(receipt: Reply) -> List<Text> {
+  List.filled_by(receipt.int_at("added.size"), i => receipt.text_at("added.{i}.voucher"))
+}
+
+pub fn withdraw(client: TestClient, batch: Str, ids: [Text]) -> Reply {
+  client.post("/batches/{batch}/withdraw", json.object().put("vouchers", ids).finish())
+}
+
+pub fn withdraw_all(client: TestClient, batch: Str) -> Reply {
+  client.post("/batches/{batch}/withdraw", `{"all":true}`)
+}
+
+// The whole body of a withdrawal's reply.
+pub fn lists(withdrawn: [Text] = [], pending: [Text] = [], served: [Text] = []) -> Text {
+  json.object().put("withdrawn", withdrawn).put("pending", pending).put("served", served).finish()
+}
+
+// Each voucher's standing in a batch's report, as in "served" or "owed, pending".
+pub fn standings(client: TestClient, batch: Str) -> List<Text> {
+  report = client.get("/batches/{batch}")
+  List.filled_by(report.int_at("vouchers.size"), i => {
+    is_pending = report.json_at("vouchers.{i}").contains(`"pending":true`)
+    "{report.text_at("vouchers.{i}.standing")}{if is_pending { ", pending" } else { "" }}"
+  })
 }
 
 pub fn register(id: Str, value: Int, region: Str = "DE", currency: Str = "EUR") -> Reply {

@@ -22,7 +22,7 @@ pub KeyIndexes is store.Indexes<Text, Key> {
 pub type Supply =
   | in_stock  // It has a voucher in stock.
   | reserved  // It has none, but one may come back.
-  | used_up   // All of its vouchers are in claimed prizes.
+  | used_up   // None of its vouchers can come back.
 
 // `sponsor` is the id of the caller who uploaded it.
 //
@@ -59,8 +59,12 @@ pub fn Batch.suits(self, prize: Prize) -> Bool {
     and lasts_until(@terms.expires, prize.good_until)
 }
 
-// `:served` means that a download was allowed to begin, so the voucher may have been seen.
-pub type Custody = in_stock | held(prize: Text) | served(prize: Text, at: Moment)
+pub type Custody =
+  | in_stock
+  | held(prize: Text)
+  | served(prize: Text, at: Moment)  // A download was allowed to begin, so it may have been seen.
+  | pending(prize: Text)             // It's held, but its sponsor has asked to withdraw it.
+  | withdrawn
 
 pub type FileName = Text where it.size <= 255
 
@@ -93,8 +97,8 @@ pub spec fn Voucher.stored_file(self) -> attachments.File { @file }
 // The id of the prize that it's part of.
 pub fn Voucher.prize(self) -> Text? {
   match @custody {
-    :in_stock => none
-    :held(prize) | :served(prize, _) => prize
+    :in_stock | :withdrawn => none
+    :held(prize) | :pending(prize) | :served(prize, _) => prize
   }
 }
 
@@ -110,7 +114,8 @@ pub VoucherIndexes is store.Indexes<Text, Voucher> {
   fn add_keys(edit self, _id: Text, voucher: Voucher) {
     @sha256.add_unique(voucher.file.sha256)
     @batch.add(voucher.batch)
-    if voucher.prize() is some(prize) { @prize.add(prize) } else { @in_stock.add(voucher.batch) }
+    if voucher.prize() is some(prize) { @prize.add(prize) }
+    if voucher.custody is :in_stock { @in_stock.add(voucher.batch) }
     if voucher.custody is :held(_) { @held.add(voucher.batch) }
   }
 }
@@ -210,6 +215,9 @@ pub State is saved_state.Stored {
       tx.keeps_rule("a voucher that may have been seen stays put", rules.keep_served(before, after))
     proved require served
 
+    withdrawn = tx.keeps_rule("a withdrawal is never undone", rules.keep_withdrawn(before, after))
+    proved require withdrawn
+
     totals =
       tx.keeps_rule("a prize's vouchers add up to its value", rules.keep_totals(before, after))
     proved require totals
@@ -259,6 +267,10 @@ pub State is saved_state.Stored {
     tx.guard_rule("a key only ends when it's replaced", rules.keep_keys_replaced(before, after))
     tx.guard_rule("only its issuer changes a key", rules.keep_issuers(before, after, tx.user_id))
     tx.guard_rule("each caller keeps to their role", rules.keep_roles(before, after, tx.user_id))
+    tx.guard_rule(
+      "only its sponsor withdraws a voucher",
+      rules.keep_withdrawers(before, after, tx.user_id),
+    )
     tx.guard_rule("a batch's supply matches its vouchers", rules.keep_supplies(before, after))
     tx.guard_rule("a sponsor's vouchers are counted", rules.keep_counts(before, after, tx.user_id))
   }

@@ -84,7 +84,8 @@ pub fn mark_served(edit state: State, prize_id: Str, voucher_id: Str, now: Momen
   update_supplies(edit state, batches_in(state, prize_id))
 }
 
-// Returns an untouched prize's vouchers to stock, once its deadline has passed.
+// Returns an untouched prize's vouchers to stock, once its deadline has passed. Any that are
+// pending are withdrawn instead.
 pub fn lapse(edit state: State, id: Str, now: Moment) {
   var prize = state.prizes.get(id) else panic("a prize is never removed")
   if prize.status is not :reserved or now < prize.claim_by { return }
@@ -97,9 +98,13 @@ pub fn lapse(edit state: State, id: Str, now: Moment) {
     }
 
     var voucher = state.vouchers.get(voucher_id) else panic("a voucher is never removed")
-    if voucher.custody != :held(prize: id) { panic("a reserved prize's vouchers are unserved") }
     total += voucher.value
-    voucher.custody = :in_stock
+    voucher.custody = match voucher.custody {
+      :held(holder) if holder == id => :in_stock
+      :pending(holder) if holder == id => :withdrawn
+      else => panic("a reserved prize's vouchers are unserved")
+    }
+
     state.vouchers.put(voucher_id, voucher)
   }
 
@@ -107,6 +112,22 @@ pub fn lapse(edit state: State, id: Str, now: Moment) {
   prize.status = :lapsed
   state.prizes.put(id, prize)
   update_supplies(edit state, batches)
+}
+
+// Withdraws those of a batch's vouchers that are in stock, and makes those that are held pending.
+pub fn withdraw(edit state: State, batch: Str, ids: [Text]) {
+  for id in ids {
+    var voucher = state.vouchers.get(id) else panic("a voucher is never removed")
+    voucher.custody = match voucher.custody {
+      :in_stock => :withdrawn
+      :held(prize) => :pending(prize)
+      :served(_, _) | :pending(_) | :withdrawn => continue
+    }
+
+    state.vouchers.put(id, voucher)
+  }
+
+  update_supplies(edit state, [batch])
 }
 
 // The batches that a prize's vouchers come from.

@@ -4,7 +4,8 @@ import server/access_test { Customer }
 import server/request_search
 import server/scenarios { power_loss, start }
 import ./scenes {
-  game, operator, register, sponsor, terms, upload, voucher_ids, winner, with_server,
+  added_ids, game, operator, register, sponsor, terms, upload, voucher_ids, winner, with_server,
+  withdraw, withdraw_all,
 }
 
 with scenarios
@@ -17,6 +18,9 @@ fn set_up_customer(name: Str) -> Customer {
   batch = upload(supplier, "{terms(10, region: region)}&region=SPARE", codes).text_at("batch")
   _ = supplier.get("/batches/{batch}")
   id = voucher_ids(register(name, 20, region))[0]
+  leaked = upload(supplier, terms(7, region: region), ["{name} leak"])
+  _ = withdraw(supplier, leaked.text_at("batch"), added_ids(leaked))
+  _ = withdraw_all(supplier, leaked.text_at("batch"))
   player = winner(name)
   _ = player.get("/my/prize")
   _ = player.get("/my/vouchers/{id}")
