@@ -17,12 +17,16 @@ pub const max_values = 100
 // A voucher that the winner could be given.
 pub data Offer { id: Text, value: Amount, expires: time.Date }
 
-// Returns the best combination, or none if there isn't one.
-pub fn choose(offers: [Offer], prize: Amount) -> List<Offer>? {
-  claim if result is some(chosen) { pays(chosen, prize, 5) and is_among(chosen, offers) }
-  claim is_best(result, offers, prize, 5)
+// How many vouchers a prize already has.
+pub type Kept = Int where 0 <= it < max_vouchers
 
-  best_of(offers.sorted_by(offer => (-offer.value, offer.expires)), prize, max_vouchers)
+// Returns the best combination that's worth the amount and fits beside the vouchers that are kept,
+// or none if there isn't one.
+pub fn choose(offers: [Offer], amount: Amount, kept: Kept = 0) -> List<Offer>? {
+  claim if result is some(chosen) { pays(chosen, amount, 5 - kept) and is_among(chosen, offers) }
+  claim is_best(result, offers, amount, 5 - kept)
+
+  best_of(offers.sorted_by(offer => (-offer.value, offer.expires)), amount, max_vouchers - kept)
 }
 
 spec fn pays(chosen: [Offer], amount: Int, most: Int) -> Bool {

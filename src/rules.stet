@@ -61,6 +61,12 @@ pub inline fn keep_totals(before: State, after: State) -> Bool {
   )
 }
 
+pub inline fn keep_prizes_small(before: State, after: State) -> Bool {
+  after.vouchers.all_changes(before.vouchers, (_, _, voucher) => {
+    voucher?.prize() is not some(id) or after.vouchers.count_by(it => it.prize, id) <= 5
+  })
+}
+
 // The proofs in stock.stet have to name the same two functions that `keep_totals` uses.
 pub fn prize_or_blank(voucher: Voucher) -> Text { voucher.prize() else "" }
 
@@ -128,12 +134,15 @@ pub inline fn keep_spendable(before: State, after: State, now: Moment, timing: T
   })
 }
 
-// A voucher only leaves a prize that has lapsed, and a prize only lapses if it's unclaimed at its
-// deadline. From then on it can't be claimed, since that would leave too little time to spend it.
+// A voucher only leaves a prize that has lapsed, unless it's withdrawn, and then `keep_totals` asks
+// for substitutes. A prize only lapses if it's unclaimed at its deadline. From then on it can't be
+// claimed, since that would leave too little time to spend it.
 pub inline fn keep_reservations(before: State, after: State, now: Moment) -> Bool {
   vouchers_stay = after.vouchers.all_changes(before.vouchers, (_, was, voucher) => {
     id = was?.prize() else return true
-    voucher?.prize() == id or after.prizes.get(id)?.status == :lapsed
+    voucher?.prize() == id
+      or after.prizes.get(id)?.status == :lapsed
+      or voucher?.custody is some(:withdrawn)
   })
 
   outcome_is_final = after.prizes.all_old_rows(before.prizes, was => was.status is :reserved)

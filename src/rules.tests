@@ -12,8 +12,15 @@ const deadline = Moment.epoch() + 72h
 
 with settings.Given = settings.give(Timing { to_claim: 72h, to_spend: 24h * 14 })
 
-fn add_batch(edit state: State, id: Str, currency: Str = "EUR", region: Str = "DE", day: Int = 17) {
-  terms = Terms { value: 10, currency, regions: [region], expires: time.Date.from_day_number(day) }
+fn add_batch(
+  edit state: State,
+  id: Str,
+  currency: Str = "EUR",
+  region: Str = "DE",
+  day: Int = 17,
+  value: Int = 10,
+) {
+  terms = Terms { value, currency, regions: [region], expires: time.Date.from_day_number(day) }
   state.batches.put(id, Batch { sponsor: acme, terms, uploaded_at: Moment.epoch() })
 }
 
@@ -190,6 +197,29 @@ test "a winner keeps what was reserved" {
   })
 
   expect swapped == rule
+  withdrawn_for_substitute = broken_by(state => {
+    set_custody(edit state, "owed", :withdrawn)
+    set_custody(edit state, "free", :held(prize: "claimed"))
+  })
+
+  expect withdrawn_for_substitute == ""
+}
+
+test "a prize has at most five vouchers" {
+  for count in [5, 6] {
+    values = List.filled(count - 1, 1) + [11 - count]
+    split = broken_by(state => {
+      set_custody(edit state, "held", :withdrawn)
+      for i, value in values {
+        add_batch(edit state, "{i}", value: value)
+        add_voucher(edit state, "{i}", "{i}", batch: "{i}", value: value)
+        set_custody(edit state, "{i}", :held(prize: "reserved"))
+        expect state.batches.update("{i}", batch => { batch.supply = :reserved })
+      }
+    })
+
+    expect split == if count == 5 { "" } else { "a prize has at most five vouchers" }
+  }
 }
 
 test "no two vouchers have the same bytes" {

@@ -153,6 +153,11 @@ pub type State {
 
 pub State is store.Tables
 
+// This is for an id that came from the store. One that a caller sent may not exist.
+pub fn State.voucher(self, id: Str) -> Voucher {
+  @vouchers.get(id) else panic("a voucher is never removed")
+}
+
 pub fn State.batch_of(self, voucher: Voucher) -> Batch {
   @batches.get(voucher.batch) else panic("a voucher's batch is never removed")
 }
@@ -271,6 +276,7 @@ pub State is saved_state.Stored {
       "only its sponsor withdraws a voucher",
       rules.keep_withdrawers(before, after, tx.user_id),
     )
+    tx.guard_rule("a prize has at most five vouchers", rules.keep_prizes_small(before, after))
     tx.guard_rule("a batch's supply matches its vouchers", rules.keep_supplies(before, after))
     tx.guard_rule("a sponsor's vouchers are counted", rules.keep_counts(before, after, tx.user_id))
   }

@@ -19,8 +19,13 @@ pub fn reserve(edit state: State, id: Str, award: Award, timing: Timing, now: Mo
   chosen = combination.choose(offers_for(state, prize), award.value)
     else fail error.conflict("no suitable vouchers add up to that value", code: "out_of_stock")
   state.prizes.insert(id, prize)
+  hold(edit state, id, prize, chosen, award.value)
+  update_supplies(edit state, batches_in(state, id))
+}
 
-  // The choice is checked against the rows, so the rules' proofs needn't trust the search.
+// Moves the chosen vouchers from the stock to the prize. The choice is checked against the rows, so
+// the rules' proofs needn't trust the search.
+fn hold(edit state: State, id: Str, prize: Prize, chosen: [Offer], amount: Int) {
   var total = 0
   for offer in chosen {
     invariant every other: Text {
@@ -35,8 +40,7 @@ pub fn reserve(edit state: State, id: Str, award: Award, timing: Timing, now: Mo
     state.vouchers.put(offer.id, voucher)
   }
 
-  if total != award.value { panic("a combination is worth its prize") }
-  update_supplies(edit state, batches_in(state, id))
+  if total != amount { panic("a combination is worth what was asked for") }
 }
 
 // Returns the vouchers in stock that suit the prize. Of each value, only the few that expire
@@ -97,7 +101,7 @@ pub fn lapse(edit state: State, id: Str, now: Moment) {
       value_gained(old state, state, other) == if other == id { -total } else { 0 }
     }
 
-    var voucher = state.vouchers.get(voucher_id) else panic("a voucher is never removed")
+    var voucher = state.voucher(voucher_id)
     total += voucher.value
     voucher.custody = match voucher.custody {
       :held(holder) if holder == id => :in_stock
@@ -117,7 +121,7 @@ pub fn lapse(edit state: State, id: Str, now: Moment) {
 // Withdraws those of a batch's vouchers that are in stock, and makes those that are held pending.
 pub fn withdraw(edit state: State, batch: Str, ids: [Text]) {
   for id in ids {
-    var voucher = state.vouchers.get(id) else panic("a voucher is never removed")
+    var voucher = state.voucher(id)
     voucher.custody = match voucher.custody {
       :in_stock => :withdrawn
       :held(prize) => :pending(prize)
@@ -128,6 +132,32 @@ pub fn withdraw(edit state: State, batch: Str, ids: [Text]) {
   }
 
   update_supplies(edit state, [batch])
+}
+
+// Takes these pending vouchers out of the prize, and makes up their value from the stock. Returns
+// false, and changes nothing, if the stock can't do that exactly.
+pub fn swap(edit state: State, id: Str, leaving: [Text], timing: Timing, now: Moment) -> Bool {
+  var prize = state.prizes.get(id) else panic("a prize is never removed")
+
+  // A substitute lasts as long as a new prize needs, and no less than this one was promised.
+  prize.good_until = max(prize.good_until, timing.good_until(now))
+  missing = leaving.sum(voucher_id => state.voucher(voucher_id).value)
+  kept = state.vouchers.count_by(it => it.prize, id) - leaving.size
+  chosen = combination.choose(offers_for(state, prize), missing, kept) else return false
+
+  batches = batches_in(state, id)
+  var total = 0
+  for voucher_id in leaving {
+    var voucher = state.voucher(voucher_id)
+    if voucher.custody != :pending(prize: id) { panic("only a pending voucher is swapped out") }
+    total += voucher.value
+    voucher.custody = :withdrawn
+    state.vouchers.put(voucher_id, voucher)
+  }
+
+  hold(edit state, id, prize, chosen, total)
+  update_supplies(edit state, batches + batches_in(state, id))
+  true
 }
 
 // The batches that a prize's vouchers come from.

@@ -1,11 +1,13 @@
 // A sponsor's withdrawal of vouchers that have leaked or were mispriced.
 import error
 import json { Json }
+import settings
 import server/http
 import server/verbs { Verbs }
 import ./access { Sponsor }
 import ./state { database, State }
 import ./stock
+import ./timing { Timing }
 
 pub fn add_routes(edit router: http.Router<Text>) {
   limits = http.Options { max_body: 1 << 20, cpu: 5s }
@@ -33,6 +35,7 @@ fn receive(sponsor: Sponsor, id: Str, selection: Selection) -> Outcome {
     tx.allow_when_full()  // A leak doesn't wait for room, and this adds no rows.
     named = selected(state, sponsor, id, selection)
     stock.withdraw(edit state, id, named)
+    for swap in swaps_for(state, named) { try_swap(edit state, swap, tx.now) }
     outcome_of(state, named)
   })
 }
@@ -45,11 +48,35 @@ fn selected(state: State, sponsor: Sponsor, batch: Str, selection: Selection) ->
   Set.of(ids).keys()
 }
 
+// The named vouchers that are pending in one prize, which leave it together or not at all.
+data Swap { prize: Text, vouchers: List<Text> }
+
+// Returns the swaps with the oldest prize first, and then by id.
+fn swaps_for(state: State, named: [Text]) -> List<Swap> {
+  var by_prize = Map<Text, List<Text>>()
+  for id in named {
+    if state.voucher(id).custody is :pending(prize) { by_prize.get_or_insert(prize, []).push(id) }
+  }
+
+  by_prize.map((prize, vouchers) => Swap { prize, vouchers }).sorted_by(swap => {
+    prize = state.prizes.get(swap.prize) else panic("a prize is never removed")
+    (prize.registered_at, swap.prize[..])
+  })
+}
+
+fn try_swap(edit state: State, swap: Swap, now: Moment) {
+  // The job may run late, and a prize that's overdue mustn't take another's substitutes.
+  stock.lapse(edit state, swap.prize, now)
+  leaving = swap.vouchers.filter(id => state.voucher(id).custody is :pending(_))
+  if leaving.is_empty() { return }
+
+  _ = stock.swap(edit state, swap.prize, leaving, settings.Given<Timing>.get(), now)
+}
+
 fn outcome_of(state: State, named: [Text]) -> Outcome {
   var outcome = Outcome {}
   for id in named {
-    voucher = state.vouchers.get(id) else panic("a voucher is never removed")
-    match voucher.custody {
+    match state.voucher(id).custody {
       :withdrawn => outcome.withdrawn.push(id)
       :pending(_) => outcome.pending.push(id)
       :served(_, _) => outcome.served.push(id)

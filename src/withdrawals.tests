@@ -1,8 +1,12 @@
-import server/scenarios { move_clock, power_loss, start }
+import time
+import server/attachments
+import server/scenarios { kill, move_clock, power_loss, start }
 import ./scenes {
   added_ids, game, lists, operator, register, skip, sponsor, standings, terms, upload, voucher_ids,
   winner, with_server, withdraw, withdraw_all,
 }
+import ./state { Batch, Voucher }
+import ./terms as values { Award, Terms }
 
 with scenarios
 
@@ -113,4 +117,108 @@ test "a pending voucher's value doesn't count toward the 100" {
     expect withdraw_all(acme, batch).body == lists(pending: ids)
     expect upload(acme, terms(100), ["new"]).status() == 201
   })
+}
+
+// ## Swapping
+
+fn vouchers_of(prize: Str) -> List<Text> { voucher_ids(game().get("/prizes/{prize}")) }
+
+test "a swap keeps the prize's other vouchers, status, deadline and key" {
+  with_server(() => {
+    (acme, bolt) = (sponsor("acme"), sponsor("bolt"))
+    batch = upload(acme, terms(10), ["A", "B"]).text_at("batch")
+    before = register("p", 20)
+    ids = voucher_ids(before)
+    ann = winner("p")
+    spare = upload(bolt, terms(5), ["C", "D"])
+    skip(1h)
+    expect withdraw(acme, batch, [ids[0]]).body == lists(withdrawn: [ids[0]])
+    expect ann.get("/my/vouchers/{ids[0]}").status() == 404
+
+    after = ann.get("/my/prize")
+    expect voucher_ids(after) == [ids[1]] + added_ids(spare)
+    for field in ["status", "claim_by", "value"] {
+      expect after.json_at(field) == before.json_at(field)
+    }
+
+    skip(71h)
+    expect standings(acme, batch) == ["withdrawn", "available"]
+    expect voucher_ids(register("q", 20)) == voucher_ids(after)
+  })
+}
+
+test "a prize's named vouchers are swapped together or not at all" {
+  with_server(() => {
+    acme = sponsor("acme")
+    batch = upload(acme, terms(10), ["A", "B", "C"]).text_at("batch")
+    ids = voucher_ids(register("p", 30))
+    single = added_ids(upload(acme, terms(10), ["D"]))
+    expect withdraw_all(acme, batch).body == lists(pending: ids)
+
+    // One that's pending but isn't named again stays, and one substitute may stand for two.
+    expect withdraw(acme, batch, [ids[0]]).body == lists(withdrawn: [ids[0]])
+    double = added_ids(upload(acme, terms(20), ["E"]))
+    expect withdraw_all(acme, batch).body == lists(withdrawn: ids)
+    expect vouchers_of("p") == single + double
+  })
+}
+
+test "a substitute has the prize's currency and region, and the time that a new prize needs" {
+  with_server(() => {
+    acme = sponsor("acme")
+    batch = upload(acme, terms(10), ["A"]).text_at("batch")
+    ids = voucher_ids(register("p", 10))
+    _ = upload(acme, terms(10, region: "FR"), ["French"])
+    _ = upload(acme, terms(10).replace("EUR", "USD"), ["dollars"])
+    _ = upload(acme, terms(10, "2027-03-19"), ["good enough yesterday"])
+    skip(24h)
+    expect withdraw_all(acme, batch).body == lists(pending: ids)
+
+    _ = upload(acme, terms(10), ["later"])
+    soonest = added_ids(upload(acme, terms(10, "2027-03-20"), ["just enough"]))
+    expect withdraw_all(acme, batch).body == lists(withdrawn: ids)
+    expect vouchers_of("p") == soonest
+  })
+}
+
+test "shorter settings can't give a prize a substitute that expires before its deadline" {
+  with_server(() => {
+    acme = sponsor("acme")
+    batch = upload(acme, terms(10), ["A"]).text_at("batch")
+    ids = voucher_ids(register("p", 10))
+    kill()
+    start(["CLAIM_HOURS=1", "SPEND_DAYS=1"])
+    expect upload(acme, terms(10, "2027-03-03"), ["B"]).status() == 201
+    expect withdraw_all(acme, batch).body == lists(pending: ids)
+  })
+}
+
+test "prizes of the same age are swapped by id, and one that's overdue takes no substitute" {
+  timing = Timing { to_claim: 24h, to_spend: 24h }
+  var state = State {}
+  for (batch, count, day) in [("leaked", 4, 8), ("spare", 1, 9)] {
+    expires = time.Date.from_day_number(day)
+    sent = Terms { value: 10, currency: "EUR", regions: ["DE"], expires }
+    state.batches.insert(batch, Batch { sponsor: "acme", terms: sent, uploaded_at: Moment.epoch() })
+    for i in 0..count {
+      state.vouchers.insert(
+        "{batch} {i}",
+        Voucher(batch, 10, "", attachments.fake_file("{batch} {i}")),
+      )
+    }
+  }
+
+  award = Award { winner: "ann", value: 10, currency: "EUR", region: "DE" }
+  for (id, hour) in [("overdue", 0), ("c", 1), ("b", 1), ("a", 2)] {
+    stock.reserve(edit state, id, award, timing, Moment.epoch() + 1h * hour)
+  }
+
+  named = List.filled_by(4, i => "leaked {i}")
+  stock.withdraw(edit state, "leaked", named)
+  with settings.Given = settings.give(timing) {
+    for swap in swaps_for(state, named) { try_swap(edit state, swap, Moment.epoch() + 24h) }
+  }
+
+  expect state.voucher("spare 0").custody == :held("b")
+  expect outcome_of(state, named).withdrawn == ["leaked 0", "leaked 2"]
 }
