@@ -1,4 +1,5 @@
 // A winner's download, which is the only way that a voucher's bytes leave the service.
+import error
 import server/attachments
 import server/http { Request }
 import server/saved_state
@@ -36,7 +37,8 @@ fn download(winner: Winner, edit out: http.Stream, request: Request, id: Str) {
     })
   }
 
-  voucher = served_voucher(database.state(), winner.prize, id) else panic("that was just saved")
+  // The operator may have replaced it in the meantime.
+  voucher = error.found(served_voucher(database.state(), winner.prize, id))
   Contents { name, file } = voucher.open()
   attachments.send(
     request,

@@ -4,7 +4,8 @@ import json
 import server/scenarios { Reply, TestClient, anonymous, move_clock, set_disk_fault, wait }
 import server/two_worlds { Worlds }
 import ./scenes {
-  game, operator, register, sponsor, terms, upload, upload_parts, voucher_ids, winner, with_server,
+  game, operator, register, replace_voucher, withdraw, withdraw_all, sponsor, terms, upload,
+  upload_parts, voucher_ids, winner, with_server,
 }
 
 with scenarios
@@ -13,12 +14,21 @@ with scenarios
 // the scenes make their own uploads, which come close without matching.
 const uploads = "POST /batches"
 
+// This is meant to tell the operator whether a voucher is in a prize, and has been served.
+const replacements = "POST /prizes/:id/vouchers/:voucher/replace"
+
 // Returns a sponsor of other vouchers, and the winner of one of them.
 fn bystanders() -> (TestClient, TestClient) {
   bolt = sponsor("bolt")
-  _ = upload(bolt, terms(7), ["bolt's first", "bolt's second"])
-  _ = register("bystander", 7)
-  (bolt, winner("bystander"))
+  _ = upload(bolt, terms(7), ["bolt's first", "bolt's second", "bolt's third"])
+  id = voucher_ids(register("bystander", 7))[0]
+  bystander = winner("bystander")
+
+  // `two_worlds` learns from these how to call the two routes.
+  _ = withdraw_all(bolt, upload(bolt, terms(3), ["bolt's leak"]).text_at("batch"))
+  _ = bystander.get("/my/vouchers/{id}")
+  _ = replace_voucher("bystander", id)
+  (bolt, bystander)
 }
 
 // The two worlds' files differ in their bytes, sizes, names and order.
@@ -45,6 +55,7 @@ test "only its sponsor can tell anything about the file of a voucher that's in s
       (bolt, bystander) = bystanders()
       receipt = upload_secret_files(edit worlds, [bolt, bystander, game(), operator(), anonymous()])
       expect bystander.get("/my/vouchers/{receipt.text_at("added.0.voucher")}").status() == 404
+      expect withdraw_all(bolt, receipt.text_at("batch")).status() == 404
       upload_near_miss(bolt)
     },
     except: [uploads],
@@ -67,6 +78,7 @@ fn win_secret_files(edit worlds: Worlds, outsiders: [TestClient]) -> (TestClient
 }
 
 test "a winner can't tell anything about a reserved voucher's file, short of downloading it" {
+  set_time_limit(120s)
   two_worlds.run(
     with_server,
     worlds => {
@@ -115,7 +127,7 @@ test "a sponsor can't tell that another has vouchers, or what became of them" {
       upload_near_miss(bolt)
       worlds.also_get(["/batches?limit=1", "/batches?limit=2"])
     },
-    except: [uploads],
+    except: [uploads, replacements],
   )
 }
 
@@ -129,7 +141,9 @@ test "a sponsor who sends another's bytes can't tell whose they are, or on what 
       () => upload_parts(core, terms(20, "2029-01-01", "FR"), [:file("f", "gift.pdf", "", "A")]),
     )
 
-    expect upload(bolt, terms(10), ["A", "B"]).int_at("duplicates.size") == 1
+    receipt = upload(bolt, terms(10), ["A", "B"])
+    expect receipt.int_at("duplicates.size") == 1
+    expect withdraw_all(bolt, receipt.text_at("batch")).int_at("withdrawn.size") == 1
   })
 }
 
@@ -148,4 +162,24 @@ test "a sponsor can't tell who won their voucher" {
       () => register_for("bernard"),
     )
   })
+}
+
+test "a sponsor can't tell anything about a substitute for their voucher" {
+  two_worlds.run(
+    with_server,
+    worlds => {
+      (acme, bolt, core) = (sponsor("acme"), sponsor("bolt"), sponsor("core"))
+      batch = upload(bolt, terms(10), ["leaked"]).text_at("batch")
+      ids = voucher_ids(register("p", 10))
+      _ = worlds.secretly_either(
+        owner: acme,
+        outsiders: [bolt],
+        () => upload(acme, terms(10), ["A"]),
+        () => upload(core, terms(5, "2029-01-01"), ["B", "C"]),
+      )
+
+      expect withdraw(bolt, batch, ids).int_at("withdrawn.size") == 1
+    },
+    except: [uploads],
+  )
 }

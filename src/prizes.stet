@@ -1,4 +1,4 @@
-// Registering a prize, and showing it to the game server and its winner.
+// Registering a prize, replacing a voucher in it, and showing it to the game server and its winner.
 import error
 import json { Json }
 import settings
@@ -6,7 +6,7 @@ import time
 import server/http { Request, Response }
 import server/jobs
 import server/verbs { Verbs }
-import ./access { Game, Winner }
+import ./access { Game, Operator, Winner }
 import ./state { database, Prize, State, Status }
 import ./stock
 import ./terms { Award, Name }
@@ -14,7 +14,11 @@ import ./timing { Timing }
 
 pub fn add_routes(edit router: http.Router<Text>) {
   // This leaves room for the longest search, on a slow machine.
-  router.with(http.Options { cpu: 5s }, group => group.write("PUT /prizes/:id", put))
+  router.with(http.Options { cpu: 5s }, group => {
+    group.write("PUT /prizes/:id", put)
+    group.write("POST /prizes/:id/vouchers/:voucher/replace", replace_served)
+  })
+
   router.read("GET /prizes/:id", show)
   router.read("GET /my/prize", show_own)
   router.background(
@@ -39,6 +43,14 @@ fn put(game: Game, request: Request, id: Name, award: Award) -> Response {
 
     stock.reserve(edit state, id, award, settings.Given<Timing>.get(), tx.now)
     http.json_of(201, view(state, id))
+  })
+}
+
+fn replace_served(operator: Operator, request: Request, id: Name, voucher: Str) -> Response {
+  database.write(request, operator.caller, (state, tx) => {
+    tx.allow_when_full()  // The winner is owed this, and it adds no vouchers.
+    stock.replace_served(edit state, id, voucher, settings.Given<Timing>.get(), tx.now)
+    http.json_of(200, view(state, id))
   })
 }
 

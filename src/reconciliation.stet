@@ -27,6 +27,7 @@ type Standing =
   | owed         // in a claimed prize, but not downloaded yet
   | served
   | withdrawn
+  | replaced  // served, and then swapped out of its prize
 
 // The time of a report, and how long a voucher would have to last to be given then.
 data AsOf { now: Moment, good_until: Moment }
@@ -48,6 +49,7 @@ fn standing_of(state: State, batch: Batch, voucher: Voucher, as_of: AsOf) -> Sta
     }
     :served(_, _) => :served
     :withdrawn => :withdrawn
+    :replaced(_, _) => :replaced
   }
 }
 
@@ -65,6 +67,7 @@ data Totals {
   owed: Tally = Tally {},
   served: Tally = Tally {},
   withdrawn: Tally = Tally {},
+  replaced: Tally = Tally {},
 }
 
 fn Tally.add(edit self, value: Amount) {
@@ -82,6 +85,7 @@ fn Totals.add(edit self, standing: Standing, value: Amount) {
     :owed => @owed.add(value)
     :served => @served.add(value)
     :withdrawn => @withdrawn.add(value)
+    :replaced => @replaced.add(value)
   }
 }
 
@@ -183,8 +187,8 @@ fn report_for(state: State, sponsor: Sponsor, id: Str, as_of: AsOf) -> BatchRepo
       sha256: file.sha256,
       standing: standing_of(state, batch, voucher, as_of),
       pending: if voucher.custody is :pending(_) { true } else { none },
-      prize: voucher.prize(),
-      served_at: if voucher.custody is :served(_, at) { at } else { none },
+      prize: if voucher.custody is :replaced(prize, _) { prize } else { voucher.prize() },
+      served_at: if voucher.custody is :served(_, at) | :replaced(_, at) { at } else { none },
     }
   })
 

@@ -26,9 +26,17 @@ pub inline fn keep_history(before: State, after: State) -> Bool {
   batches_are_kept and vouchers_are_kept and prizes_are_kept
 }
 
-// A served voucher never changes again, and serving it claims its prize.
+// A served voucher can only be replaced, which keeps its prize and its time, and is final. Serving
+// a voucher claims its prize.
 pub inline fn keep_served(before: State, after: State) -> Bool {
-  is_final = after.vouchers.all_old_rows(before.vouchers, was => was.custody is not :served(_, _))
+  is_final = after.vouchers.all_changes(before.vouchers, (_, was, voucher) => {
+    match (was?.custody, voucher?.custody) {
+      (some(:served(id, at)), some(:replaced(same_id, same_at))) => same_id == id and same_at == at
+      (some(:served(_, _) | :replaced(_, _)), _) | (_, some(:replaced(_, _))) => false
+      else => true
+    }
+  })
+
   claims_prize = after.vouchers.all_changes(before.vouchers, (_, _, voucher) => {
     voucher?.custody is not some(:served(id, _)) or after.prizes.get(id)?.status == :claimed
   })
@@ -134,15 +142,15 @@ pub inline fn keep_spendable(before: State, after: State, now: Moment, timing: T
   })
 }
 
-// A voucher only leaves a prize that has lapsed, unless it's withdrawn, and then `keep_totals` asks
-// for substitutes. A prize only lapses if it's unclaimed at its deadline. From then on it can't be
-// claimed, since that would leave too little time to spend it.
+// A voucher only leaves a prize that has lapsed, unless it's withdrawn or replaced, and then
+// `keep_totals` asks for substitutes. A prize only lapses if it's unclaimed at its deadline. From
+// then on it can't be claimed, since that would leave too little time to spend it.
 pub inline fn keep_reservations(before: State, after: State, now: Moment) -> Bool {
   vouchers_stay = after.vouchers.all_changes(before.vouchers, (_, was, voucher) => {
     id = was?.prize() else return true
     voucher?.prize() == id
       or after.prizes.get(id)?.status == :lapsed
-      or voucher?.custody is some(:withdrawn)
+      or voucher?.custody is some(:withdrawn | :replaced(_, _))
   })
 
   outcome_is_final = after.prizes.all_old_rows(before.prizes, was => was.status is :reserved)
@@ -265,5 +273,11 @@ pub inline fn keep_withdrawers(before: State, after: State, caller: Str) -> Bool
     later.custody is not :pending(_) | :withdrawn
       or after.batches.get(later.batch)?.sponsor == caller
       or (was?.custody is some(:pending(id)) and after.prizes.get(id)?.status == :lapsed)
+  })
+}
+
+pub inline fn keep_replacers(before: State, after: State, caller: Str) -> Bool {
+  after.vouchers.all_changes(before.vouchers, (_, _, voucher) => {
+    voucher?.custody is not some(:replaced(_, _)) or caller == "operator"
   })
 }

@@ -56,11 +56,11 @@ fn put_key(edit state: State, hash: Str, holder: Str) { state.keys.put(hash, Key
 
 // Returns the name of the first rule that the edit breaks, or "". It starts from two vouchers in
 // stock, one withdrawn, one in the prize "reserved", one pending in the prize "leaked", and two in
-// the prize "claimed". That prize's winner has a key, and so has acme.
+// the prize "claimed", where a third was replaced. That prize's winner has a key, and so has acme.
 fn broken_by(make_edit: fn(edit State), now: Moment = Moment.epoch(), caller: Str = acme) -> Text {
   var before = State {}
   add_batch(edit before, "batch")
-  for id in ["free", "spare", "held", "owed", "seen", "pending", "gone"] {
+  for id in ["free", "spare", "held", "owed", "seen", "pending", "gone", "faulty"] {
     add_voucher(edit before, id, id)
   }
 
@@ -70,6 +70,7 @@ fn broken_by(make_edit: fn(edit State), now: Moment = Moment.epoch(), caller: St
   add_prize(edit before, "reserved", 10, ["held"])
   add_prize(edit before, "claimed", 20, ["owed", "seen"])
   set_custody(edit before, "seen", :served(prize: "claimed", at: Moment.epoch()))
+  set_custody(edit before, "faulty", :replaced(prize: "claimed", at: Moment.epoch()))
   set_status(edit before, "claimed", :claimed)
   put_key(edit before, "acme's", acme)
   put_key(edit before, "ann's", "winner:claimed")
@@ -100,6 +101,29 @@ test "a voucher that may have been seen stays put" {
   expect broken_by(state => set_custody(edit state, "seen", :held(prize: "claimed"))) == rule
   expect broken_by(state => set_custody(edit state, "held", :served("reserved", deadline))) == rule
   expect broken_by(serve_owed, caller: "winner:claimed") == ""
+}
+
+// Gives the prize "claimed" a substitute for one of its vouchers.
+fn replace_as(edit state: State, id: Str, custody: Custody) {
+  set_custody(edit state, id, custody)
+  set_custody(edit state, "free", :held(prize: "claimed"))
+}
+
+test "a replaced voucher keeps its prize and its time, for good" {
+  rule = "a voucher that may have been seen stays put"
+  at = Moment.epoch()
+  expect broken_by(state => replace_as(edit state, "seen", :replaced("reserved", at))) == rule
+  expect broken_by(state => replace_as(edit state, "seen", :replaced("claimed", at + 1ms))) == rule
+  expect broken_by(state => replace_as(edit state, "owed", :replaced("claimed", at))) == rule
+  for custody in [
+    Custody.in_stock,
+    :withdrawn,
+    :held("reserved"),
+    :served("claimed", at),
+    :replaced("reserved", at),
+  ] {
+    expect broken_by(state => set_custody(edit state, "faulty", custody)) == rule
+  }
 }
 
 test "a withdrawal is never undone" {
@@ -329,4 +353,10 @@ test "only its sponsor withdraws a voucher" {
 
     expect by_lapse == broken
   }
+}
+
+test "only the operator replaces a voucher" {
+  expect_only("operator", "only the operator replaces a voucher", state => {
+    replace_as(edit state, "seen", :replaced("claimed", Moment.epoch()))
+  })
 }

@@ -90,3 +90,7 @@ pub fn voucher_ids(prize: Reply) -> List<Text> {
 pub fn winner(prize: Str) -> TestClient {
   as_user("winner {prize}").with_login(game().post("/prizes/{prize}/key", ""), token_at: "key")
 }
+
+pub fn replace_voucher(prize: Str, voucher: Str) -> Reply {
+  operator().post("/prizes/{prize}/vouchers/{voucher}/replace", "")
+}

@@ -65,6 +65,7 @@ pub type Custody =
   | served(prize: Text, at: Moment)  // A download was allowed to begin, so it may have been seen.
   | pending(prize: Text)             // It's held, but its sponsor has asked to withdraw it.
   | withdrawn
+  | replaced(prize: Text, at: Moment)  // It was served then, and has since left the prize.
 
 pub type FileName = Text where it.size <= 255
 
@@ -97,7 +98,7 @@ pub spec fn Voucher.stored_file(self) -> attachments.File { @file }
 // The id of the prize that it's part of.
 pub fn Voucher.prize(self) -> Text? {
   match @custody {
-    :in_stock | :withdrawn => none
+    :in_stock | :withdrawn | :replaced(_, _) => none
     :held(prize) | :pending(prize) | :served(prize, _) => prize
   }
 }
@@ -275,6 +276,10 @@ pub State is saved_state.Stored {
     tx.guard_rule(
       "only its sponsor withdraws a voucher",
       rules.keep_withdrawers(before, after, tx.user_id),
+    )
+    tx.guard_rule(
+      "only the operator replaces a voucher",
+      rules.keep_replacers(before, after, tx.user_id),
     )
     tx.guard_rule("a prize has at most five vouchers", rules.keep_prizes_small(before, after))
     tx.guard_rule("a batch's supply matches its vouchers", rules.keep_supplies(before, after))

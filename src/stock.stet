@@ -16,11 +16,14 @@ pub fn reserve(edit state: State, id: Str, award: Award, timing: Timing, now: Mo
     good_until: timing.good_until(now),
   }
 
-  chosen = combination.choose(offers_for(state, prize), award.value)
-    else fail error.conflict("no suitable vouchers add up to that value", code: "out_of_stock")
+  chosen = combination.choose(offers_for(state, prize), award.value) else fail out_of_stock()
   state.prizes.insert(id, prize)
   hold(edit state, id, prize, chosen, award.value)
   update_supplies(edit state, batches_in(state, id))
+}
+
+fn out_of_stock() -> error.Error {
+  error.conflict("no suitable vouchers add up to that value", code: "out_of_stock")
 }
 
 // Moves the chosen vouchers from the stock to the prize. The choice is checked against the rows, so
@@ -125,7 +128,7 @@ pub fn withdraw(edit state: State, batch: Str, ids: [Text]) {
     voucher.custody = match voucher.custody {
       :in_stock => :withdrawn
       :held(prize) => :pending(prize)
-      :served(_, _) | :pending(_) | :withdrawn => continue
+      :served(_, _) | :pending(_) | :withdrawn | :replaced(_, _) => continue
     }
 
     state.vouchers.put(id, voucher)
@@ -134,8 +137,20 @@ pub fn withdraw(edit state: State, batch: Str, ids: [Text]) {
   update_supplies(edit state, [batch])
 }
 
-// Takes these pending vouchers out of the prize, and makes up their value from the stock. Returns
-// false, and changes nothing, if the stock can't do that exactly.
+// Swaps a served voucher out of its prize, unless that's been done already.
+pub fn replace_served(edit state: State, id: Str, voucher_id: Str, timing: Timing, now: Moment) {
+  voucher = error.found(state.vouchers.get(voucher_id))
+  if voucher.custody is :replaced(prize, _) and prize == id { return }
+  if voucher.prize() != id { fail error.not_found() }
+  if voucher.custody is not :served(_, _) {
+    fail error.conflict("that voucher hasn't been served", code: "not_served")
+  }
+
+  if not swap(edit state, id, [voucher_id], timing, now) { fail out_of_stock() }
+}
+
+// Takes these pending or served vouchers out of the prize, and makes up their value from the stock.
+// Returns false, and changes nothing, if the stock can't do that exactly.
 pub fn swap(edit state: State, id: Str, leaving: [Text], timing: Timing, now: Moment) -> Bool {
   var prize = state.prizes.get(id) else panic("a prize is never removed")
 
@@ -149,9 +164,13 @@ pub fn swap(edit state: State, id: Str, leaving: [Text], timing: Timing, now: Mo
   var total = 0
   for voucher_id in leaving {
     var voucher = state.voucher(voucher_id)
-    if voucher.custody != :pending(prize: id) { panic("only a pending voucher is swapped out") }
     total += voucher.value
-    voucher.custody = :withdrawn
+    voucher.custody = match voucher.custody {
+      :pending(holder) if holder == id => :withdrawn
+      :served(holder, at) if holder == id => :replaced(holder, at)
+      else => panic("only a prize's pending or served vouchers are swapped out")
+    }
+
     state.vouchers.put(voucher_id, voucher)
   }
 

@@ -4,8 +4,8 @@ import server/access_test { Customer }
 import server/request_search
 import server/scenarios { power_loss, start }
 import ./scenes {
-  added_ids, game, operator, register, sponsor, terms, upload, voucher_ids, winner, with_server,
-  withdraw, withdraw_all,
+  added_ids, game, operator, register, replace_voucher, sponsor, terms, upload, voucher_ids, winner,
+  with_server, withdraw, withdraw_all,
 }
 
 with scenarios
@@ -14,16 +14,17 @@ with scenarios
 // that the two customers don't share any stock.
 fn set_up_customer(name: Str) -> Customer {
   (supplier, region) = (sponsor(name), name.upper_ascii().first_bytes(8))
-  codes = List.filled_by(4, i => "{name} code {i}")
+  codes = List.filled_by(5, i => "{name} code {i}")
   batch = upload(supplier, "{terms(10, region: region)}&region=SPARE", codes).text_at("batch")
   _ = supplier.get("/batches/{batch}")
-  id = voucher_ids(register(name, 20, region))[0]
+  ids = voucher_ids(register(name, 20, region))
   leaked = upload(supplier, terms(7, region: region), ["{name} leak"])
   _ = withdraw(supplier, leaked.text_at("batch"), added_ids(leaked))
   _ = withdraw_all(supplier, leaked.text_at("batch"))
   player = winner(name)
   _ = player.get("/my/prize")
-  _ = player.get("/my/vouchers/{id}")
+  for id in ids { _ = player.get("/my/vouchers/{id}") }
+  _ = replace_voucher(name, ids[1])
   _ = register("{name}-untouched", 10, region)
   Customer {
     people: [supplier, player],

@@ -79,7 +79,7 @@ fn outcome_of(state: State, named: [Text]) -> Outcome {
     match state.voucher(id).custody {
       :withdrawn => outcome.withdrawn.push(id)
       :pending(_) => outcome.pending.push(id)
-      :served(_, _) => outcome.served.push(id)
+      :served(_, _) | :replaced(_, _) => outcome.served.push(id)
       :in_stock | :held(_) => panic("a withdrawal is never undone")
     }
   }
