@@ -22,9 +22,9 @@ fn set_up_customer(name: Str) -> Customer {
   _ = withdraw(supplier, leaked.text_at("batch"), added_ids(leaked))
   _ = withdraw_all(supplier, leaked.text_at("batch"))
   player = winner(name)
-  _ = player.get("/my/prize")
   for id in ids { _ = player.get("/my/vouchers/{id}") }
   _ = replace_voucher(name, ids[1])
+  _ = player.get("/my/prize")
   _ = register("{name}-untouched", 10, region)
   Customer {
     people: [supplier, player],
