@@ -4,7 +4,10 @@ import json
 import time
 import server/scenarios { TestClient, move_clock, power_loss, start, wait }
 import ./plain_choice { Piece, best_rank, rank }
-import ./scenes { register, sponsor, upload, voucher_ids, winner, with_server }
+import ./scenes {
+  game, lists, replace_voucher, withdraw, withdraw_all, register, sponsor, upload, voucher_ids,
+  winner, with_server,
+}
 
 type Code = Int where 0 <= it <= 19
 type Value = Int where 1 <= it <= 3
@@ -49,17 +52,35 @@ type Step =
   | win(PrizeValue, Home)
   | download(prize: Pick, voucher: Pick)
   | try_another_voucher(prize: Pick, voucher: Code)
+  | withdraw(prize: Pick, voucher: Pick, with_batch: Bool)
+  | withdraw_some(voucher: Code, Pick, Pick)
+  | replace(prize: Pick, voucher: Pick)
+  | replace_another(prize: Pick, voucher: Code)
   | replace_key(prize: Pick)
   | pass(Pause)
   | lose_power
 
 type Steps = List<Step> where it.size <= 30
 
-data Item { code: Text, lot: Lot, is_seen: Bool = false }
+// `is_named` means that a withdrawal has named it.
+data Item {
+  code: Text,
+  batch: Text,
+  lot: Lot,
+  is_seen: Bool = false,
+  is_named: Bool = false,
+  replaced_in: Int? = none,
+}
 
 fn Item.piece(self) -> Piece { Piece { value: @lot.value, day: @lot.expiry.day } }
 
-data Win { winner: TestClient, vouchers: List<Text>, days: Int = 0, is_touched: Bool = false }
+data Win {
+  winner: TestClient,
+  home: Home,
+  vouchers: List<Text>,
+  days: Int = 0,
+  is_touched: Bool = false,
+}
 
 fn Win.has_lapsed(self) -> Bool { @days >= 3 and not @is_touched }
 
@@ -74,11 +95,13 @@ type Model {
 
 fn Model.standing(self, id: Str) -> Str {
   item = @items[id]
+  if item.replaced_in is not none { return "replaced" }
   if item.is_seen { return "served" }
   if @wins.first_where(win => not win.has_lapsed() and win.vouchers.has(id)) is some(win) {
     return if win.is_touched { "owed" } else { "reserved" }
   }
 
+  if item.is_named { return "withdrawn" }
   days_left = item.lot.expiry.day - @today
   if days_left >= days_needed {
     "available"
@@ -107,18 +130,21 @@ fn Model.stock(edit self, lot: Lot, codes: [Int]) {
 
   expect reply.int_at("added.size") == fresh.size
   for i, code in fresh {
-    @items[reply.text_at("added.{i}.voucher")] = Item { code, lot }
+    @items[reply.text_at("added.{i}.voucher")] = Item { code, batch: reply.text_at("batch"), lot }
   }
 }
 
-fn Model.win(edit self, value: Int, home: Home) {
-  usable = @items.keys().filter(id => {
+fn Model.usable_in(self, home: Home) -> List<Text> {
+  @items.keys().filter(id => {
     market = @items[id].lot.market
     @standing(id) == "available"
       and market.currency == home.currency
       and market.regions.words().has(home.region)
   })
+}
 
+fn Model.win(edit self, value: Int, home: Home) {
+  usable = @usable_in(home)
   best = best_rank(usable.map(id => @items[id].piece()), value)
   prize = "p{@wins.size}"
   reply = register(prize, value, home.region, home.currency)
@@ -129,7 +155,7 @@ fn Model.win(edit self, value: Int, home: Home) {
   expect vouchers.all(id => usable.has(id) and not @items[id].is_seen)
   expect vouchers.sum(id => @items[id].lot.value) == value
   expect rank(vouchers.map(id => @items[id].piece())) == best
-  @wins.push(Win { winner: winner(prize), vouchers })
+  @wins.push(Win { winner: winner(prize), home, vouchers })
 }
 
 // The winner asks for a voucher, which may not be theirs.
@@ -146,6 +172,66 @@ fn Model.download(edit self, prize: Size, id: Str) {
   @items[id].is_seen = true
 }
 
+// Expects the server to have swapped these out of the prize if it could, and says whether it could.
+fn Model.swap(edit self, prize: Size, leaving: [Text]) -> Bool {
+  kept = @wins[prize].vouchers.filter(id => not leaving.has(id))
+  missing = leaving.sum(id => Int(@items[id].lot.value))
+  usable = @usable_in(@wins[prize].home)
+  best =
+    best_rank(usable.map(id => @items[id].piece()), missing, most: 5 - kept.size) else return false
+
+  vouchers = voucher_ids(game().get("/prizes/p{prize}"))
+  substitutes = vouchers.filter(id => not kept.has(id))
+  expect kept.all(id => vouchers.has(id)) and substitutes.all(id => usable.has(id))
+  expect rank(substitutes.map(id => @items[id].piece())) == best
+  @wins[prize].vouchers = vouchers
+  true
+}
+
+fn Model.batch_mates(self, id: Str) -> List<Text> {
+  @items.keys().filter(other => @items[other].batch == @items[id].batch)
+}
+
+// `ids` are of one batch, and may repeat.
+fn Model.withdraw(edit self, ids: [Text], as_all: Bool) {
+  (owner, batch) = (@sponsors[Int(@items[ids[0]].lot.supplier)], @items[ids[0]].batch)
+  reply = if as_all { withdraw_all(owner, batch) } else { withdraw(owner, batch, ids) }
+  named = Set.of(ids).keys()
+  for id in named { @items[id].is_named = true }
+  for prize in 0..@wins.size {
+    leaving = @wins[prize].vouchers.filter(id => named.has(id) and not @items[id].is_seen)
+    if not @wins[prize].has_lapsed() and not leaving.is_empty() { _ = @swap(prize, leaving) }
+  }
+
+  expect reply.body == lists(
+    withdrawn: named.filter(id => @standing(id) == "withdrawn"),
+    pending: named.filter(id => @standing(id) is "reserved" | "owed"),
+    served: named.filter(id => @items[id].is_seen),
+  )
+}
+
+// The operator asks to replace a voucher, which may not be this prize's.
+fn Model.replace(edit self, prize: Size, id: Str) {
+  reply = replace_voucher("p{prize}", id)
+  if @items[id].replaced_in == prize {
+    expect reply.status() == 200
+  } else if @wins[prize].has_lapsed() or not @wins[prize].vouchers.has(id) {
+    expect reply.status() == 404
+  } else if not @items[id].is_seen {
+    expect reply.text_at("error") == "not_served"
+  } else if @swap(prize, [id]) {
+    expect voucher_ids(reply) == @wins[prize].vouchers
+    @items[id].replaced_in = prize
+  } else {
+    expect reply.text_at("error") == "out_of_stock"
+  }
+}
+
+fn Model.voucher_in(self, prize: Size, pick: Pick) -> Text {
+  vouchers = @wins[prize].vouchers
+  vouchers[pick % vouchers.size]
+}
+
 fn Model.replace_key(edit self, prize: Size) {
   ended = replace(edit @wins[prize].winner, winner("p{prize}"))
   expect ended.get("/my/vouchers/{@wins[prize].vouchers[0]}").status() == 401
@@ -157,11 +243,26 @@ fn Model.take_step(edit self, step: Step) {
     :stock(lot, first, second, third) => @stock(lot, [first, second, third])
     :win(value, home) => @win(value, home)
     :download(prize, voucher) => if prizes > 0 {
-      vouchers = @wins[prize % prizes].vouchers
-      @download(prize % prizes, vouchers[voucher % vouchers.size])
+      @download(prize % prizes, @voucher_in(prize % prizes, voucher))
     }
     :try_another_voucher(prize, voucher) => if prizes > 0 {
       @download(prize % prizes, @items.keys()[voucher % @items.size])
+    }
+    :withdraw(prize, voucher, with_batch) => if prizes > 0 {
+      id = @voucher_in(prize % prizes, voucher)
+      @withdraw(if with_batch { @batch_mates(id) } else { [id] }, as_all: with_batch)
+    }
+    :withdraw_some(voucher, first, second) => {
+      mates = @batch_mates(@items.keys()[voucher % @items.size])
+      @withdraw([mates[first % mates.size], mates[second % mates.size]], as_all: false)
+    }
+    :replace(prize, voucher) => if prizes > 0 {
+      id = @voucher_in(prize % prizes, voucher)
+      @download(prize % prizes, id)
+      @replace(prize % prizes, id)
+    }
+    :replace_another(prize, voucher) => if prizes > 0 {
+      @replace(prize % prizes, @items.keys()[voucher % @items.size])
     }
     :replace_key(prize) => if prizes > 0 { @replace_key(prize % prizes) }
     :pass(pause) => {
@@ -177,7 +278,10 @@ fn Model.take_step(edit self, step: Step) {
   }
 }
 
-const totals = ["uploaded", "available", "short_dated", "expired", "reserved", "owed", "served"]
+const totals = [
+  "uploaded", "available", "short_dated", "expired", "reserved", "owed", "served", "withdrawn",
+  "replaced",
+]
 
 fn Model.check_reconciliation(self, supplier: Supplier) {
   report = @sponsors[Int(supplier)].get("/reconciliation")
@@ -193,6 +297,19 @@ fn Model.check_reconciliation(self, supplier: Supplier) {
         json.object().put("count", ids.size).put("value", ids.sum(id => Int(@items[id].lot.value)))
       expect report.json_at("currencies.{currency}.{total}") == expected.finish()
     }
+  }
+}
+
+fn Model.check_prizes(self) {
+  for i, win in @wins {
+    prize = game().get("/prizes/p{i}")
+    if win.has_lapsed() {
+      expect voucher_ids(prize).is_empty()
+      continue
+    }
+
+    expect voucher_ids(prize) == win.vouchers
+    expect win.vouchers.sum(id => Int(@items[id].lot.value)) == prize.int_at("value")
   }
 }
 
@@ -214,6 +331,7 @@ test "the server keeps its promises through any steps" (steps: Steps) with scena
     model.win(3, :germany)
     for step in steps {
       model.take_step(step)
+      model.check_prizes()
       for supplier in Supplier.all { model.check_reconciliation(supplier) }
     }
   })

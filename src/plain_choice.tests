@@ -10,13 +10,13 @@ pub fn rank(pieces: [Piece]) -> List<Int> {
   pieces.flat_map(piece => List.filled(piece.value, piece.day)).sorted() + [pieces.size]
 }
 
-// Returns the rank of the best five or fewer that are worth the prize, or none if none are.
-pub fn best_rank(stock: [Piece], prize: Int) -> List<Int>? {
+// Returns the rank of the best `most` or fewer that are worth the prize, or none if none are.
+pub fn best_rank(stock: [Piece], prize: Int, most: Int = 5) -> List<Int>? {
   var subsets: List<List<Piece>> = [[]]
   for piece in stock {
     larger = subsets
       .map(subset => subset + [piece])
-      .filter(subset => { subset.size <= 5 and worth(subset) <= prize })
+      .filter(subset => { subset.size <= most and worth(subset) <= prize })
 
     subsets = Set.of(subsets + larger).keys()
   }

@@ -1,3 +1,4 @@
+import tasks
 import time
 import server/attachments
 import server/scenarios { kill, move_clock, power_loss, start }
@@ -221,4 +222,62 @@ test "prizes of the same age are swapped by id, and one that's overdue takes no 
 
   expect state.voucher("spare 0").custody == :held("b")
   expect outcome_of(state, named).withdrawn == ["leaked 0", "leaked 2"]
+}
+
+// ## Races and failures
+
+test "a download that races a withdrawal gets the voucher or its substitute, and never both" {
+  with_server(() => {
+    acme = sponsor("acme")
+    batch = upload(acme, terms(10), ["A"]).text_at("batch")
+    ids = voucher_ids(register("p", 10))
+    ann = winner("p")
+    spare = added_ids(upload(acme, terms(10), ["B"]))
+    (download, reply) = simulate(only: [], () => {
+      tasks.all(() => ann.get("/my/vouchers/{ids[0]}"), () => withdraw_all(acme, batch))
+    })
+
+    outcome = (download.status(), reply.body, vouchers_of("p"))
+    expect outcome == (200, lists(served: ids), ids)
+      or outcome == (404, lists(withdrawn: ids), spare)
+  })
+}
+
+test "two withdrawals and a new prize that race for one voucher don't share it" {
+  with_server(() => {
+    sponsors = [sponsor("acme"), sponsor("bolt")]
+    batches = List.filled_by(2, i => upload(sponsors[i], terms(10), ["{i}"]).text_at("batch"))
+    ids = List.filled_by(2, i => voucher_ids(register("p{i}", 10)))
+    spare = added_ids(upload(sponsors[0], terms(10), ["spare"]))
+    replies = simulate(only: [], () => tasks.map_index(3, i => {
+      if i < 2 { withdraw_all(sponsors[i], batches[i]) } else { register("p2", 10) }
+    }))
+
+    for i in 0..2 {
+      outcome = (replies[i].body, vouchers_of("p{i}"))
+      expect outcome == (lists(withdrawn: ids[i]), spare)
+        or outcome == (lists(pending: ids[i]), ids[i])
+    }
+
+    swaps = replies[..2].sum(reply => reply.int_at("withdrawn.size"))
+    expect (swaps, replies[2].status()) is (1, 409) | (0, 201)
+  })
+}
+
+test "whatever fails, a prize stays whole, and a withdrawal that was answered is kept" {
+  set_time_limit(120s)
+  with_server(() => {
+    acme = sponsor("acme")
+    batch = upload(acme, terms(10), ["A", "B"]).text_at("batch")
+    ids = voucher_ids(register("p", 20))
+    spares = added_ids(upload(acme, terms(10), ["C", "D", "E", "F"]))
+    first = simulate(() => withdraw_all(acme, batch))
+    power_loss()
+    start([])
+
+    kept = vouchers_of("p")
+    expect kept == spares[..2] or (kept == ids and first.end is not :status(200))
+    expect withdraw_all(acme, batch).body == lists(withdrawn: ids)
+    expect vouchers_of("p") == spares[..2]
+  })
 }
