@@ -30,6 +30,7 @@ SPEC.md and the tickets are silent on these. Each says what the program does for
 - One range, with the ETag in `If-Range` or `If-Match`, gets 206, or 416 if it starts at or past the end. Several ranges, a malformed one or an `If-Range` that doesn't match get the whole file.
 - A voucher whose file is lost or damaged on disk gets 503, but counts as served, so the operator can replace it.
 - A prize's named, unserved vouchers are swapped together or not at all. Prizes go oldest first, then by id, and no voucher that the request names is a substitute.
+- A withdrawal takes effect on all its vouchers at once, but its swaps are saved about 100 ms of work at a time, so that other requests get their turns. If a long one is cut short, the rest stay pending until they're named again.
 - A pending voucher that a request doesn't name stays in its prize, and counts toward the five. New stock doesn't swap it by itself. Once it's downloaded it's `served`, and no longer pending.
 - A withdrawn voucher's record shows no prize, even if it was swapped out of one.
 - Winners get no plain link. They send their key in a header.

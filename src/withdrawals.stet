@@ -10,7 +10,7 @@ import ./stock
 import ./timing { Timing }
 
 pub fn add_routes(edit router: http.Router<Text>) {
-  limits = http.Options { max_body: 1 << 20, cpu: 5s }
+  limits = http.Options { max_body: 1 << 20, cpu: 5s, time_limit: 10m }
   router.with(limits, group => group.write("POST /batches/:id/withdraw", receive))
 }
 
@@ -31,13 +31,27 @@ fn receive(sponsor: Sponsor, id: Str, selection: Selection) -> Outcome {
     fail error.bad_request("send either `all` as true, or a list of `vouchers`")
   }
 
-  database.change(sponsor.caller, (state, tx) => {
+  // The first change withdraws every named voucher or makes it pending. It's usually the only one.
+  (named, unfinished) = database.change(sponsor.caller, (state, tx) => {
     tx.allow_when_full()  // A leak doesn't wait for room, and this adds no rows.
-    named = selected(state, sponsor, id, selection)
-    stock.withdraw(edit state, id, named)
-    for swap in swaps_for(state, named) { try_swap(edit state, swap, tx.now) }
-    outcome_of(state, named)
+    ids = selected(state, sponsor, id, selection)
+    stock.withdraw(edit state, id, ids)
+    var queue = Queue { swaps: swaps_for(state, ids) }
+    queue.take_turn(edit state, tx.now)
+    (ids, queue)
   })
+
+  var waiting = unfinished
+  while not waiting.swaps.is_empty() {
+    waiting = database.change(sponsor.caller, (state, tx) => {
+      tx.allow_when_full()
+      var queue = copy waiting
+      queue.take_turn(edit state, tx.now)
+      queue
+    })
+  }
+
+  outcome_of(database.state(), named)
 }
 
 // Returns each selected voucher's id once. Fails unless they're all in this batch of the sponsor's.
@@ -62,6 +76,19 @@ fn swaps_for(state: State, named: [Text]) -> List<Swap> {
     prize = state.prizes.get(swap.prize) else panic("a prize is never removed")
     (prize.registered_at, swap.prize[..])
   })
+}
+
+// The swaps that a withdrawal has still to try.
+type Queue { swaps: List<Swap> }
+
+// Other writers wait for a change, and each of 1,000 prizes may need a long search. So this stops
+// once its time is up, and leaves the rest for another change.
+fn Queue.take_turn(edit self, edit state: State, now: Moment, turn: Duration = 100ms) {
+  ends = Clock.monotonic() + turn
+  while not @swaps.is_empty() {
+    try_swap(edit state, @swaps.remove(0), now)
+    if Clock.monotonic() >= ends { return }
+  }
 }
 
 fn try_swap(edit state: State, swap: Swap, now: Moment) {

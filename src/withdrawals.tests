@@ -194,34 +194,64 @@ test "shorter settings can't give a prize a substitute that expires before its d
   })
 }
 
-test "prizes of the same age are swapped by id, and one that's overdue takes no substitute" {
-  timing = Timing { to_claim: 24h, to_spend: 24h }
+// ## Turns
+
+const one_day_each = Timing { to_claim: 24h, to_spend: 24h }
+const leaked: List<Text> = ["leaked 0", "leaked 1", "leaked 2", "leaked 3"]
+
+// Each of four prizes has a leaked voucher, which is pending. There are two spares in stock.
+fn four_prizes() -> State {
   var state = State {}
-  for (batch, count, day) in [("leaked", 4, 8), ("spare", 1, 9)] {
+  for (batch, count, day) in [("leaked", 4, 8), ("spare", 2, 9)] {
     expires = time.Date.from_day_number(day)
     sent = Terms { value: 10, currency: "EUR", regions: ["DE"], expires }
     state.batches.insert(batch, Batch { sponsor: "acme", terms: sent, uploaded_at: Moment.epoch() })
     for i in 0..count {
-      state.vouchers.insert(
-        "{batch} {i}",
-        Voucher(batch, 10, "", attachments.fake_file("{batch} {i}")),
-      )
+      id = "{batch} {i}"
+      state.vouchers.insert(id, Voucher(batch, 10, "", attachments.fake_file(id)))
     }
   }
 
   award = Award { winner: "ann", value: 10, currency: "EUR", region: "DE" }
-  for (id, hour) in [("overdue", 0), ("c", 1), ("b", 1), ("a", 2)] {
-    stock.reserve(edit state, id, award, timing, Moment.epoch() + 1h * hour)
+  for (id, hour) in [("oldest", 0), ("c", 1), ("b", 1), ("a", 2)] {
+    stock.reserve(edit state, id, award, one_day_each, Moment.epoch() + 1h * hour)
   }
 
-  named = List.filled_by(4, i => "leaked {i}")
-  stock.withdraw(edit state, "leaked", named)
-  with settings.Given = settings.give(timing) {
-    for swap in swaps_for(state, named) { try_swap(edit state, swap, Moment.epoch() + 24h) }
+  stock.withdraw(edit state, "leaked", leaked)
+  state
+}
+
+// Takes the shortest turns, of one swap each. Returns the prizes that the spares end up in.
+fn take_turns(edit state: State, take swaps: List<Swap>, hour: Int) -> List<Text?> {
+  var queue = Queue { swaps }
+  with settings.Given = settings.give(one_day_each) {
+    for _ in 0..4 {
+      expect not queue.swaps.is_empty()
+      queue.take_turn(edit state, Moment.epoch() + 1h * hour, turn: 0s)
+    }
   }
 
-  expect state.voucher("spare 0").custody == :held("b")
-  expect outcome_of(state, named).withdrawn == ["leaked 0", "leaked 2"]
+  expect queue.swaps.is_empty()
+  [state.voucher("spare 0").prize(), state.voucher("spare 1").prize()]
+}
+
+test "prizes are swapped oldest first, and then by id" {
+  var state = four_prizes()
+  expect take_turns(edit state, swaps_for(state, leaked.reversed()), hour: 3) == ["oldest", "b"]
+}
+
+test "a prize that's overdue takes no substitute" {
+  var state = four_prizes()
+  expect take_turns(edit state, swaps_for(state, leaked), hour: 24) == ["b", "c"]
+  expect outcome_of(state, leaked) == Outcome { withdrawn: copy leaked[..3], pending: [leaked[3]] }
+}
+
+test "a voucher that's downloaded before its turn stays with its winner" {
+  var state = four_prizes()
+  swaps = swaps_for(state, leaked)
+  stock.mark_served(edit state, "b", leaked[2], Moment.epoch() + 3h)
+  expect take_turns(edit state, swaps, hour: 3) == ["oldest", "c"]
+  expect outcome_of(state, leaked).served == [leaked[2]]
 }
 
 // ## Races and failures

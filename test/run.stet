@@ -14,6 +14,7 @@ const game_token = "the-game-server's-token"
 
 data Issued is Json { key: Text }
 data Line is Json { id: Text, value: Int }
+data Withdrawal is Json { withdrawn: List<Text>, pending: List<Text> }
 data Prize is Json { vouchers: List<Line> }
 
 // Starts the server, and waits until it says that it's ready.
@@ -40,18 +41,25 @@ fn client(token: Str) -> web.Client {
   web.Client { site: web.site(url), auth: web.bearer_from_secret(copy token, url), timeout: 5m }
 }
 
-fn upload(sponsor: web.Client, value: Int, regions: [Text], days_left: Int, files: [List<u8>]) {
+fn upload(
+  sponsor: web.Client,
+  value: Int,
+  regions: [Text],
+  days_left: Int,
+  files: [List<u8>],
+  currency: Str = "EUR",
+) {
   var parts = List<multipart.Part>()
   for file in files { parts.push(:file("voucher", "voucher.bin", "", file)) }
   form = multipart.encode(parts)
   expires = time.date(Clock.now() + 24h * days_left)
-  var path: Url = "/batches?value={value}&currency=EUR&expires={expires}"
+  var path: Url = "/batches?value={value}&currency={currency}&expires={expires}"
   for region in regions { path = "{path}&region={region}" }
   _ = sponsor.post(path, :bytes(form.content_type, form.body))
 }
 
-fn register(id: Str, value: Int, region: Str) -> Prize {
-  award = json.object().put("winner", "ann").put("value", value).put("currency", "EUR")
+fn register(id: Str, value: Int, region: Str, currency: Str = "EUR") -> Prize {
+  award = json.object().put("winner", "ann").put("value", value).put("currency", currency)
   body = award.put("region", region).finish()
   reply =
     client(game_token).request("/prizes/{id}", web.Request { method: "PUT", body: :json(body) })
@@ -78,6 +86,27 @@ fn check_largest_stock(sponsor: web.Client) {
   report = sponsor.get("/reconciliation").json()
   count = report.at("currencies").at("EUR").at("uploaded").at("count").int()
   if count != 1_501 { panic("the reconciliation is wrong") }
+}
+
+// The most prizes that one withdrawal can touch, each with about the most values to search. It's
+// tried with no way to swap them, and then with one.
+fn check_largest_withdrawal() {
+  sponsor = client(issue_sponsor_key("core"))
+  upload(sponsor, 201, ["US"], 90, numbered_files("leaked", 1_000, 20), "USD")
+  batch = sponsor.get("/batches").json().at("batches").item(0).at("id").text()
+  ids = List.filled_by(1_000, i => register("leaked-{i}", 201, "US", "USD").vouchers[0].id)
+  for half in 1..=98 {
+    upload(sponsor, half * 2, ["US"], 100, numbered_files("even {half}", 5, 20), "USD")
+  }
+
+  path: Url = "/batches/{batch}/withdraw"
+  if sponsor.post_json<Withdrawal>(path, `{"all": true}`).pending.size != 1_000 {
+    panic("even values made up an odd one")
+  }
+
+  upload(sponsor, 201, ["US"], 90, numbered_files("substitute", 1_000, 20), "USD")
+  body = json.object().put("vouchers", ids).finish()
+  if sponsor.post_json<Withdrawal>(path, body).withdrawn != ids { panic("a prize wasn't swapped") }
 }
 
 fn winner(prize: Str) -> web.Client {
@@ -112,17 +141,24 @@ fn fill_memory(sponsor: web.Client) {
 }
 
 // A winner's deadline doesn't wait for room, so they need no more of it once they're registered.
-// Nor does a full memory let one sponsor guess at another's codes.
+// Nor does a full memory let one sponsor guess at another's codes, or stop a withdrawal or a
+// replacement.
 fn check_full_memory(sponsor: web.Client) {
   upload(sponsor, 1, ["IT"], 90, [copy "the last code".bytes])
   id = register("last", 1, "IT").vouchers[0].id
   rival = client(issue_sponsor_key("bolt"))
+  upload(rival, 1, ["IT"], 90, numbered_files("spare", 3, 20))
+  spares = rival.get("/batches").json().at("batches").item(0).at("id").text()
   fill_memory(sponsor)
   if has_room_for(rival, "the last code") { panic("a right guess isn't refused") }
   if not has_room_for(sponsor, "the last code") { panic("a sponsor's own file is refused") }
   if winner("last").get("/my/vouchers/{id}").body != "the last code".bytes {
     panic("the download differs")
   }
+
+  _ = client(operator_token).post_json<Prize>("/prizes/last/vouchers/{id}/replace", "\{}")
+  outcome = rival.post_json<Withdrawal>("/batches/{spares}/withdraw", `{"all": true}`)
+  if (outcome.withdrawn.size, outcome.pending.size) != (2, 1) { panic("the withdrawal is wrong") }
 }
 
 fn main() {
@@ -131,6 +167,7 @@ fn main() {
   largest = List.filled_by((64 << 20) - 300, i => u8(i % 251))
   upload(sponsor, 1, ["FR"], 90, [copy largest])
   check_largest_stock(sponsor)
+  check_largest_withdrawal()
 
   id = register("large", 1, "FR").vouchers[0].id
   ann = winner("large")
