@@ -29,6 +29,26 @@ pub fn choose(offers: [Offer], amount: Amount, kept: Kept = 0) -> List<Offer>? {
   best_of(offers.sorted_by(offer => (-offer.value, offer.expires)), amount, max_vouchers - kept)
 }
 
+// Offers' values and dates, an amount, and a number kept. That's all that a search depends on.
+data Question { offers: List<(Amount, time.Date)>, amount: Amount, kept: Kept }
+
+// Remembers searches, since one withdrawal may ask the same of 1,000 prizes. An answer has
+// positions among the offers, so it still holds when other vouchers like them have moved up.
+pub type Memo { answers: Map<Question, List<Size>?> = Map() }
+
+pub fn Memo.new() -> Memo { Memo {} }
+
+// Gives the same answer as `choose`.
+pub fn Memo.choose(edit self, offers: [Offer], amount: Amount, kept: Kept) -> List<Offer>? {
+  question = Question { offers: offers.map(offer => (offer.value, offer.expires)), amount, kept }
+  positions = try @answers.get_or_insert_by(question, () => {
+    chosen = try choose(offers, amount, kept)
+    chosen.map(offer => offers.find(offer) else panic("a choice is among the offers"))
+  })
+
+  positions.map(at => offers[at])
+}
+
 spec fn pays(chosen: [Offer], amount: Int, most: Int) -> Bool {
   chosen.sum(offer => offer.value) == amount and chosen.size <= most
 }

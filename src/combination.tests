@@ -58,3 +58,20 @@ test "the choice is as good as the best of all subsets" (stock: Stock, prize: Pr
   expect chosen.map(some_offers => score(some_offers)) == subsets.map(subset => score(subset)).max()
   if chosen is some(some_offers) { expect subsets.has(some_offers.sorted_by(offer => offer.id)) }
 }
+
+// Small ranges make it likely that two questions differ in just one part.
+type Small = Int where 1 <= it <= 2
+type SmallStock = List<(Small, Small)> where it.size <= 3
+
+test "a remembered search gives the same answer, whatever the ids" (stocks: List<SmallStock>) {
+  var memo = Memo()
+  for i, stock in stocks.first_items(20) {
+    plain = offers_of(stock.map(((value, day)) => (Int(value), Int(day))))
+    offers = plain.map(offer => Offer { ..offer, id: "{i}.{offer.id}" })
+    for amount in 1..=4 {
+      for kept in 2..=4 {
+        expect memo.choose(offers, amount, kept) == choose(offers, amount, kept)
+      }
+    }
+  }
+}

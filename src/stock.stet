@@ -1,7 +1,7 @@
 // The changes that move vouchers between the stock and prizes.
 import error
 import time
-import ./combination { Offer, max_vouchers }
+import ./combination { Memo, Offer, max_vouchers }
 import ./rules
 import ./state { Prize, State }
 import ./terms { Amount, Award }
@@ -146,19 +146,27 @@ pub fn replace_served(edit state: State, id: Str, voucher_id: Str, timing: Timin
     fail error.conflict("that voucher hasn't been served", code: "not_served")
   }
 
-  if not swap(edit state, id, [voucher_id], timing, now) { fail out_of_stock() }
+  var memo = Memo()
+  if not swap(edit state, id, [voucher_id], timing, now, edit memo) { fail out_of_stock() }
 }
 
 // Takes these pending or served vouchers out of the prize, and makes up their value from the stock.
 // Returns false, and changes nothing, if the stock can't do that exactly.
-pub fn swap(edit state: State, id: Str, leaving: [Text], timing: Timing, now: Moment) -> Bool {
+pub fn swap(
+  edit state: State,
+  id: Str,
+  leaving: [Text],
+  timing: Timing,
+  now: Moment,
+  edit memo: Memo,
+) -> Bool {
   var prize = state.prizes.get(id) else panic("a prize is never removed")
 
   // A substitute lasts as long as a new prize needs, and no less than this one was promised.
   prize.good_until = max(prize.good_until, timing.good_until(now))
   missing = leaving.sum(voucher_id => state.voucher(voucher_id).value)
   kept = state.vouchers.count_by(it => it.prize, id) - leaving.size
-  chosen = combination.choose(offers_for(state, prize), missing, kept) else return false
+  chosen = memo.choose(offers_for(state, prize), missing, kept) else return false
 
   batches = batches_in(state, id)
   var total = 0

@@ -5,6 +5,7 @@ import settings
 import server/http
 import server/verbs { Verbs }
 import ./access { Sponsor }
+import ./combination { Memo }
 import ./state { database, State }
 import ./stock
 import ./timing { Timing }
@@ -79,25 +80,25 @@ fn swaps_for(state: State, named: [Text]) -> List<Swap> {
 }
 
 // The swaps that a withdrawal has still to try.
-type Queue { swaps: List<Swap> }
+type Queue { swaps: List<Swap>, memo: Memo = Memo() }
 
 // Other writers wait for a change, and each of 1,000 prizes may need a long search. So this stops
 // once its time is up, and leaves the rest for another change.
 fn Queue.take_turn(edit self, edit state: State, now: Moment, turn: Duration = 100ms) {
   ends = Clock.monotonic() + turn
   while not @swaps.is_empty() {
-    try_swap(edit state, @swaps.remove(0), now)
+    try_swap(edit state, @swaps.remove(0), now, edit @memo)
     if Clock.monotonic() >= ends { return }
   }
 }
 
-fn try_swap(edit state: State, swap: Swap, now: Moment) {
+fn try_swap(edit state: State, swap: Swap, now: Moment, edit memo: Memo) {
   // The job may run late, and a prize that's overdue mustn't take another's substitutes.
   stock.lapse(edit state, swap.prize, now)
   leaving = swap.vouchers.filter(id => state.voucher(id).custody is :pending(_))
   if leaving.is_empty() { return }
 
-  _ = stock.swap(edit state, swap.prize, leaving, settings.Given<Timing>.get(), now)
+  _ = stock.swap(edit state, swap.prize, leaving, settings.Given<Timing>.get(), now, edit memo)
 }
 
 fn outcome_of(state: State, named: [Text]) -> Outcome {
