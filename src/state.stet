@@ -95,6 +95,11 @@ pub fn Voucher.open(self) -> Contents { Contents { name: @name, file: @file } }
 
 pub spec fn Voucher.stored_file(self) -> attachments.File { @file }
 
+// Whether they differ in nothing but their custody.
+pub spec fn Voucher.is_same_as(self, other: Voucher) -> Bool {
+  identical(self, Voucher { ..other, custody: @custody })
+}
+
 // The id of the prize that it's part of.
 pub fn Voucher.prize(self) -> Text? {
   match @custody {

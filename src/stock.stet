@@ -1,11 +1,13 @@
 // The changes that move vouchers between the stock and prizes.
+part proofs/stock
+
 import error
 import time
 import ./combination { Memo, Offer, max_vouchers }
 import ./rules
-import ./state { Prize, State }
+import ./state { Batch, Custody, Prize, State, Voucher }
 import ./terms { Amount, Award }
-import ./timing { Timing, first_lasting_until }
+import ./timing { Timing, first_lasting_until, lasts_until }
 
 // Adds the prize, and reserves its vouchers. Fails if the stock can't pay it exactly.
 pub fn reserve(edit state: State, id: Str, award: Award, timing: Timing, now: Moment) {
@@ -29,8 +31,14 @@ fn out_of_stock() -> error.Error {
 // Moves the chosen vouchers from the stock to the prize. The choice is checked against the rows, so
 // the rules' proofs needn't trust the search.
 fn hold(edit state: State, id: Str, prize: Prize, chosen: [Offer], amount: Int) {
+  claim only_holds(old state, state, id, prize)
+  claim every other: Text {
+    value_gained(old state, state, other) == if other == id { amount } else { 0 }
+  }
+
   var total = 0
   for offer in chosen {
+    invariant only_holds(old state, state, id, prize)
     invariant every other: Text {
       value_gained(old state, state, other) == if other == id { total } else { 0 }
     }
@@ -94,12 +102,15 @@ pub fn mark_served(edit state: State, prize_id: Str, voucher_id: Str, now: Momen
 // Returns an untouched prize's vouchers to stock, once its deadline has passed. Any that are
 // pending are withdrawn instead.
 pub fn lapse(edit state: State, id: Str, now: Moment) {
+  claim every timing: Timing { is_rearranged(old state, state, timing, now) }
+
   var prize = state.prizes.get(id) else panic("a prize is never removed")
   if prize.status is not :reserved or now < prize.claim_by { return }
 
   batches = batches_in(state, id)
   var total = 0
   for voucher_id in state.vouchers.all_with_key(it => it.prize, id).keys() {
+    invariant only_releases(old state, state, id)
     invariant every other: Text {
       value_gained(old state, state, other) == if other == id { -total } else { 0 }
     }
@@ -123,6 +134,10 @@ pub fn lapse(edit state: State, id: Str, now: Moment) {
 
 // Withdraws those of a batch's vouchers that are in stock, and makes those that are held pending.
 pub fn withdraw(edit state: State, batch: Str, ids: [Text]) {
+  claim every timing: Timing {
+    every now: Moment { is_rearranged(old state, state, timing, now) }
+  }
+
   for id in ids {
     var voucher = state.voucher(id)
     voucher.custody = match voucher.custody {
@@ -160,6 +175,11 @@ pub fn swap(
   now: Moment,
   edit memo: Memo,
 ) -> Bool {
+  claim result or identical(state, old state)
+  claim if every left in leaving { (old state).vouchers.row(left)?.custody is some(:pending(_)) } {
+    is_rearranged(old state, state, timing, now)
+  }
+
   var prize = state.prizes.get(id) else panic("a prize is never removed")
 
   // A substitute lasts as long as a new prize needs, and no less than this one was promised.
@@ -171,6 +191,10 @@ pub fn swap(
   batches = batches_in(state, id)
   var total = 0
   for voucher_id in leaving {
+    invariant every other: Text {
+      value_gained(old state, state, other) == if other == id { -total } else { 0 }
+    }
+
     var voucher = state.voucher(voucher_id)
     total += voucher.value
     voucher.custody = match voucher.custody {
@@ -193,7 +217,11 @@ fn batches_in(state: State, prize: Str) -> List<Text> {
 }
 
 fn update_supplies(edit state: State, batches: [Text]) {
+  claim keeps_batches(old state, state)
+
   for id in batches {
+    invariant keeps_batches(old state, state)
+
     var batch = state.batches.get(id) else panic("a voucher's batch is never removed")
     supply = state.supply_of(id)
     if supply == batch.supply { continue }
@@ -201,13 +229,4 @@ fn update_supplies(edit state: State, batches: [Text]) {
     batch.supply = supply
     state.batches.put(id, batch)
   }
-}
-
-// How much the value of the vouchers in a prize has gone up.
-spec fn value_gained(before: State, after: State, prize: Text) -> Int? {
-  after.vouchers.sum_change(before.vouchers, voucher => if rules.prize_or_blank(voucher) == prize {
-    rules.value_given(voucher)
-  } else {
-    0
-  })
 }

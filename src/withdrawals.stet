@@ -38,7 +38,7 @@ fn receive(sponsor: Sponsor, id: Str, selection: Selection) -> Outcome {
     ids = selected(state, sponsor, id, selection)
     stock.withdraw(edit state, id, ids)
     var queue = Queue { swaps: swaps_for(state, ids) }
-    queue.take_turn(edit state, tx.now)
+    queue.take_turn(edit state, settings.Given<Timing>.get(), tx.now)
     (ids, queue)
   })
 
@@ -47,7 +47,7 @@ fn receive(sponsor: Sponsor, id: Str, selection: Selection) -> Outcome {
     waiting = database.change(sponsor.caller, (state, tx) => {
       tx.allow_when_full()
       var queue = copy waiting
-      queue.take_turn(edit state, tx.now)
+      queue.take_turn(edit state, settings.Given<Timing>.get(), tx.now)
       queue
     })
   }
@@ -84,21 +84,35 @@ type Queue { swaps: List<Swap>, memo: Memo = Memo() }
 
 // Other writers wait for a change, and each of 1,000 prizes may need a long search. So this stops
 // once its time is up, and leaves the rest for another change.
-fn Queue.take_turn(edit self, edit state: State, now: Moment, turn: Duration = 100ms) {
+fn Queue.take_turn(
+  edit self,
+  edit state: State,
+  timing: Timing,
+  now: Moment,
+  turn: Duration = 100ms,
+) {
+  claim stock.is_rearranged(old state, state, timing, now)
+
   ends = Clock.monotonic() + turn
   while not @swaps.is_empty() {
-    try_swap(edit state, @swaps.remove(0), now, edit @memo)
+    invariant stock.is_rearranged(old state, state, timing, now)
+
+    try_swap(edit state, @swaps.remove(0), timing, now, edit @memo)
     if Clock.monotonic() >= ends { return }
   }
 }
 
-fn try_swap(edit state: State, swap: Swap, now: Moment, edit memo: Memo) {
+fn try_swap(edit state: State, swap: Swap, timing: Timing, now: Moment, edit memo: Memo) {
+  claim stock.is_rearranged(old state, state, timing, now)
+
   // The job may run late, and a prize that's overdue mustn't take another's substitutes.
   stock.lapse(edit state, swap.prize, now)
-  leaving = swap.vouchers.filter(id => state.voucher(id).custody is :pending(_))
+  leaving = swap.vouchers.filter(id => state.vouchers.get(id)?.custody is some(:pending(_)))
   if leaving.is_empty() { return }
 
-  _ = stock.swap(edit state, swap.prize, leaving, settings.Given<Timing>.get(), now, edit memo)
+  spec lapsed = state
+  _ = stock.swap(edit state, swap.prize, leaving, timing, now, edit memo)
+  proof stock.rearranging_is_transitive(old state, lapsed, state, timing, now)
 }
 
 fn outcome_of(state: State, named: [Text]) -> Outcome {

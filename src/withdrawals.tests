@@ -224,11 +224,9 @@ fn four_prizes() -> State {
 // Takes the shortest turns, of one swap each. Returns the prizes that the spares end up in.
 fn take_turns(edit state: State, take swaps: List<Swap>, hour: Int) -> List<Text?> {
   var queue = Queue { swaps }
-  with settings.Given = settings.give(one_day_each) {
-    for _ in 0..4 {
-      expect not queue.swaps.is_empty()
-      queue.take_turn(edit state, Moment.epoch() + 1h * hour, turn: 0s)
-    }
+  for _ in 0..4 {
+    expect not queue.swaps.is_empty()
+    queue.take_turn(edit state, one_day_each, Moment.epoch() + 1h * hour, turn: 0s)
   }
 
   expect queue.swaps.is_empty()
