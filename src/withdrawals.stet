@@ -110,9 +110,7 @@ fn try_swap(edit state: State, swap: Swap, timing: Timing, now: Moment, edit mem
   leaving = swap.vouchers.filter(id => state.vouchers.get(id)?.custody is some(:pending(_)))
   if leaving.is_empty() { return }
 
-  spec lapsed = state
   _ = stock.swap(edit state, swap.prize, leaving, timing, now, edit memo)
-  proof stock.rearranging_is_transitive(old state, lapsed, state, timing, now)
 }
 
 fn outcome_of(state: State, named: [Text]) -> Outcome {

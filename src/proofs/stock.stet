@@ -120,14 +120,3 @@ spec fn value_gained(before: State, after: State, prize: Text) -> Int? {
     0
   })
 }
-
-pub proof fn rearranging_is_transitive(
-  first: State,
-  second: State,
-  third: State,
-  timing: Timing,
-  now: Moment,
-) {
-  require is_rearranged(first, second, timing, now), is_rearranged(second, third, timing, now)
-  claim is_rearranged(first, third, timing, now)
-}
