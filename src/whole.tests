@@ -21,12 +21,12 @@ fn set_up_customer(name: Str) -> Customer {
   leaked = upload(supplier, terms(7, region: region), ["{name} leak"])
   _ = withdraw(supplier, leaked.text_at("batch"), added_ids(leaked))
   _ = withdraw_all(supplier, leaked.text_at("batch"))
-  _ = winner(name).get("/my/vouchers/{ids[1]}")
-  _ = replace_voucher(name, ids[1])
   player = winner(name)
+  _ = register("{name}-untouched", 10, region)
+  _ = player.get("/my/vouchers/{ids[1]}")
+  _ = replace_voucher(name, ids[1])
   _ = player.get("/my/prize")
   _ = player.get("/my/vouchers/{ids[0]}")
-  _ = register("{name}-untouched", 10, region)
   Customer {
     people: [supplier, player],
     staff: [operator(), game()],

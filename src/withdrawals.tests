@@ -271,6 +271,18 @@ test "a download that races a withdrawal gets the voucher or its substitute, and
   })
 }
 
+test "the same withdrawal, sent twice at once, takes one substitute" {
+  with_server(() => {
+    acme = sponsor("acme")
+    batch = upload(acme, terms(10), ["A"]).text_at("batch")
+    ids = voucher_ids(register("p", 10))
+    spares = added_ids(upload(acme, terms(10), ["B", "C"]))
+    replies = simulate(only: [], () => tasks.map_index(2, _ => withdraw_all(acme, batch)))
+    for reply in replies { expect reply.body == lists(withdrawn: ids) }
+    expect vouchers_of("p") == spares[..1]
+  })
+}
+
 test "two withdrawals and a new prize that race for one voucher don't share it" {
   with_server(() => {
     sponsors = [sponsor("acme"), sponsor("bolt")]
