@@ -4,6 +4,7 @@
 
 SPEC.md and the tickets are silent on these. Each says what the program does for now.
 
+- **Is resuming without the ETag worth an undocumented call?** No documented one sends such a range of a voucher, so it gets the whole file, and `curl -C -` needs `If-Range` again.
 - **Can a mispriced voucher be put right?** It can only be withdrawn. Its bytes are still a duplicate after that, so the sponsor has to issue a new code.
 - **If the settings have been shortened since a prize was registered, how long must a substitute last?** As long as that prize's first vouchers had to, if that's longer than a new prize needs. Otherwise it could expire before its winner's deadline, against rule 4.
 
@@ -32,6 +33,8 @@ SPEC.md and the tickets are silent on these. Each says what the program does for
 - A prize's named, unserved vouchers are swapped together or not at all. Prizes go oldest first, then by id, and no voucher that the request names is a substitute.
 - A withdrawal takes effect on all its vouchers at once, but its swaps are saved about 100 ms of work at a time, so that other requests get their turns. If a long one is cut short, the rest stay pending until they're named again.
 - A pending voucher that a request doesn't name stays in its prize, and counts toward the five. New stock doesn't swap it by itself. Once it's downloaded it's `served`, and no longer pending.
+- A prize that's past its deadline lapses when a withdrawal reaches it, and takes no substitute.
+- A withdrawal's body can be 1 MiB, and a larger one gets 413. An id may repeat, and counts toward the 1,000 each time.
 - A withdrawn voucher's record shows no prize, even if it was swapped out of one.
 - Winners get no plain link. They send their key in a header.
 - A prize that's partly opened stays whole, and its winner's for good.
