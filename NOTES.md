@@ -4,18 +4,17 @@
 
 SPEC.md and the tickets are silent on these. Each says what the program does for now.
 
-- **Is resuming without the ETag worth an undocumented call?** No documented one sends such a range of a voucher, so it gets the whole file, and `curl -C -` needs `If-Range` again.
-- **Can a mispriced voucher be put right?** It can only be withdrawn. Its bytes are still a duplicate after that, so the sponsor has to issue a new code.
-- **If the settings have been shortened since a prize was registered, how long must a substitute last?** As long as that prize's first vouchers had to, if that's longer than a new prize needs. Otherwise it could expire before its winner's deadline, against rule 4.
+- **Should a claimed prize's unserved vouchers count toward a currency's 100 values?** They still don't, so cancelling such a prize can take the stock past 100, and each extra value slows the search. Counting them would stop that, but prizes that were left half downloaded would then block uploads until their vouchers expired.
+- **What should replacing a served voucher in a cancelled prize get?** 409 `cancelled`, since the prize can't gain a substitute.
 
 ## Rules that must always hold
 
-1. Once any byte of a voucher may have been served, it never goes to another winner, even after it's replaced.
-2. Unless it has lapsed, a prize has at most five vouchers, which add up to its exact value, at the values that their batches were given. That holds before and after every swap.
+1. Once any byte of a voucher may have been served, it never goes to another winner, even after it's replaced or its prize is cancelled.
+2. A prize has at most five vouchers. Unless it has lapsed or is cancelled, they add up to its exact value, at the values that their batches were given. That holds before and after every swap.
 3. Uploading identical bytes again never increases the stock.
 4. A winner only gets vouchers that they can spend: in their currency and region, and with time left.
 5. A prize that's registered twice is only paid once.
-6. A winner only loses a voucher by a lapse, or for substitutes of the same value. A prize can't lapse before its deadline, or once they've begun a download.
+6. A winner only loses a voucher by a lapse or a cancellation, or for substitutes of the same value. A prize can't lapse before its deadline, or once they've begun a download.
 7. Only its winner's key can read a voucher, and only its sponsor's can see its records.
 8. A key is for one sponsor or one prize, and only the newest works. Only the operator issues a sponsor's, and only the game a winner's.
 9. A prize is paid whenever five or fewer suitable vouchers add up to it, and by the best such combination. So is a swap's missing value, with the room that the prize has left.
@@ -24,6 +23,9 @@ SPEC.md and the tickets are silent on these. Each says what the program does for
 12. Sending terms that are refused tells a sponsor nothing about which files another sponsor has.
 13. A voucher that was listed as withdrawn or pending is never put in a prize again, and a withdrawn one is never sent, even in a race with a download.
 14. Only its sponsor withdraws a voucher, and only the operator replaces one. A served voucher's prize and time served never change.
+15. Only the game cancels a prize, and no other prize changes when it does.
+16. A download that's asked for after a cancellation was answered gets none of the file.
+17. A cancelled prize stays cancelled, and never gains a voucher.
 
 ## Other rules
 
@@ -33,23 +35,28 @@ SPEC.md and the tickets are silent on these. Each says what the program does for
 - A prize's named, unserved vouchers are swapped together or not at all. Prizes go oldest first, then by id, and no voucher that the request names is a substitute.
 - A withdrawal takes effect on all its vouchers at once, but its swaps are saved about 100 ms of work at a time, so that other requests get their turns. If a long one is cut short, the rest stay pending until they're named again.
 - A pending voucher that a request doesn't name stays in its prize, and counts toward the five. New stock doesn't swap it by itself. Once it's downloaded it's `served`, and no longer pending.
-- A prize that's past its deadline lapses when a withdrawal reaches it, and takes no substitute.
+- A prize that's past its deadline lapses when a withdrawal or a cancellation reaches it, and takes no substitute.
+- A substitute lasts as long as a new prize needs, and at least as long as its prize was promised, even if the settings have been shortened since.
+- A mispriced voucher can only be withdrawn. Its bytes are still a duplicate after that, so the sponsor has to issue a new code.
+- A cancellation only frees the vouchers that are unserved. A served one stays in the cancelled prize (rules 1 and 14), and a pending one is withdrawn (rule 13).
+- A download that has begun when its prize is cancelled may run to its end, but can't be resumed.
+- The game can still issue a key for a cancelled prize.
 - A withdrawal's body can be 1 MiB, and a larger one gets 413. An id may repeat, and counts toward the 1,000 each time.
 - A withdrawn voucher's record shows no prize, even if it was swapped out of one.
 - Winners get no plain link. They send their key in a header.
-- A prize that's partly opened stays whole, and its winner's for good.
+- A prize that's partly opened stays whole, and its winner's unless it's cancelled.
 - Whether a lapsed prize is still owed is up to the game server, which can register it again under a new id.
 - Deadlines run while the service is down.
 - A claimed prize can be downloaded again at any time, even after its vouchers expire.
 - A voucher counts as expired from 00:00 UTC on its expiry date.
 - A prize's deadlines are fixed when it's registered. Changing the settings only affects later prizes.
-- A prize that can't be paid isn't saved, so its id is still free. A lapsed prize's id isn't.
+- A prize that can't be paid isn't saved, so its id is still free. A lapsed or cancelled prize's id isn't.
 - Currencies and regions are codes in capitals, and have to match exactly, so `US` doesn't cover `US-CA`. A batch has at most 250 regions, of up to 8 characters each.
 - A sponsor's name and a prize's id are 1 to 64 letters, digits, hyphens or underscores. Sponsors see prize ids, but not winners' names.
 - An upload is accepted or refused as a whole. It's refused if a part isn't a file, a file is empty, or a file's name is over 255 bytes.
-- An upload with any file that isn't already the sponsor's own is refused if its vouchers would expire too soon to be given (`expires_too_soon`), or would be a 101st different value in their currency, among all sponsors (`too_many_values`). A value counts until all its vouchers have expired, are withdrawn or pending, or are in claimed prizes or were replaced there. That limit keeps the search quick.
+- An upload with any file that isn't already the sponsor's own is refused if its vouchers would expire too soon to be given (`expires_too_soon`), or would be a 101st different value in their currency, among all sponsors (`too_many_values`). A value counts until all its vouchers have expired, are withdrawn or pending, are in claimed prizes, or have been served. That limit keeps the search quick. A cancellation frees its vouchers even if that makes over 100 values, and no new one is then accepted until there are under 100.
 - One prize may mix sponsors. They share the 100 values and the memory, so one can use up either. They may learn that those are full, or what the choice or the swapping of their own vouchers hints at.
 - The game and the operator are fully trusted. The game can issue itself any winner's key, and the operator any sponsor's.
 - Bytes that another sponsor uploaded first stay that sponsor's. The second is told that they're a duplicate, but not whose.
-- When memory is full, new prizes get 507, and uploads do sooner. A registered winner can still be given a key and download, and vouchers can still be withdrawn and replaced.
+- When memory is full, new prizes get 507, and uploads do sooner. A registered winner can still be given a key and download, vouchers can still be withdrawn and replaced, and prizes cancelled.
 - A sponsor can store a million files and 100 GiB in all, including those that have been served, withdrawn or replaced. Past that, an upload gets 507 `too_many_files` or 403 `over_quota`.
