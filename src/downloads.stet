@@ -37,8 +37,10 @@ fn download(winner: Winner, edit out: http.Stream, request: Request, id: Str) {
     })
   }
 
-  // The operator may have replaced it in the meantime.
-  voucher = error.found(served_voucher(database.state(), winner.prize, id))
+  // A served voucher stays in a cancelled prize, and may have been replaced in the meantime.
+  latest = database.state()
+  stock.refuse_if_cancelled(latest, winner.prize, status: 410)
+  voucher = error.found(served_voucher(latest, winner.prize, id))
   Contents { name, file } = voucher.open()
   attachments.send(
     request,

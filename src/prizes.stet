@@ -1,4 +1,5 @@
-// Registering a prize, replacing a voucher in it, and showing it to the game server and its winner.
+// Registering a prize, cancelling it, replacing a voucher in it, and showing it to the game server
+// and its winner.
 import error
 import json { Json }
 import settings
@@ -19,6 +20,7 @@ pub fn add_routes(edit router: http.Router<Text>) {
     group.write("POST /prizes/:id/vouchers/:voucher/replace", replace_served)
   })
 
+  router.write("POST /prizes/:id/cancel", cancel)
   router.read("GET /prizes/:id", show)
   router.read("GET /my/prize", show_own)
   router.background(
@@ -44,6 +46,22 @@ fn put(game: Game, request: Request, id: Name, award: Award) -> Response {
     stock.reserve(edit state, id, award, settings.Given<Timing>.get(), tx.now)
     http.json_of(201, view(state, id))
   })
+}
+
+fn cancel(game: Game, id: Name) -> PrizeView {
+  prize = database.change(game.caller, (state, tx) => {
+    tx.allow_when_full()  // Stopping a cheat doesn't wait for room, and this adds no rows.
+    stock.cancel(edit state, id, tx.now)
+    view(state, id)
+  })
+
+  // This comes after the change, so that an overdue prize is saved as lapsed before the game is
+  // told.
+  if prize.status is :lapsed {
+    fail error.conflict("the prize wasn't claimed in time", code: "lapsed")
+  }
+
+  prize
 }
 
 fn replace_served(operator: Operator, request: Request, id: Name, voucher: Str) -> Response {

@@ -57,16 +57,28 @@ pub inline fn keep_withdrawn(before: State, after: State) -> Bool {
   })
 }
 
-// The vouchers in a prize are worth just its value, and a lapsed prize has none.
+// The vouchers in a prize are worth just its value, and a lapsed prize has none. A cancelled one
+// needn't add up.
 pub inline fn keep_totals(before: State, after: State) -> Bool {
-  after.vouchers.totals_match(
-    before.vouchers,
-    key: prize_or_blank,
-    amount: value_given,
-    totals: after.prizes,
-    totals_before: before.prizes,
-    total: prize => if prize.status is :lapsed { 0 } else { prize.award.value },
-  )
+  touches_only_cancelled(before, after)
+    or after.vouchers.totals_match(
+      before.vouchers,
+      key: prize_or_blank,
+      amount: value_given,
+      totals: after.prizes,
+      totals_before: before.prizes,
+      total: prize => if prize.status is :lapsed { 0 } else { prize.award.value },
+    )
+}
+
+// Whether the change only edits prizes that end up cancelled, and only takes vouchers out of those.
+inline fn touches_only_cancelled(before: State, after: State) -> Bool {
+  prizes = after.prizes.all_changes(before.prizes, (_, _, prize) => prize?.status == :cancelled)
+  prizes and after.vouchers.all_changes(before.vouchers, (_, was, voucher) => {
+    was?.prize() is some(id)
+      and after.prizes.get(id)?.status == :cancelled
+      and voucher?.prize() is none
+  })
 }
 
 pub inline fn keep_prizes_small(before: State, after: State) -> Bool {
@@ -142,24 +154,29 @@ pub inline fn keep_spendable(before: State, after: State, now: Moment, timing: T
   })
 }
 
-// A voucher only leaves a prize that has lapsed, unless it's withdrawn or replaced, and then
-// `keep_totals` asks for substitutes. A prize only lapses if it's unclaimed at its deadline. From
-// then on it can't be claimed, since that would leave too little time to spend it.
+// A voucher only leaves a prize that has lapsed or is cancelled, unless it's withdrawn or replaced,
+// and then `keep_totals` asks for substitutes. A prize only lapses if it's unclaimed at its
+// deadline. From then on it can't be cancelled, or claimed, since that would leave too little time
+// to spend it. A claimed prize can only be cancelled, and the other two outcomes are final.
 pub inline fn keep_reservations(before: State, after: State, now: Moment) -> Bool {
   vouchers_stay = after.vouchers.all_changes(before.vouchers, (_, was, voucher) => {
     id = was?.prize() else return true
     voucher?.prize() == id
-      or after.prizes.get(id)?.status == :lapsed
+      or after.prizes.get(id)?.status is some(:lapsed | :cancelled)
       or voucher?.custody is some(:withdrawn | :replaced(_, _))
   })
 
-  outcome_is_final = after.prizes.all_old_rows(before.prizes, was => was.status is :reserved)
-  outcome_is_on_time = after.prizes.all_changes(before.prizes, (_, _, prize) => {
+  outcome_is_final = after.prizes.all_changes(before.prizes, (_, was, prize) => {
+    (was?.status, prize?.status) is (none | some(:reserved), _) | (some(:claimed), some(:cancelled))
+  })
+
+  outcome_is_on_time = after.prizes.all_changes(before.prizes, (_, was, prize) => {
     later = prize else return true
     match later.status {
       :reserved => true
       :claimed => now < later.claim_by
       :lapsed => now >= later.claim_by
+      :cancelled => now < later.claim_by or was?.status == :claimed
     }
   })
 
@@ -266,13 +283,15 @@ pub inline fn keep_roles(before: State, after: State, caller: Str) -> Bool {
   uploads and prizes and downloads
 }
 
-// Only its sponsor withdraws a voucher or makes it pending, though a lapse may finish the job.
+// Only its sponsor withdraws a voucher or makes it pending, though a lapse or a cancellation may
+// finish the job.
 pub inline fn keep_withdrawers(before: State, after: State, caller: Str) -> Bool {
   after.vouchers.all_changes(before.vouchers, (_, was, voucher) => {
     later = voucher else return true
     later.custody is not :pending(_) | :withdrawn
       or after.batches.get(later.batch)?.sponsor == caller
-      or (was?.custody is some(:pending(id)) and after.prizes.get(id)?.status == :lapsed)
+      or (was?.custody is some(:pending(id))
+        and after.prizes.get(id)?.status is some(:lapsed | :cancelled))
   })
 }
 

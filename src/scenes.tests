@@ -94,3 +94,8 @@ pub fn winner(prize: Str) -> TestClient {
 pub fn replace_voucher(prize: Str, voucher: Str) -> Reply {
   operator().post("/prizes/{prize}/vouchers/{voucher}/replace", "")
 }
+
+pub fn cancel(prize: Str) -> Reply { game().post("/prizes/{prize}/cancel", "") }
+
+// A refusal's status and code, as in "409 lapsed".
+pub fn refusal(reply: Reply) -> Text { "{reply.status()} {reply.text_at("error")}" }

@@ -18,7 +18,7 @@ pub KeyIndexes is store.Indexes<Text, Key> {
   fn add_keys(edit self, _hash: Text, key: Key) { @holder.add_unique(key.holder) }
 }
 
-// What's left of a batch.
+// What's left of a batch, unless a claimed prize is cancelled.
 pub type Supply =
   | in_stock  // It has a voucher in stock.
   | reserved  // It has none, but one may come back.
@@ -126,8 +126,9 @@ pub VoucherIndexes is store.Indexes<Text, Voucher> {
   }
 }
 
-// A prize is claimed when the first of its vouchers is served, and lapses if none is in time.
-pub type Status = reserved | claimed | lapsed
+// A prize is claimed when the first of its vouchers is served, and lapses if none is in time. The
+// game may cancel one that hasn't lapsed.
+pub type Status = reserved | claimed | lapsed | cancelled
 
 // A prize is never removed, since its row is what stops a repeated request from being paid again.
 // Its times are fixed when it's registered, so a new setting doesn't change what was promised.

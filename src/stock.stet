@@ -82,6 +82,7 @@ fn offers_for(state: State, prize: Prize) -> List<Offer> {
 // Records that the prize's winner is about to be sent this voucher, which claims the whole prize.
 pub fn mark_served(edit state: State, prize_id: Str, voucher_id: Str, now: Moment) {
   var prize = error.found(state.prizes.get(prize_id))
+  refuse_if_cancelled(state, prize_id, status: 410)
 
   // `lapse` may run late, so the deadline is checked here too.
   if prize.status is :lapsed or (prize.status is :reserved and now >= prize.claim_by) {
@@ -108,6 +109,42 @@ pub fn lapse(edit state: State, id: Str, now: Moment) {
   if prize.status is not :reserved or now < prize.claim_by { return }
 
   batches = batches_in(state, id)
+  if release(edit state, id) != prize.award.value {
+    panic("a reserved prize's vouchers are unserved, and add up to its value")
+  }
+
+  prize.status = :lapsed
+  state.prizes.put(id, prize)
+  update_supplies(edit state, batches)
+}
+
+// Cancels the prize, unless it has ended already. One that's overdue lapses instead.
+pub fn cancel(edit state: State, id: Str, now: Moment) {
+  var prize = error.found(state.prizes.get(id))
+  if prize.status is :lapsed | :cancelled { return }
+  if prize.status is :reserved and now >= prize.claim_by { return lapse(edit state, id, now) }
+
+  batches = batches_in(state, id)
+  _ = release(edit state, id)
+  prize.status = :cancelled
+  state.prizes.put(id, prize)
+  update_supplies(edit state, batches)
+}
+
+pub fn refuse_if_cancelled(state: State, id: Str, status: u16) {
+  if state.prizes.get(id)?.status == :cancelled {
+    fail error.new(status, "the prize was cancelled", code: "cancelled")
+  }
+}
+
+// Returns a prize's held vouchers to stock, and withdraws its pending ones. Those that are served
+// may have been seen, so they stay. Returns the value that has left the prize.
+fn release(edit state: State, id: Str) -> Int {
+  claim only_releases(old state, state, id)
+  claim every other: Text {
+    value_gained(old state, state, other) == if other == id { -result } else { 0 }
+  }
+
   var total = 0
   for voucher_id in state.vouchers.all_with_key(it => it.prize, id).keys() {
     invariant only_releases(old state, state, id)
@@ -116,20 +153,18 @@ pub fn lapse(edit state: State, id: Str, now: Moment) {
     }
 
     var voucher = state.voucher(voucher_id)
-    total += voucher.value
     voucher.custody = match voucher.custody {
       :held(holder) if holder == id => :in_stock
       :pending(holder) if holder == id => :withdrawn
-      else => panic("a reserved prize's vouchers are unserved")
+      :served(_, _) => continue
+      else => panic("the index only has this prize's vouchers")
     }
 
+    total += voucher.value
     state.vouchers.put(voucher_id, voucher)
   }
 
-  if total != prize.award.value { panic("a prize's vouchers add up to its value") }
-  prize.status = :lapsed
-  state.prizes.put(id, prize)
-  update_supplies(edit state, batches)
+  total
 }
 
 // Withdraws those of a batch's vouchers that are in stock, and makes those that are held pending.
@@ -161,6 +196,7 @@ pub fn replace_served(edit state: State, id: Str, voucher_id: Str, timing: Timin
     fail error.conflict("that voucher hasn't been served", code: "not_served")
   }
 
+  refuse_if_cancelled(state, id, status: 409)
   var memo = Memo()
   if not swap(edit state, id, [voucher_id], timing, now, edit memo) { fail out_of_stock() }
 }

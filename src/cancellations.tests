@@ -1,0 +1,107 @@
+// The game's cancellation of a prize.
+import server/scenarios { move_clock, power_loss, start }
+import ./scenes {
+  added_ids, cancel, game, lists, refusal, register, replace_voucher, skip, sponsor, standings,
+  terms, upload, voucher_ids, winner, with_server, withdraw, withdraw_all,
+}
+
+with scenarios
+
+test "a claimed prize keeps what was served, and only frees what's safe to give again" {
+  with_server(() => {
+    acme = sponsor("acme")
+    batch = upload(acme, terms(10), ["served", "owed", "pending"]).text_at("batch")
+    ids = voucher_ids(register("p", 30))
+    _ = winner("p").get("/my/vouchers/{ids[0]}")
+    expect withdraw(acme, batch, [ids[2]]).body == lists(pending: [ids[2]])
+    served = acme.get("/batches/{batch}").json_at("vouchers.0")
+    skip(each(1h, 1_000h))
+
+    prize = cancel("p")
+    expect prize.status() == 200 and prize.text_at("status") == "cancelled"
+    expect voucher_ids(prize) == [ids[0]] and prize.json_at("vouchers.0.served") == "true"
+    expect standings(acme, batch) == ["served", "available", "withdrawn"]
+    expect acme.get("/batches/{batch}").json_at("vouchers.0") == served
+
+    expect refusal(register("q", 20)) == "409 out_of_stock"
+    expect voucher_ids(register("q", 10)) == [ids[1]]
+    expect winner("q").get("/my/vouchers/{ids[1]}").body == "owed"
+    expect cancel("p").body == prize.body
+  })
+}
+
+test "no download works after a cancellation, even of a voucher that was served" {
+  with_server(() => {
+    _ = upload(sponsor("acme"), terms(10), ["SEEN", "UNSEEN"])
+    ids = voucher_ids(register("p", 20))
+    ann = winner("p")
+    etag = ann.get("/my/vouchers/{ids[0]}").header("etag")
+    _ = cancel("p")
+    power_loss()
+    start([])
+
+    resuming = ann.with_header("range", "bytes=1-").with_header("if-range", etag)
+    for client in [ann, resuming, ann.with_header("if-none-match", etag)] {
+      for id in ids + ["unknown"] {
+        reply = client.get("/my/vouchers/{id}")
+        expect refusal(reply) == "410 cancelled"
+        expect not reply.contains("EEN") and not reply.contains("etag")
+      }
+    }
+
+    expect refusal(winner("p").get("/my/vouchers/{ids[0]}")) == "410 cancelled"
+  })
+}
+
+test "neither a replacement nor a withdrawal gives a cancelled prize a substitute" {
+  with_server(() => {
+    acme = sponsor("acme")
+    receipt = upload(acme, terms(10), ["replaced", "served", "substitute", "spare"])
+    (batch, ids) = (receipt.text_at("batch"), added_ids(receipt))
+    _ = register("p", 20)
+    for id in ids[..2] { _ = winner("p").get("/my/vouchers/{id}") }
+    _ = replace_voucher("p", ids[0])
+    prize = cancel("p")
+
+    expect replace_voucher("p", ids[0]).body == prize.body  // This one is a repeat.
+    expect refusal(replace_voucher("p", ids[1])) == "409 cancelled"
+    expect replace_voucher("p", ids[2]).status() == 404
+    expect withdraw(acme, batch, ids[..3]).body == lists(withdrawn: [ids[2]], served: ids[..2])
+    expect game().get("/prizes/p").body == prize.body
+    expect standings(acme, batch) == ["replaced", "served", "withdrawn", "available"]
+  })
+}
+
+test "a prize that's too late to cancel has lapsed for good, even if the clock goes back" {
+  with_server(() => {
+    _ = upload(sponsor("acme"), terms(10), ["A"])
+    id = voucher_ids(register("p", 10))[0]
+    ann = winner("p")
+    move_clock(72h)
+    expect refusal(cancel("p")) == "409 lapsed"
+
+    move_clock(-24h)
+    expect refusal(ann.get("/my/vouchers/{id}")) == "410 lapsed"
+    expect refusal(cancel("p")) == "409 lapsed"
+  })
+}
+
+test "a cancellation frees a 101st value, which is paid out, and no new one is let in" {
+  with_server(() => {
+    acme = sponsor("acme")
+    ids = added_ids(upload(acme, terms(1_000), ["served", "owed"]))
+    _ = register("p", 2_000)
+    _ = winner("p").get("/my/vouchers/{ids[0]}")
+    for value in 1..=100 {
+      expect upload(acme, terms(value), ["code {value}"]).status() == 201
+    }
+
+    expect cancel("p").status() == 200
+    expect acme.get("/reconciliation").int_at("currencies.EUR.available.count") == 101
+    expect voucher_ids(register("q", 1_001)).has(ids[1])
+    _ = winner("q").get("/my/vouchers/{ids[1]}")
+    expect upload(acme, terms(101), ["the 100th"]).status() == 201
+    _ = cancel("q")
+    expect refusal(upload(acme, terms(102), ["the 102nd"])) == "409 too_many_values"
+  })
+}
