@@ -75,9 +75,7 @@ pub inline fn keep_totals(before: State, after: State) -> Bool {
 inline fn touches_only_cancelled(before: State, after: State) -> Bool {
   prizes = after.prizes.all_changes(before.prizes, (_, _, prize) => prize?.status == :cancelled)
   prizes and after.vouchers.all_changes(before.vouchers, (_, was, voucher) => {
-    was?.prize() is some(id)
-      and after.prizes.get(id)?.status == :cancelled
-      and voucher?.prize() is none
+    is_cancelled(after, was?.prize()) and voucher?.prize() is none
   })
 }
 
@@ -183,6 +181,39 @@ pub inline fn keep_reservations(before: State, after: State, now: Moment) -> Boo
   vouchers_stay and outcome_is_final and outcome_is_on_time
 }
 
+// A cancelled prize never gains a voucher, and once it's cancelled, those that it has stay as they
+// are.
+pub inline fn keep_cancelled(before: State, after: State) -> Bool {
+  after.vouchers.all_changes(before.vouchers, (_, was, voucher) => {
+    not is_cancelled(before, was?.prize()) and not is_cancelled(after, voucher?.prize())
+  })
+}
+
+fn is_cancelled(state: State, prize: Text?) -> Bool {
+  prize is some(id) and state.prizes.get(id)?.status == :cancelled
+}
+
+// A change that cancels a prize edits no other prize, and no voucher that wasn't in it.
+pub inline fn keep_others_on_cancel(before: State, after: State) -> Bool {
+  after.prizes.all_changes(before.prizes, (id, _, prize) => {
+    if prize?.status != :cancelled { return true }
+    after.prizes.all_changes(before.prizes, (other, _, _) => other == id)
+      and after.vouchers.all_changes(before.vouchers, (_, was, voucher) => {
+        was?.prize() == id and voucher?.prize() is none
+      })
+  })
+}
+
+// A cancelled prize ties up no stock.
+pub inline fn keep_stock_freed(before: State, after: State) -> Bool {
+  after.prizes.all_changes(before.prizes, (id, _, prize) => {
+    prize?.status != :cancelled
+      or after.vouchers
+        .all_with_key(it => it.prize, id)
+        .all(row => row.value().custody is :served(_, _))
+  })
+}
+
 // A wrong supply would hide a batch from prizes, or from the limit on values.
 pub inline fn keep_supplies(before: State, after: State) -> Bool {
   batches = after.batches.all_changes(before.batches, (id, _, _) => has_right_supply(after, id))
@@ -264,15 +295,15 @@ pub inline fn keep_issuers(before: State, after: State, caller: Str) -> Bool {
   })
 }
 
-// Only a sponsor adds a batch, only the game adds a prize, and only its winner claims it or is
-// served its vouchers.
+// Only a sponsor adds a batch, only the game adds or cancels a prize, and only its winner claims it
+// or is served its vouchers.
 pub inline fn keep_roles(before: State, after: State, caller: Str) -> Bool {
   uploads = after.batches.all_changes(before.batches, (_, was, _) => {
     was is not none or caller.starts_with("sponsor:")
   })
 
   prizes = after.prizes.all_changes(before.prizes, (id, was, prize) => {
-    if was is none { return caller == "game" }
+    if was is none or prize?.status == :cancelled { return caller == "game" }
     prize?.status != :claimed or caller == "winner:{id}"
   })
 

@@ -57,10 +57,11 @@ fn put_key(edit state: State, hash: Str, holder: Str) { state.keys.put(hash, Key
 // Returns the name of the first rule that the edit breaks, or "". It starts from two vouchers in
 // stock, one withdrawn, one in the prize "reserved", one pending in the prize "leaked", and two in
 // the prize "claimed", where a third was replaced. That prize's winner has a key, and so has acme.
+// The prize "cancelled" has one that was served.
 fn broken_by(make_edit: fn(edit State), now: Moment = Moment.epoch(), caller: Str = acme) -> Text {
   var before = State {}
   add_batch(edit before, "batch")
-  for id in ["free", "spare", "held", "owed", "seen", "pending", "gone", "faulty"] {
+  for id in ["free", "spare", "held", "owed", "seen", "pending", "gone", "faulty", "kept"] {
     add_voucher(edit before, id, id)
   }
 
@@ -72,6 +73,9 @@ fn broken_by(make_edit: fn(edit State), now: Moment = Moment.epoch(), caller: St
   set_custody(edit before, "seen", :served(prize: "claimed", at: Moment.epoch()))
   set_custody(edit before, "faulty", :replaced(prize: "claimed", at: Moment.epoch()))
   set_status(edit before, "claimed", :claimed)
+  add_prize(edit before, "cancelled", 20, [])
+  set_custody(edit before, "kept", :served(prize: "cancelled", at: Moment.epoch()))
+  set_status(edit before, "cancelled", :cancelled)
   put_key(edit before, "acme's", acme)
   put_key(edit before, "ann's", "winner:claimed")
 
@@ -359,4 +363,77 @@ test "only the operator replaces a voucher" {
   expect_only("operator", "only the operator replaces a voucher", state => {
     replace_as(edit state, "seen", :replaced("claimed", Moment.epoch()))
   })
+}
+
+// ## Cancellations
+
+fn cancel(edit state: State, prize: Str, unserved: Str, custody: Custody = :in_stock) {
+  set_status(edit state, prize, :cancelled)
+  set_custody(edit state, unserved, custody)
+}
+
+fn cancel_reserved(edit state: State) { cancel(edit state, "reserved", "held") }
+fn cancel_claimed(edit state: State) { cancel(edit state, "claimed", "owed") }
+
+test "only the game cancels a prize" {
+  rule = "each caller keeps to their role"
+  expect_only("game", rule, cancel_reserved)
+  expect_only("game", rule, cancel_claimed)
+  expect_only("game", rule, state => cancel(edit state, "leaked", "pending", :withdrawn))
+}
+
+test "an unclaimed prize is only cancelled before its deadline, and none comes back" {
+  rule = "a winner keeps what was reserved"
+  expect broken_by(cancel_reserved, now: deadline - 1ms, caller: "game") == ""
+  expect broken_by(cancel_reserved, now: deadline, caller: "game") == rule
+  expect broken_by(cancel_claimed, now: deadline, caller: "game") == ""
+  for status in [Status.reserved, :claimed] {
+    expect broken_by(state => set_status(edit state, "cancelled", status)) == rule
+  }
+
+  expect broken_by(state => set_status(edit state, "cancelled", :lapsed), now: deadline)
+    == "a prize's vouchers add up to its value"
+}
+
+test "a cancellation frees the held vouchers, and no others" {
+  cases = [
+    ("claimed", "seen", Custody.in_stock, "a voucher that may have been seen stays put"),
+    ("leaked", "pending", :in_stock, "a withdrawal is never undone"),
+    ("reserved", "held", :withdrawn, "only its sponsor withdraws a voucher"),
+    ("reserved", "held", :held("reserved"), "a cancelled prize ties up no stock"),
+    ("leaked", "pending", :pending("leaked"), "a cancelled prize ties up no stock"),
+  ]
+
+  for (prize, id, custody, rule) in cases {
+    expect broken_by(state => cancel(edit state, prize, id, custody), caller: "game") == rule
+  }
+}
+
+test "a cancelled prize never gains a voucher" {
+  rule = "a cancelled prize stays as it is"
+  replaced = Custody.replaced("cancelled", Moment.epoch())
+  expect broken_by(state => set_custody(edit state, "kept", replaced), caller: "operator") == rule
+  swapped = broken_by(state => {
+    set_custody(edit state, "kept", replaced)
+    set_custody(edit state, "free", :held("cancelled"))
+  }, caller: "operator")
+
+  expect swapped == rule
+  expect broken_by(state => set_custody(edit state, "free", :held("cancelled")))
+    == "a prize's vouchers add up to its value"
+}
+
+test "a cancellation changes no other prize" {
+  two_at_once = broken_by(state => {
+    cancel_reserved(edit state)
+    cancel_claimed(edit state)
+  }, caller: "game")
+
+  expect two_at_once == "a cancellation changes no other prize"
+  takes_from_another = broken_by(state => {
+    cancel_reserved(edit state)
+    set_custody(edit state, "owed", :in_stock)
+  }, caller: "game")
+
+  expect takes_from_another == "a prize's vouchers add up to its value"
 }

@@ -257,6 +257,20 @@ pub State is saved_state.Stored {
     )
     proved require promises
 
+    cancelled =
+      tx.keeps_rule("a cancelled prize stays as it is", rules.keep_cancelled(before, after))
+    proved require cancelled
+
+    others = tx.keeps_rule(
+      "a cancellation changes no other prize",
+      rules.keep_others_on_cancel(before, after),
+    )
+    proved require others
+
+    freed =
+      tx.keeps_rule("a cancelled prize ties up no stock", rules.keep_stock_freed(before, after))
+    proved require freed
+
     sponsors = tx.keeps_rule(
       "a batch belongs to its uploader",
       rules.keep_sponsors(before, after, tx.user_id),
