@@ -1,4 +1,5 @@
 // The game's cancellation of a prize.
+import tasks
 import server/scenarios { move_clock, power_loss, start }
 import ./scenes {
   added_ids, cancel, game, lists, refusal, register, replace_voucher, skip, sponsor, standings,
@@ -103,5 +104,72 @@ test "a cancellation frees a 101st value, which is paid out, and no new one is l
     expect upload(acme, terms(101), ["the 100th"]).status() == 201
     _ = cancel("q")
     expect refusal(upload(acme, terms(102), ["the 102nd"])) == "409 too_many_values"
+  })
+}
+
+// ## Races and failures
+
+test "a download that races a cancellation gets the voucher or frees it, and never both" {
+  with_server(() => {
+    _ = upload(sponsor("acme"), terms(10), ["A"])
+    ids = voucher_ids(register("p", 10))
+    (ann, path) = (winner("p"), "/my/vouchers/{ids[0]}")
+    (download, prize) = simulate(
+      only: [],
+      () => tasks.all(
+        () => ann.get(path),
+        () => {
+          answered = cancel("p")
+          expect refusal(ann.get(path)) == "410 cancelled"
+          answered
+        },
+      ),
+    )
+
+    // A download may be saved as served, and then be stopped before it's sent.
+    was_served = voucher_ids(prize) == ids
+    expect (was_served and download.body == "A") or refusal(download) == "410 cancelled"
+    expect register("q", 10).status() == if was_served { 409 } else { 201 }
+  })
+}
+
+test "a withdrawal and a replacement that race two cancellations leave the prize nothing" {
+  with_server(() => {
+    (acme, bolt) = (sponsor("acme"), sponsor("bolt"))
+    batch = upload(acme, terms(10), ["served", "leaked"]).text_at("batch")
+    ids = voucher_ids(register("p", 20))
+    _ = winner("p").get("/my/vouchers/{ids[0]}")
+    spares = upload(bolt, terms(10), ["A", "B"]).text_at("batch")
+    replies = simulate(only: [], () => tasks.map_index(4, i => match i {
+      0 => withdraw_all(acme, batch)
+      1 => replace_voucher("p", ids[0])
+      else => cancel("p")
+    }))
+
+    expect replies[0].body == lists(withdrawn: [ids[1]], served: [ids[0]])
+    is_replaced = replies[1].status() == 200
+    expect is_replaced or refusal(replies[1]) == "409 cancelled"
+    for reply in replies[2..] { expect reply.body == game().get("/prizes/p").body }
+    expect standings(acme, batch) == [if is_replaced { "replaced" } else { "served" }, "withdrawn"]
+    expect standings(bolt, spares) == ["available", "available"]
+  })
+}
+
+test "whatever fails, a cancellation is whole or not at all, and one that was answered is kept" {
+  set_time_limit(120s)
+  with_server(() => {
+    acme = sponsor("acme")
+    batch = upload(acme, terms(10), ["A", "B"]).text_at("batch")
+    path = "/my/vouchers/{voucher_ids(register("p", 20))[0]}"
+    ann = winner("p")
+    _ = ann.get(path)
+    first = simulate(() => cancel("p"))
+    power_loss()
+    start([])
+
+    outcome = (ann.get(path).status(), standings(acme, batch)[1])
+    expect outcome == (410, "available")
+      or (outcome == (200, "owed") and first.end is not :status(200))
+    expect cancel("p").status() == 200 and standings(acme, batch) == ["served", "available"]
   })
 }

@@ -5,8 +5,8 @@ import time
 import server/scenarios { TestClient, move_clock, power_loss, start, wait }
 import ./plain_choice { Piece, best_rank, rank }
 import ./scenes {
-  game, lists, replace_voucher, withdraw, withdraw_all, register, sponsor, upload, voucher_ids,
-  winner, with_server,
+  cancel, game, lists, replace_voucher, withdraw, withdraw_all, register, sponsor, upload,
+  voucher_ids, winner, with_server,
 }
 
 type Code = Int where 0 <= it <= 19
@@ -57,6 +57,7 @@ type Step =
   | replace(prize: Pick, voucher: Pick)
   | replace_another(prize: Pick, voucher: Code)
   | replace_key(prize: Pick)
+  | cancel(prize: Pick)
   | pass(Pause)
   | lose_power
 
@@ -79,10 +80,15 @@ data Win {
   home: Home,
   vouchers: List<Text>,
   days: Int = 0,
-  is_touched: Bool = false,
+  seen: List<Text> = [],
+  is_cancelled: Bool = false,
 }
 
-fn Win.has_lapsed(self) -> Bool { @days >= 3 and not @is_touched }
+fn Win.has_lapsed(self) -> Bool { @days >= 3 and @seen.is_empty() and not @is_cancelled }
+fn Win.has_ended(self) -> Bool { @has_lapsed() or @is_cancelled }
+
+// A prize that has ended only keeps the vouchers that its winner has seen.
+fn Win.still_has(self) -> List<Text> { @vouchers.filter(id => not @has_ended() or @seen.has(id)) }
 
 // `items` is by voucher id.
 type Model {
@@ -97,8 +103,8 @@ fn Model.standing(self, id: Str) -> Str {
   item = @items[id]
   if item.replaced_in is not none { return "replaced" }
   if item.is_seen { return "served" }
-  if @wins.first_where(win => not win.has_lapsed() and win.vouchers.has(id)) is some(win) {
-    return if win.is_touched { "owed" } else { "reserved" }
+  if @wins.first_where(win => not win.has_ended() and win.vouchers.has(id)) is some(win) {
+    return if win.seen.is_empty() { "reserved" } else { "owed" }
   }
 
   if item.is_named { return "withdrawn" }
@@ -162,13 +168,14 @@ fn Model.win(edit self, value: Int, home: Home) {
 fn Model.download(edit self, prize: Size, id: Str) {
   edit win = @wins[prize]
   reply = win.winner.get("/my/vouchers/{id}")
-  if win.has_lapsed() or not win.vouchers.has(id) {
-    expect reply.status() == if win.has_lapsed() { 410 } else { 404 }
+  if win.has_ended() or not win.vouchers.has(id) {
+    expect reply.status() == if win.has_ended() { 410 } else { 404 }
+    expect (reply.text_at("error") == "cancelled") == win.is_cancelled
     return
   }
 
   expect reply.body == @items[id].code
-  win.is_touched = true
+  win.seen.push(id)
   @items[id].is_seen = true
 }
 
@@ -200,7 +207,7 @@ fn Model.withdraw(edit self, ids: [Text], as_all: Bool) {
   for id in named { @items[id].is_named = true }
   for prize in 0..@wins.size {
     leaving = @wins[prize].vouchers.filter(id => named.has(id) and not @items[id].is_seen)
-    if not @wins[prize].has_lapsed() and not leaving.is_empty() { _ = @swap(prize, leaving) }
+    if not @wins[prize].has_ended() and not leaving.is_empty() { _ = @swap(prize, leaving) }
   }
 
   expect reply.body == lists(
@@ -215,8 +222,10 @@ fn Model.replace(edit self, prize: Size, id: Str) {
   reply = replace_voucher("p{prize}", id)
   if @items[id].replaced_in == prize {
     expect reply.status() == 200
-  } else if @wins[prize].has_lapsed() or not @wins[prize].vouchers.has(id) {
+  } else if not @wins[prize].still_has().has(id) {
     expect reply.status() == 404
+  } else if @wins[prize].is_cancelled {
+    expect reply.text_at("error") == "cancelled"
   } else if not @items[id].is_seen {
     expect reply.text_at("error") == "not_served"
   } else if @swap(prize, [id]) {
@@ -225,6 +234,17 @@ fn Model.replace(edit self, prize: Size, id: Str) {
   } else {
     expect reply.text_at("error") == "out_of_stock"
   }
+}
+
+fn Model.cancel(edit self, prize: Size) {
+  reply = cancel("p{prize}")
+  if @wins[prize].has_lapsed() {
+    expect reply.status() == 409 and reply.text_at("error") == "lapsed"
+    return
+  }
+
+  expect reply.status() == 200 and reply.body == game().get("/prizes/p{prize}").body
+  @wins[prize].is_cancelled = true
 }
 
 fn Model.voucher_in(self, prize: Size, pick: Pick) -> Text {
@@ -265,6 +285,7 @@ fn Model.take_step(edit self, step: Step) {
       @replace(prize % prizes, @items.keys()[voucher % @items.size])
     }
     :replace_key(prize) => if prizes > 0 { @replace_key(prize % prizes) }
+    :cancel(prize) => if prizes > 0 { @cancel(prize % prizes) }
     :pass(pause) => {
       move_clock(24h * pause.days)
       wait(5s)
@@ -303,12 +324,10 @@ fn Model.check_reconciliation(self, supplier: Supplier) {
 fn Model.check_prizes(self) {
   for i, win in @wins {
     prize = game().get("/prizes/p{i}")
-    if win.has_lapsed() {
-      expect voucher_ids(prize).is_empty()
-      continue
-    }
+    expect voucher_ids(prize) == win.still_has()
+    expect (prize.text_at("status") == "cancelled") == win.is_cancelled
+    if win.has_ended() { continue }
 
-    expect voucher_ids(prize) == win.vouchers
     expect win.vouchers.sum(id => Int(@items[id].lot.value)) == prize.int_at("value")
   }
 }

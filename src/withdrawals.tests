@@ -252,6 +252,14 @@ test "a voucher that's downloaded before its turn stays with its winner" {
   expect outcome_of(state, leaked).served == [leaked[2]]
 }
 
+test "a prize that's cancelled before its turn takes no substitute" {
+  var state = four_prizes()
+  swaps = swaps_for(state, leaked)
+  stock.cancel(edit state, "b", Moment.epoch() + 3h)
+  expect take_turns(edit state, swaps, hour: 3) == ["oldest", "c"]
+  expect outcome_of(state, leaked) == Outcome { withdrawn: copy leaked[..3], pending: [leaked[3]] }
+}
+
 // ## Races and failures
 
 test "a download that races a withdrawal gets the voucher or its substitute, and never both" {
