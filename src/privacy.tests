@@ -4,7 +4,7 @@ import json
 import server/scenarios { Reply, TestClient, anonymous, move_clock, set_disk_fault, wait }
 import server/two_worlds { Worlds }
 import ./scenes {
-  game, operator, register, replace_voucher, withdraw, withdraw_all, sponsor, terms, upload,
+  cancel, game, operator, register, replace_voucher, withdraw, withdraw_all, sponsor, terms, upload,
   upload_parts, voucher_ids, winner, with_server,
 }
 
@@ -24,10 +24,12 @@ fn bystanders() -> (TestClient, TestClient) {
   id = voucher_ids(register("bystander", 7))[0]
   bystander = winner("bystander")
 
-  // `two_worlds` learns from these how to call the two routes.
+  // `two_worlds` learns from these how to call the three routes.
   _ = withdraw_all(bolt, upload(bolt, terms(3), ["bolt's leak"]).text_at("batch"))
   _ = bystander.get("/my/vouchers/{id}")
   _ = replace_voucher("bystander", id)
+  _ = register("mistake", 7)
+  _ = cancel("mistake")
   (bolt, bystander)
 }
 
@@ -101,6 +103,15 @@ test "a winner whose prize has lapsed can't tell anything about its files" {
     (ann, path) = win_secret_files(edit worlds, [game()])
     move_clock(72h)
     wait(5s)
+    _ = register("q", 10)
+    expect ann.with_header("if-none-match", "*").get(path).status() == 410
+  })
+}
+
+test "a winner whose prize was cancelled can't tell anything about its unserved files" {
+  two_worlds.run(with_server, worlds => {
+    (ann, path) = win_secret_files(edit worlds, [game()])
+    expect cancel("p").status() == 200
     _ = register("q", 10)
     expect ann.with_header("if-none-match", "*").get(path).status() == 410
   })

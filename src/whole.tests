@@ -4,8 +4,8 @@ import server/access_test { Customer }
 import server/request_search
 import server/scenarios { power_loss, start }
 import ./scenes {
-  added_ids, game, operator, register, replace_voucher, sponsor, terms, upload, voucher_ids, winner,
-  with_server, withdraw, withdraw_all,
+  added_ids, cancel, game, operator, register, replace_voucher, sponsor, terms, upload, voucher_ids,
+  winner, with_server, withdraw, withdraw_all,
 }
 
 with scenarios
@@ -22,6 +22,8 @@ fn set_up_customer(name: Str) -> Customer {
   _ = withdraw(supplier, leaked.text_at("batch"), added_ids(leaked))
   _ = withdraw_all(supplier, leaked.text_at("batch"))
   player = winner(name)
+  _ = register("{name}-cancelled", 10, region)
+  _ = cancel("{name}-cancelled")
   _ = register("{name}-untouched", 10, region)
   _ = player.get("/my/vouchers/{ids[1]}")
   _ = replace_voucher(name, ids[1])
