@@ -231,7 +231,8 @@ pub inline fn keep_supplies(before: State, after: State) -> Bool {
 }
 
 fn has_right_supply(state: State, batch: Str) -> Bool {
-  state.batches.get(batch)?.supply == state.supply_of(batch)
+  marked = state.batches.get(batch)?.supply else return false
+  state.supply_of(batch) == if marked is :returned { :in_stock } else { marked }
 }
 
 // A sponsor only adds batches in their own name, and only adds vouchers to those.

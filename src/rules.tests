@@ -264,7 +264,7 @@ test "a batch's supply matches its vouchers" {
   rule = "a batch's supply matches its vouchers"
   for supply in Supply.all {
     untouched = broken_by(state => set_supply(edit state, supply))
-    expect untouched == if supply is :in_stock { "" } else { rule }
+    expect untouched == if supply is :in_stock | :returned { "" } else { rule }
 
     emptied = broken_by(state => {
       add_prize(edit state, "new", 20, ["free", "spare"])

@@ -23,6 +23,10 @@ pub type Supply =
   | in_stock  // It has a voucher in stock.
   | reserved  // It has none, but one may come back.
   | used_up   // None of its vouchers can come back.
+  | returned  // It's in stock, but came back when there was no memory to index it by region.
+
+// What the index has in place of a `:returned` batch's regions. No region is blank.
+pub const some_regions = ""
 
 // `sponsor` is the id of the caller who uploaded it.
 //
@@ -49,6 +53,8 @@ pub BatchIndexes is store.Indexes<Text, Batch> {
     if batch.supply is :in_stock {
       for region in regions { @in_stock.add((currency, region, value, expires)) }
     }
+
+    if batch.supply is :returned { @in_stock.add((currency, some_regions, value, expires)) }
   }
 }
 
@@ -169,7 +175,7 @@ pub fn State.batch_of(self, voucher: Voucher) -> Batch {
   @batches.get(voucher.batch) else panic("a voucher's batch is never removed")
 }
 
-// Works out a batch's supply from its vouchers.
+// Works out a batch's supply from its vouchers, which can't tell `:returned` from `:in_stock`.
 pub fn State.supply_of(self, batch: Str) -> Supply {
   if @vouchers.count_by(it => it.in_stock, batch) > 0 { return :in_stock }
   may_come_back = @vouchers.all_with_key(it => it.held, batch).any(row => {

@@ -5,7 +5,7 @@ import error
 import time
 import ./combination { Memo, Offer, max_vouchers }
 import ./rules
-import ./state { Batch, Custody, Prize, State, Voucher }
+import ./state { Batch, Custody, Prize, State, Voucher, some_regions }
 import ./terms { Amount, Award }
 import ./timing { Timing, first_lasting_until, lasts_until }
 
@@ -54,10 +54,15 @@ fn hold(edit state: State, id: Str, prize: Prize, chosen: [Offer], amount: Int) 
   if total != amount { panic("a combination is worth what was asked for") }
 }
 
-// Returns the vouchers in stock that suit the prize. Of each value, only the few that expire
-// soonest could be chosen, so this skips the rest without reading them.
+// Returns the vouchers in stock that suit the prize.
 fn offers_for(state: State, prize: Prize) -> List<Offer> {
-  Award { currency, region, .. } = prize.award
+  offers_under(state, prize, prize.award.region) + offers_under(state, prize, some_regions)
+}
+
+// The same, from the batches that the index has under this region. Of each value, only the few that
+// expire soonest could be chosen, so this skips the rest without reading them.
+fn offers_under(state: State, prize: Prize, region: Str) -> List<Offer> {
+  currency = prize.award.currency
   soonest = first_lasting_until(prize.good_until)
   var offers = List<Offer>(), value = 0
   loop {
@@ -69,6 +74,8 @@ fn offers_for(state: State, prize: Prize) -> List<Offer> {
     batches = state.batches.all_by(it => it.in_stock).under((currency, region, value))
     for row in batches.from((currency, region, value, soonest)) {
       terms = row.value().terms
+      if region == some_regions and not terms.regions.has(prize.award.region) { continue }
+
       for id in state.vouchers.all_with_key(it => it.in_stock, row.key()).limit(wanted).keys() {
         offers.push(Offer { id, value: terms.value, expires: terms.expires })
         wanted -= 1
@@ -102,7 +109,7 @@ pub fn mark_served(edit state: State, prize_id: Str, voucher_id: Str, now: Momen
 
 // Returns an untouched prize's vouchers to stock, once its deadline has passed. Any that are
 // pending are withdrawn instead.
-pub fn lapse(edit state: State, id: Str, now: Moment) {
+pub fn lapse(edit state: State, id: Str, now: Moment, is_full: Bool = false) {
   claim every timing: Timing { is_rearranged(old state, state, timing, now) }
 
   var prize = state.prizes.get(id) else panic("a prize is never removed")
@@ -115,20 +122,22 @@ pub fn lapse(edit state: State, id: Str, now: Moment) {
 
   prize.status = :lapsed
   state.prizes.put(id, prize)
-  update_supplies(edit state, batches)
+  update_supplies(edit state, batches, is_full)
 }
 
 // Cancels the prize, unless it has ended already. One that's overdue lapses instead.
-pub fn cancel(edit state: State, id: Str, now: Moment) {
+pub fn cancel(edit state: State, id: Str, now: Moment, is_full: Bool = false) {
   var prize = error.found(state.prizes.get(id))
   if prize.status is :lapsed | :cancelled { return }
-  if prize.status is :reserved and now >= prize.claim_by { return lapse(edit state, id, now) }
+  if prize.status is :reserved and now >= prize.claim_by {
+    return lapse(edit state, id, now, is_full)
+  }
 
   batches = batches_in(state, id)
   _ = release(edit state, id)
   prize.status = :cancelled
   state.prizes.put(id, prize)
-  update_supplies(edit state, batches)
+  update_supplies(edit state, batches, is_full)
 }
 
 pub fn refuse_if_cancelled(state: State, id: Str, status: u16) {
@@ -252,7 +261,9 @@ fn batches_in(state: State, prize: Str) -> List<Text> {
   state.vouchers.all_with_key(it => it.prize, prize).map(row => row.value().batch)
 }
 
-fn update_supplies(edit state: State, batches: [Text]) {
+// With `is_full`, a batch that comes back to stock takes next to no memory. It then stays
+// `:returned` until it runs out, so that no later change has to find that room.
+fn update_supplies(edit state: State, batches: [Text], is_full: Bool = false) {
   claim keeps_batches(old state, state)
 
   for id in batches {
@@ -260,9 +271,9 @@ fn update_supplies(edit state: State, batches: [Text]) {
 
     var batch = state.batches.get(id) else panic("a voucher's batch is never removed")
     supply = state.supply_of(id)
-    if supply == batch.supply { continue }
+    if supply == batch.supply or (supply is :in_stock and batch.supply is :returned) { continue }
 
-    batch.supply = supply
+    batch.supply = if supply is :in_stock and is_full { :returned } else { supply }
     state.batches.put(id, batch)
   }
 }

@@ -84,6 +84,46 @@ test "each prize gets the best combination in the whole stock" (lots: Lots, priz
   for i, (value, hour) in prizes { check_prize(edit state, lots, "p{i}", value, hour) }
 }
 
+// Takes every voucher into a prize, and then frees it as if memory were full.
+fn return_all(edit state: State, batch: Str, lot: Lot) {
+  award = Award { winner: "cheat", value: lot.value, currency: "EUR", region: "DE" }
+  (id, at) = ("cheat {batch}", Moment.epoch())
+  state.prizes.insert(id, Prize { award, registered_at: at, claim_by: at + 1h, good_until: at })
+  for voucher_id in state.vouchers.all_with_key(it => it.batch, batch).keys() {
+    expect state.vouchers.update(voucher_id, voucher => { voucher.custody = :held(id) })
+  }
+
+  update_supplies(edit state, [batch])
+  cancel(edit state, id, at, is_full: true)
+  expect state.batches.get(batch)?.supply == :returned
+}
+
+type MixedLots = List<(Lot, Bool)> where it.size <= 10
+
+test "stock that was freed when memory was full is chosen like any other" (
+  mixed: MixedLots,
+  prizes: Prizes,
+) {
+  lots = mixed.map(((lot, _)) => lot)
+  var state = stock_of(lots)
+  for i, (lot, is_returned) in mixed {
+    if is_returned { return_all(edit state, "{i}", lot) }
+  }
+
+  for i, (value, hour) in prizes { check_prize(edit state, lots, "p{i}", value, hour) }
+}
+
+test "an overdue prize that's cancelled when memory is full lapses, and takes no more of it" {
+  lots = [Lot { market: :listed_first, value: 2, day: 5, count: 2 }]
+  var state = stock_of(lots)
+  check_prize(edit state, lots, "p", 4, hour: 0)
+  cancel(edit state, "p", Moment.epoch() + 24h, is_full: true)
+  expect state.prizes.get("p")?.status == :lapsed
+
+  check_prize(edit state, lots, "q", 2, hour: 24)
+  expect state.prizes.has("q") and state.batches.get("0")?.supply == :returned
+}
+
 test "vouchers that a prize can't have don't crowd out those that it can" {
   // The first batches are too near their expiry, or for other markets. The soonest comes last.
   lots = [

@@ -6,6 +6,7 @@ import exec
 import json { Json }
 import multipart
 import settings
+import tasks
 import time
 import web
 
@@ -15,7 +16,7 @@ const game_token = "the-game-server's-token"
 data Issued is Json { key: Text }
 data Line is Json { id: Text, value: Int }
 data Withdrawal is Json { withdrawn: List<Text>, pending: List<Text> }
-data Prize is Json { vouchers: List<Line> }
+data Prize is Json { status: Text, vouchers: List<Line> }
 
 // Starts the server, and waits until it says that it's ready.
 fn start(memory: Str = "4G") -> exec.Child {
@@ -127,23 +128,58 @@ fn has_room_for(sponsor: web.Client, code: Str) -> Bool {
   true
 }
 
-// Uploads are refused first, so sponsors' keys take up the rest.
+// The store's own upkeep can fill the memory for a moment, so this goes on until it stays full.
 fn fill_memory(sponsor: web.Client) {
+  for round in 0..20 {
+    fill_until_refused(sponsor, round)
+    _ = tasks.sleep(1s)
+    if not has_room_for(sponsor, "probe {round}") { return }
+  }
+
+  panic("the memory never stayed full")
+}
+
+// Uploads are refused first, so sponsors' keys take up the rest.
+fn fill_until_refused(sponsor: web.Client, round: Int) {
   for i in 0..10_000 {
-    if not has_room_for(sponsor, "filler {i}") { break }
+    if not has_room_for(sponsor, "filler {round} {i}") { break }
   }
 
   for i in 0..100_000 {
-    _ = issue_sponsor_key("{i}".pad_end(64, '-')) catch error.Error { code: "507", .. } { return }
+    _ = issue_sponsor_key("{round}-{i}".pad_end(64, '-')) catch error.Error { code: "507", .. } {
+      return
+    }
   }
 
   panic("the memory never filled")
 }
 
+// The prize that takes the most memory to cancel: five batches, with the most regions, come back.
+fn register_widest(sponsor: web.Client, id: Str) {
+  regions = List.filled_by(250, i => "REGIO{i.zero_pad(3)}")
+  for file in numbered_files(id, 5, 20) { upload(sponsor, 1, regions, 90, [file], "CHF") }
+  _ = register(id, 5, regions[0], "CHF")
+}
+
+// It takes several to use up the slack that a store has when it first says that it's full.
+const cheats = 20
+
+fn check_cancellations(sponsor: web.Client) {
+  for i in 0..cheats {
+    prize = client(game_token).post_json<Prize>("/prizes/cheat-{i}/cancel", "\{}")
+    if prize.status != "cancelled" { panic("a prize wasn't cancelled") }
+  }
+
+  totals = sponsor.get("/reconciliation").json()
+  freed = totals.at("currencies").at("CHF").at("available").at("count").int()
+  if freed != 5 * cheats { panic("a cancellation didn't free its stock") }
+}
+
 // A winner's deadline doesn't wait for room, so they need no more of it once they're registered.
-// Nor does a full memory let one sponsor guess at another's codes, or stop a withdrawal or a
-// replacement.
+// Nor does a full memory let one sponsor guess at another's codes, or stop a withdrawal, a
+// replacement or a cancellation.
 fn check_full_memory(sponsor: web.Client) {
+  for i in 0..cheats { register_widest(sponsor, "cheat-{i}") }
   upload(sponsor, 1, ["IT"], 90, [copy "the last code".bytes])
   id = register("last", 1, "IT").vouchers[0].id
   rival = client(issue_sponsor_key("bolt"))
@@ -159,6 +195,7 @@ fn check_full_memory(sponsor: web.Client) {
   _ = client(operator_token).post_json<Prize>("/prizes/last/vouchers/{id}/replace", "\{}")
   outcome = rival.post_json<Withdrawal>("/batches/{spares}/withdraw", `{"all": true}`)
   if (outcome.withdrawn.size, outcome.pending.size) != (2, 1) { panic("the withdrawal is wrong") }
+  check_cancellations(sponsor)
 }
 
 fn main() {
