@@ -23,6 +23,7 @@ fn download(winner: Winner, edit out: http.Stream, request: Request, id: Str) {
         and sent.stored_file() == file
         and sent.custody is :served(to, _)
         and to == winner.prize
+        and saved.prizes.row(winner.prize)?.status != :cancelled
     }
   }
 

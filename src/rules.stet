@@ -189,7 +189,7 @@ pub inline fn keep_cancelled(before: State, after: State) -> Bool {
   })
 }
 
-fn is_cancelled(state: State, prize: Text?) -> Bool {
+pub fn is_cancelled(state: State, prize: Text?) -> Bool {
   prize is some(id) and state.prizes.get(id)?.status == :cancelled
 }
 

@@ -149,13 +149,20 @@ pub fn refuse_if_cancelled(state: State, id: Str, status: u16) {
 // Returns a prize's held vouchers to stock, and withdraws its pending ones. Those that are served
 // may have been seen, so they stay. Returns the value that has left the prize.
 fn release(edit state: State, id: Str) -> Int {
-  claim only_releases(old state, state, id)
+  claim only_releases(old state, state, id) and has_only_served(state, id)
   claim every other: Text {
     value_gained(old state, state, other) == if other == id { -result } else { 0 }
   }
 
   var total = 0
-  for voucher_id in state.vouchers.all_with_key(it => it.prize, id).keys() {
+  ids = state.vouchers.all_with_key(it => it.prize, id).keys()
+  for done, voucher_id in ids {
+    invariant every other: Text {
+      if state.vouchers.row(other) is some(left) and left.prize() == id {
+        left.custody is :served(_, _) or ids[done..].has(other)
+      }
+    }
+
     invariant only_releases(old state, state, id)
     invariant every other: Text {
       value_gained(old state, state, other) == if other == id { -total } else { 0 }
@@ -186,6 +193,7 @@ pub fn withdraw(edit state: State, batch: Str, ids: [Text]) {
     var voucher = state.voucher(id)
     voucher.custody = match voucher.custody {
       :in_stock => :withdrawn
+      :held(prize) if rules.is_cancelled(state, prize) => panic("a cancelled prize holds no stock")
       :held(prize) => :pending(prize)
       :served(_, _) | :pending(_) | :withdrawn | :replaced(_, _) => continue
     }
@@ -226,6 +234,7 @@ pub fn swap(
   }
 
   var prize = state.prizes.get(id) else panic("a prize is never removed")
+  if prize.status is :cancelled { panic("nothing is swapped in a cancelled prize") }
 
   // A substitute lasts as long as a new prize needs, and no less than this one was promised.
   prize.good_until = max(prize.good_until, timing.good_until(now))

@@ -51,18 +51,20 @@ spec fn may_move(state: State, voucher: Voucher, to: Custody, timing: Timing, no
     else => false
   }
 
-  to == voucher.custody or match to {
-    :in_stock => is_free
-    :held(id) => is_free and may_join(state, voucher, id, timing, now)
-    :pending(id) =>
-      voucher.custody == :held(id) or (is_free and may_join(state, voucher, id, timing, now))
-    :withdrawn => voucher.custody is :in_stock | :held(_) | :pending(_)
-    :served(_, _) | :replaced(_, _) => false
-  }
+  to == voucher.custody
+    or not rules.is_cancelled(state, voucher.prize()) and match to {
+      :in_stock => is_free
+      :held(id) => is_free and may_join(state, voucher, id, timing, now)
+      :pending(id) =>
+        voucher.custody == :held(id) or (is_free and may_join(state, voucher, id, timing, now))
+      :withdrawn => voucher.custody is :in_stock | :held(_) | :pending(_)
+      :served(_, _) | :replaced(_, _) => false
+    }
 }
 
 spec fn may_join(state: State, voucher: Voucher, id: Text, timing: Timing, now: Moment) -> Bool {
   state.prizes.row(id) is some(prize)
+    and prize.status is not :cancelled
     and state.batches.row(voucher.batch) is some(batch)
     and batch.suits(prize)
     and lasts_until(batch.terms.expires, timing.good_until(now))
@@ -94,6 +96,14 @@ spec fn only_releases(before: State, after: State, prize_id: Text) -> Bool {
           or (earlier.custody == :pending(prize_id) and later.custody is :withdrawn))
       (none, none) => true
       else => false
+    }
+  }
+}
+
+spec fn has_only_served(state: State, prize_id: Text) -> Bool {
+  every id: Text {
+    if state.vouchers.row(id) is some(voucher) and voucher.prize() == prize_id {
+      voucher.custody is :served(_, _)
     }
   }
 }
