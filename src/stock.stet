@@ -38,7 +38,6 @@ fn hold(edit state: State, id: Str, prize: Prize, chosen: [Offer], amount: Int) 
 
   var total = 0
   for offer in chosen {
-    invariant only_holds(old state, state, id, prize)
     invariant every other: Text {
       value_gained(old state, state, other) == if other == id { total } else { 0 }
     }
