@@ -4,7 +4,7 @@
 
 SPEC.md and the tickets are silent on these. Each says what the program does for now.
 
-- **Should a claimed prize's unserved vouchers count toward a currency's 100 values?** They still don't, so cancelling such a prize can take the stock past 100, and each extra value slows the search. Counting them would stop that, but prizes that were left half downloaded would then block uploads until their vouchers expired.
+- **Should a claimed prize's unserved vouchers count toward a currency's 100 values?** They still don't, so cancelling such prizes can take the stock past 100, which slows the search. One prize took 0.5 s among 200 values and 4 s among 300. Among 400, after 100 cancellations of four sold-out values each, it got 422 `over_cpu`, which would break rule 9. Counting them would stop that, but uploads that work today would be refused, since a half-downloaded prize would keep its values until they expired.
 - **What should replacing a served voucher in a cancelled prize get?** 409 `cancelled`, since the prize can't gain a substitute.
 
 ## Rules that must always hold
@@ -39,7 +39,7 @@ SPEC.md and the tickets are silent on these. Each says what the program does for
 - A substitute lasts as long as a new prize needs, and at least as long as its prize was promised, even if the settings have been shortened since.
 - A mispriced voucher can only be withdrawn. Its bytes are still a duplicate after that, so the sponsor has to issue a new code.
 - A cancellation only frees the vouchers that are unserved. A served one stays in the cancelled prize (rules 1 and 14), and a pending one is withdrawn (rule 13).
-- A download that has begun when its prize is cancelled may run to its end, but can't be resumed.
+- A download that has begun when its prize is cancelled may run to its end, but can't be resumed. One that races the cancellation may count as served, and still get 410.
 - The game can still issue a key for a cancelled prize.
 - A withdrawal's body can be 1 MiB, and a larger one gets 413. An id may repeat, and counts toward the 1,000 each time.
 - A withdrawn voucher's record shows no prize, even if it was swapped out of one.

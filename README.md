@@ -1,6 +1,6 @@
 # Prize Files Given Once
 
-An HTTP store of single-use voucher files. Sponsors upload them in batches, the game server registers winners, and the service reserves vouchers worth exactly each prize. An untouched reservation returns to stock, and a voucher that may have been seen never does. A voucher that has leaked or is damaged can be swapped for others of the same value.
+An HTTP store of single-use voucher files. Sponsors upload them in batches, the game server registers winners, and the service reserves vouchers worth exactly each prize. An untouched reservation returns to stock, and a voucher that may have been seen never does. A voucher that has leaked or is damaged can be swapped for others of the same value, and the game can cancel a prize that was a mistake or a cheat.
 
 ## Running it
 
@@ -15,7 +15,7 @@ An HTTP store of single-use voucher files. Sponsors upload them in batches, the 
 | `SPEND_DAYS` | 14 | How long after that deadline their vouchers have to last |
 | `HOST`, `PORT`, `DATA` | 127.0.0.1, 8080, data | Where it listens, and the folder for its data |
 
-It speaks plain HTTP, so put it behind a proxy that has TLS. The data folder holds the vouchers unencrypted. Rows are kept in memory, at about 1 KB a voucher and 100 bytes for each region of a batch that's in stock. **Restoring an older copy of the folder forgets what was served or withdrawn since,** so its stock is no longer safe to give out. Once a voucher has been withdrawn, made pending or replaced, an earlier build won't open the folder.
+It speaks plain HTTP, so put it behind a proxy that has TLS. The data folder holds the vouchers unencrypted. Rows are kept in memory, at about 1 KB a voucher and 100 bytes for each region of a batch that's in stock. **Restoring an older copy of the folder forgets what was served or withdrawn since,** so its stock is no longer safe to give out. Once a voucher has been withdrawn, made pending or replaced, or a prize cancelled, an earlier build won't open the folder.
 
 ## A prize from start to finish
 
@@ -48,17 +48,18 @@ call $sponsor $api/reconciliation
 | Caller | Route | What it does |
 |-|-|-|
 | Operator | `POST /sponsors/:name/key` | Issues a sponsor's key, and ends their last one |
-| Operator | `POST /prizes/:id/vouchers/:voucher/replace` | Swaps a served voucher out of its prize, and shows the prize. Gets 409 `out_of_stock` or `not_served` if it can't. Safe to repeat |
+| Operator | `POST /prizes/:id/vouchers/:voucher/replace` | Swaps a served voucher out of its prize, and shows the prize. Gets 409 `out_of_stock`, `not_served` or `cancelled` if it can't. Safe to repeat |
 | Sponsor | `POST /batches?value=&currency=&region=&expires=` | Uploads a form of files. Lists those `added`, and the `duplicates` of any bytes uploaded before. Safe to repeat |
 | Sponsor | `POST /batches/:id/withdraw` | Takes `{"all": true}`, or `{"vouchers": [ids]}` with 1 to 1,000 ids. Lists each as `withdrawn`, `pending` or `served`. Safe to repeat |
 | Sponsor | `GET /reconciliation` | Their vouchers' counts and values, by currency and standing |
 | Sponsor | `GET /batches?from=&limit=` | The same for each batch, in pages. Pass `next` as `from` |
 | Sponsor | `GET /batches/:id` | Each voucher's name, SHA-256, standing, prize and time served, and `"pending": true` if it is |
 | Game | `PUT /prizes/:id` | Reserves a prize, or gets 409 `out_of_stock`. A repeat gets 200 and the same prize, and another prize with that id gets 409 `id_taken` |
-| Game | `GET /prizes/:id` | Shows it as `reserved`, `claimed` or `lapsed`, with its vouchers' ids, values and expiry dates |
+| Game | `GET /prizes/:id` | Shows it as `reserved`, `claimed`, `lapsed` or `cancelled`, with its vouchers' ids, values and expiry dates |
+| Game | `POST /prizes/:id/cancel` | Cancels it for good, and shows it. Gets 409 `lapsed` if it was unclaimed at its deadline. Safe to repeat |
 | Game | `POST /prizes/:id/key` | Issues the winner's key, and ends their last one |
 | Winner | `GET /my/prize` | Shows their prize, without claiming it |
-| Winner | `GET /my/vouchers/:id` | Downloads a voucher, which claims the whole prize, or gets 410 `lapsed`. To resume, send `Range`, and the ETag as `If-Range` |
+| Winner | `GET /my/vouchers/:id` | Downloads a voucher, which claims the whole prize, or gets 410 `lapsed` or `cancelled`. To resume, send `Range`, and the ETag as `If-Range` |
 | Anyone | `GET /healthz` | Says whether it's up |
 
 **A `Range` without the ETag gets 200 and the whole file,** so `curl -C -` or `wget -c` by itself can't resume. The toolchain has no documented call that sends such a range of a stored file.
@@ -82,6 +83,15 @@ A swap makes up the missing value exactly from any sponsor's stock, in the usual
 
 Withdrawing from 1,000 prizes takes 0.1 to 1 s, and took 8 s with a stock of 99 values that was chosen to be slow. Other requests get their turns meanwhile. If a withdrawal gets a 5xx or no reply, send it again.
 
+## Cancelling
+
+The game can cancel a prize at any time unless it has lapsed, even when memory is full. What becomes of each voucher depends on where it stood:
+- One that's `reserved` or `owed` is back in stock at once.
+- One that's pending is `withdrawn`.
+- One that's `served` may have been seen, so it stays in the prize and in its sponsor's reports, and never goes to anyone else.
+
+The winner's key still shows the prize, but every download gets 410 `cancelled`, even of a voucher that they've had before. The id stays used, so registering the same prize again gets 200 and the cancelled prize.
+
 ## For sponsors
 
 **Give every file a long random part,** such as 32 random hex digits. A sponsor who uploads another's exact bytes is told that they're a duplicate, so a file that's just a short code can be found by trying many. Each wrong guess uses the guesser's quota and stays on record.
@@ -101,11 +111,14 @@ The proofs trust the server library's sign-in, store, hashing and file handling,
 - No batch, voucher or prize is removed, and none's value or terms change. So a prize's id is only used once.
 - A voucher has its batch's value, and a batch and its vouchers belong to the caller who added them.
 - A prize's deadline is `CLAIM_HOURS` after it's registered, and the date that its vouchers must last until is `SPEND_DAYS` after that. Reading those settings is only tested.
-- A prize is only claimed before its deadline, and only lapses if it's unclaimed by then. A voucher only leaves a prize that has lapsed, or by being withdrawn or replaced.
+- A prize is only claimed before its deadline, and only lapses if it's unclaimed by then. A voucher only leaves a prize that has lapsed or is cancelled, or by being withdrawn or replaced.
+- A prize is only cancelled if it's claimed or before its deadline, and then it stays cancelled. It keeps just its served vouchers, and never gains another.
+- A change that cancels a prize changes no other prize, and no voucher that wasn't in it.
 - A key is for one sponsor or one registered prize, and is never the operator's or the game's. It isn't edited to name another holder, and nobody has two.
 
 **Proved of what's read:**
 - A voucher's file is only sent once it's saved as served to the prize whose key asked for it, so a withdrawn one never is. The game can get a key to any prize.
+- A download only sends a file if the prize wasn't cancelled in the saved data that it read. That a cancellation is saved before it's answered is only tested.
 - A stored voucher's name, hash and file are only read for that winner once it's served, or for its own sponsor's report. The exception is the test for duplicates, which only an upload can use. It's only tested that an upload gives away nothing else of the files that it has just been sent, or of another sponsor's duplicate.
 - An upload's checks of its date, value, quota and memory all come before it looks up who else has its files. Telling which files are the sponsor's own is only tested, and so is that the store refuses nothing more afterward.
 - A sponsor gets a report on each of their own batches and on no other. Their reports, totals and list only count their own vouchers and summarize their own batches. That the figures are right, and that nothing else in those replies depends on another sponsor, is only tested.
@@ -113,21 +126,22 @@ The proofs trust the server library's sign-in, store, hashing and file handling,
 **Proved of the search:** if any five or fewer of the vouchers that it's offered are worth exactly the prize, it returns the best such combination, and otherwise none. The same holds for a swap's missing value, with fewer places left. Narrowing the stock to those offers, working out what a swap is missing and reusing an earlier search's answer are only tested.
 
 **Checked on every change,** which is refused if it fails:
-- A prize's stored vouchers add up to its value, or to nothing once it has lapsed, and there are at most five.
+- A prize's stored vouchers add up to its value, or to nothing once it has lapsed, unless it's cancelled. There are at most five.
 - Each was in stock, is in the winner's currency and region, and had at least `CLAIM_HOURS` and `SPEND_DAYS` left when it joined the prize.
 - Only the operator issues a sponsor's key, and only the game a winner's. A key only ends when it's replaced.
-- Only a sponsor adds a batch, only the game adds a prize, and only its winner claims a prize or has its vouchers marked as served.
-- Only its sponsor withdraws a voucher or makes it pending, though a lapse withdraws one that's pending. Only the operator replaces one.
+- Only a sponsor adds a batch, only the game adds or cancels a prize, and only its winner claims a prize or has its vouchers marked as served.
+- Only its sponsor withdraws a voucher or makes it pending, though a lapse or a cancellation withdraws one that's pending. Only the operator replaces one.
 - Each batch that the change touches is correctly marked as in stock, reserved or used up. Prizes and uploads skip batches by that mark.
 - The caller's count of files, which their quota goes by, rises by the number of vouchers added.
 
-Reserving, lapsing and swapping recheck each voucher that they move, and the proofs about stored records rely on that.
+Reserving, lapsing, cancelling, withdrawing and swapping recheck each voucher that they move, and the proofs about stored records rely on that.
 
 **Only tested:**
 - That a prize gets the best combination in the whole stock, against a search of every subset, both on the tables and through the server.
 - That a withdrawal takes the vouchers that were named and lists them correctly, and that swaps happen whenever they can, in order and with the best substitutes. Those are compared with a plain model, and tried in races and with crashes.
-- That a prize never has over 100 values to search, and that earlier batches don't slow an upload or a prize.
+- That a cancellation works whenever it should, and that other winners can then have what it freed. That's compared with the same model, and tried in races and with crashes.
+- That a prize never has over 100 values to search, unless a claimed prize was cancelled (see NOTES.md), and that earlier batches don't slow an upload or a prize.
 - That what's saved is what the request asked for, and that a new key goes to the holder who was named.
 - That outsiders are sent the same replies whatever an unserved voucher's file is, whatever another sponsor has uploaded, whatever substitutes a swap took, and whoever won a prize. Each scene is played with two secrets, and the replies are compared. NOTES.md says what a sponsor can still learn.
 - That an upload with another sponsor's files is refused just as it would be with new ones, for any mix of a past date, a 101st value, full memory and a used quota.
-- That the log has no voucher's name, bytes or hash, that reservations do lapse, resuming from any byte, who may call each route, surviving crashes and full disks, and claiming, withdrawing and replacing when memory is full.
+- That the log has no voucher's name, bytes or hash, that reservations do lapse, resuming from any byte, who may call each route, surviving crashes and full disks, and claiming, withdrawing, replacing and cancelling when memory is full.
