@@ -102,7 +102,10 @@ An upload of nothing but your own vouchers gets 200, whatever its date or value.
 
 ## What's proved, checked and tested
 
-The proofs trust the server library's sign-in, store, hashing and file handling, and the machine's clock. They say nothing of how long a reply takes.
+The proofs have three gaps in common:
+- They trust the server library's sign-in, store, hashing and file handling, and the machine's clock. They also assume that the data folder never goes back to an older or shorter copy.
+- They begin once the caller is known. That a key or token signs in the right sponsor, winner, operator or game is only tested.
+- They don't show that a request succeeds, or how long it takes. One can still be refused for lack of time or memory, and REVIEWS.md has such cases.
 
 **Proved of the stored records,** for every route and job, starting from an empty store:
 - A served voucher can only become replaced, with the same prize and time served, and then never changes again. So it can't pass to another prize.
@@ -110,20 +113,20 @@ The proofs trust the server library's sign-in, store, hashing and file handling,
 - No two vouchers have the same SHA-256, so uploading identical bytes again never adds one.
 - No batch, voucher or prize is removed, and none's value or terms change. So a prize's id is only used once.
 - A voucher has its batch's value, and a batch and its vouchers belong to the caller who added them.
-- A prize's deadline is `CLAIM_HOURS` after it's registered, and the date that its vouchers must last until is `SPEND_DAYS` after that. Reading those settings is only tested.
-- A prize is only claimed before its deadline, and only lapses if it's unclaimed by then. A voucher only leaves a prize that has lapsed or is cancelled, or by being withdrawn or replaced.
-- A prize is only cancelled if it's claimed or before its deadline, and then it stays cancelled. It keeps just its served vouchers, and never gains another.
+- A prize's deadline is `CLAIM_HOURS` after it's registered. The date that its vouchers must last until is set to `SPEND_DAYS` after that, and whether they do is checked on every change. Reading those settings is only tested.
+- A prize is only claimed before its deadline, and only lapses if it's unclaimed by then. A voucher only leaves a prize when the prize lapses or is cancelled, or the voucher is withdrawn or replaced.
+- A prize that was unclaimed at its deadline can't be cancelled. A cancelled prize stays cancelled, keeps just its served vouchers, and never gains another. That the rest go back to stock is only tested.
 - A change that cancels a prize changes no other prize, and no voucher that wasn't in it.
 - A key is for one sponsor or one registered prize, and is never the operator's or the game's. It isn't edited to name another holder, and nobody has two.
 
 **Proved of what's read:**
 - A voucher's file is only sent once it's saved as served to the prize whose key asked for it, so a withdrawn one never is. The game can get a key to any prize.
 - A download only sends a file if the prize wasn't cancelled in the saved data that it read. That a cancellation is saved before it's answered is only tested.
-- A stored voucher's name, hash and file are only read for that winner once it's served, or for its own sponsor's report. The exception is the test for duplicates, which only an upload can use. It's only tested that an upload gives away nothing else of the files that it has just been sent, or of another sponsor's duplicate.
-- An upload's checks of its date, value, quota and memory all come before it looks up who else has its files. Telling which files are the sponsor's own is only tested, and so is that the store refuses nothing more afterward.
+- A stored voucher's name, hash and file are only read for its winner once it's served, for its own sponsor's report, or to find duplicates in an upload. That an upload reveals no more than which files are duplicates is only tested.
+- A refused upload must say nothing about other sponsors' files. What's proved is the order: its date, value, quota and memory are checked before it looks up who else has its files. Telling which files are the sponsor's own is only tested. So is that the store won't refuse it afterward, which can fail when memory is short (see "For sponsors").
 - A sponsor gets a report on each of their own batches and on no other. Their reports, totals and list only count their own vouchers and summarize their own batches. That the figures are right, and that nothing else in those replies depends on another sponsor, is only tested.
 
-**Proved of the search:** if any five or fewer of the vouchers that it's offered are worth exactly the prize, it returns the best such combination, and otherwise none. The same holds for a swap's missing value, with fewer places left. Narrowing the stock to those offers, working out what a swap is missing and reusing an earlier search's answer are only tested.
+**Proved of the search:** if any five or fewer of the vouchers that it's offered are worth exactly the prize, it returns the best such combination, and otherwise none. The same holds for a swap's missing value, with fewer places left. The search is offered only part of the stock, so it isn't proved that a prize is paid whenever the stock could pay it. Picking those offers, working out what a swap is missing and reusing an earlier search's answer are only tested.
 
 **Checked on every change,** which is refused if it fails:
 - A prize's stored vouchers add up to its value, or to nothing once it has lapsed, unless it's cancelled. There are at most five.
@@ -134,7 +137,7 @@ The proofs trust the server library's sign-in, store, hashing and file handling,
 - Each batch that the change touches is correctly marked as in stock, reserved or used up. Prizes and uploads skip batches by that mark.
 - The caller's count of files, which their quota goes by, rises by the number of vouchers added.
 
-Reserving, lapsing, cancelling, withdrawing and swapping recheck each voucher that they move, and the proofs about stored records rely on that.
+Reserving, lapsing, cancelling, withdrawing and swapping also check each voucher that they move, and save nothing if one is wrong. The proofs about stored records rely on those checks.
 
 **Only tested:**
 - That a prize gets the best combination in the whole stock, against a search of every subset, both on the tables and through the server.
@@ -144,4 +147,7 @@ Reserving, lapsing, cancelling, withdrawing and swapping recheck each voucher th
 - That what's saved is what the request asked for, and that a new key goes to the holder who was named.
 - That outsiders are sent the same replies whatever an unserved voucher's file is, whatever another sponsor has uploaded, whatever substitutes a swap took, and whoever won a prize. Each scene is played with two secrets, and the replies are compared. NOTES.md says what a sponsor can still learn.
 - That an upload with another sponsor's files is refused just as it would be with new ones, for any mix of a past date, a 101st value, full memory and a used quota.
-- That the log has no voucher's name, bytes or hash, that reservations do lapse, resuming from any byte, who may call each route, surviving crashes and full disks, and claiming, withdrawing, replacing and cancelling when memory is full.
+- That the log has no voucher's name, bytes or hash.
+- That reservations do lapse, that a download resumes from any byte, and that each route admits the right callers.
+- That the service survives crashes and full disks.
+- That claiming, withdrawing, replacing and cancelling work when memory is full. Only a small withdrawal is tested, and a large one can be refused (see REVIEWS.md).
