@@ -8,7 +8,7 @@ I found two bugs. Neither breaks the spec's three rules.
 
 All of this was on the built server, and was right except as listed further down.
 - **Input:** odd file names, dates, values and ids, 1,000 and 1,001 files, 250 regions, the same bytes twice, each kind of range, wrong callers, and repeats with an `Idempotency-Key`.
-- **Races:** twelve callers uploading, registering, downloading, withdrawing, replacing and cancelling, for 130,000 such requests, with a `kill -9` every ten seconds. No file reached two winners, none was sent after its withdrawal or cancellation was answered, and prizes and reports added up.
+- **Races:** twelve callers uploading, registering, downloading, withdrawing, replacing and cancelling, for 108,000 such requests, with a `kill -9` every ten seconds. No file reached two winners, none was sent after its withdrawal or cancellation was answered, and prizes and reports added up.
 - **Files:** vouchers that were altered, cut short, removed, or replaced by another or a link, and a second server on the same folder. No wrong byte got through as a whole download. Damage in the middle of a 5 MiB file cuts the download off there, where NOTES.md says 503.
 - **Full memory:** 3,000 keys and downloads, 100 replacements, 1,500 cancellations, 91 lapses of up to 250 regions each, and a restart.
 - **Size:** 400,000 vouchers reconcile in 0.2 s. I didn't reach the quota of a million, or fill a real disk.
@@ -19,7 +19,7 @@ All of this was on the built server, and was right except as listed further down
 - Input: start with `STET_MEMORY=512M`. acme uploads a batch of 50 at 1000, and 50 prizes of 1000 take them. bolt uploads 250 at 200. Fill the memory as test/run.stet does, with uploads and then sponsors' keys, until both get 507. acme sends `POST /batches/:id/withdraw` with `{"all": true}`.
 - Right answer: 200, with all 50 `withdrawn`. NOTES.md says that when memory is full "vouchers can still be withdrawn and replaced".
 - What it did: 507 `memory`, "there's no room to save it". None was withdrawn or made pending, and a winner then downloaded one of them. It's the same at 128M. Five such prizes work.
-- At 128M, it also refuses one-for-one swaps in 500, 700 or 1,000 prizes, with a different message, "the service's memory is full". README.md says to send it again, which got the same 507. So did 1,000 prizes with no substitutes at all, in one of two runs. 300 prizes work, and at 512M so do 1,000.
+- At 128M, it also refuses one-for-one swaps in 500, 700 or 1,000 prizes, with a different message, "the service's memory is full". README.md says to send it again, and repeating one of 1,000 got the same 507. It refused 1,000 prizes with no substitutes at all too, in one of two runs. 300 prizes work, and at 512M so do 1,000.
 
 **2. A withdrawal from 1,000 prizes takes over two minutes, on a stock that's within the limits.**
 - Input: acme uploads 1,000 at 25000, and 1,000 prizes of 25000 take them. For each of the 99 values 100, 200, … 9900, bolt uploads six batches of ten, each expiring on a random day from 60 to 400 days ahead. acme withdraws its whole batch.
