@@ -1,8 +1,9 @@
 import tasks
 import server/saved_state
-import server/scenarios { day, kill, move_clock, start, stored_rows, wait }
+import server/scenarios { TestClient, day, kill, move_clock, start, stored_rows, wait }
 import ./scenes {
-  operator, register, sponsor, terms, upload, upload_parts, voucher_ids, winner, with_server,
+  added_ids, cancel, operator, refusal, register, replace_voucher, sponsor, terms, upload,
+  upload_parts, voucher_ids, winner, with_server,
 }
 import ./state { quota }
 import ./stock
@@ -108,6 +109,45 @@ test "a reservation that lapses can't bring back a 101st value" {
     move_clock(72h)
     wait(5s)
     expect acme.get("/reconciliation").int_at("currencies.EUR.available.count") == 100
+  })
+}
+
+// Prize p has a 1 that's served and a 1000 that isn't, and 99 other values are in stock. Returns
+// p's winner and its two vouchers.
+fn claim_the_100th_value(acme: TestClient) -> (TestClient, Text, Text) {
+  served = added_ids(upload(acme, terms(1), ["served"]))[0]
+  owed = added_ids(upload(acme, terms(1_000), ["owed"]))[0]
+  expect voucher_ids(register("p", 1_001)) == [served, owed]
+  ann = winner("p")
+  expect ann.get("/my/vouchers/{served}").status() == 200
+  for value in 2_001..=2_099 {
+    expect upload(acme, terms(value), ["code {value}"]).status() == 201
+  }
+
+  expect refusal(upload(acme, terms(3_000), ["new"])) == "409 too_many_values"
+  (ann, served, owed)
+}
+
+test "a claimed prize's voucher counts toward the 100 values until it's served" {
+  with_server(() => {
+    acme = sponsor("acme")
+    (ann, _, owed) = claim_the_100th_value(acme)
+    expect upload(acme, terms(2_001), ["another"]).status() == 201
+    expect upload(acme, terms(3_000).replace("EUR", "USD"), ["dollars"]).status() == 201
+    expect ann.get("/my/vouchers/{owed}").status() == 200
+    expect upload(acme, terms(3_000), ["new"]).status() == 201
+  })
+}
+
+test "a cancellation can't bring back a 101st value" {
+  with_server(() => {
+    acme = sponsor("acme")
+    (_, served, owed) = claim_the_100th_value(acme)
+    expect cancel("p").status() == 200
+    expect refusal(upload(acme, terms(3_000), ["new"])) == "409 too_many_values"
+    expect refusal(replace_voucher("p", served)) == "409 cancelled"
+    next = register("q", 1_000)
+    expect next.status() == 201 and voucher_ids(next) == [owed]
   })
 }
 
