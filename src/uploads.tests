@@ -1,6 +1,7 @@
 import tasks
 import server/saved_state
 import server/scenarios { TestClient, day, kill, move_clock, start, stored_rows, wait }
+import ./combination { Memo }
 import ./scenes {
   added_ids, cancel, operator, refusal, register, replace_voucher, sponsor, terms, upload,
   upload_parts, voucher_ids, winner, with_server,
@@ -155,11 +156,18 @@ test "a cancellation can't bring back a 101st value" {
 
 // The stock begins with 98 larger values, so there's room for two of these.
 type Value = Int where 1 <= it <= 4
+type PrizeValue = Int where 1 <= it <= 6
 type Days = Int where 1 <= it <= 4
+type Pick = Int where 0 <= it <= 5
 
+// A pick is of the vouchers that are in prizes.
 type Step =
   | add(Value, days_to_spare: Days)
-  | win(Value, is_claimed: Bool)
+  | win(PrizeValue, is_claimed: Bool)
+  | download(Pick)
+  | cancel(Pick)
+  | withdraw(Pick)
+  | replace(Pick)
   | pass(Days)
   | set_days_to_spend(Days)
 
@@ -223,24 +231,59 @@ fn Shop.pass(edit self, days: Int) {
   for id in @state.prizes.all().keys() { stock.lapse(edit @state, id, @now) }
 }
 
-fn check_value_limit(steps: [Step]) {
+// Returns a voucher that's in a prize that isn't cancelled, and that prize.
+fn Shop.pick(self, pick: Pick) -> (Text, Text)? {
+  given = @state.vouchers.all().to_list().filter_map(((id, voucher)) => {
+    prize = try voucher.prize()
+    if rules.is_cancelled(@state, prize) { none } else { (id, prize) }
+  })
+
+  if given.is_empty() { none } else { given[pick % given.size] }
+}
+
+fn Shop.swap_out(edit self, id: Text, prize: Str) {
+  var memo = Memo()
+  _ = stock.swap(edit @state, prize, [id], @timing, @now, edit memo)
+}
+
+// The values that are in stock or could come back, in the words of NOTES.md.
+fn Shop.counted(self) -> Set<Amount> {
+  @values(@now, voucher => {
+    voucher.custody is not :pending(_) | :withdrawn | :served(_, _) | :replaced(_, _)
+  })
+}
+
+fn check_value_limit(steps: [Step], larger_values: Int = 98) {
   var shop = Shop {}
-  for value in 1_001..=1_098 { shop.add(value, 100_000) }
+  for i in 0..larger_values { shop.add(1_001 + i, 100_000) }
 
   for step in steps {
+    before = shop.counted()
     match step {
-      :add(value, days_to_spare) => if not shop.try_add(value, days_to_spare) {
-        unclaimed = shop.values(shop.now, voucher => {
-          voucher.prize() is not some(id) or shop.state.prizes.get(id)?.status != :claimed
-        })
-
-        expect unclaimed.size == 100 and not unclaimed.has(value)
+      :add(value, days_to_spare) => {
+        expect shop.try_add(value, days_to_spare) == (before.size < 100 or before.has(value))
       }
       :win(value, is_claimed) => shop.win(value, is_claimed)
+      :download(pick) => if shop.pick(pick) is some((id, prize)) {
+        stock.mark_served(edit shop.state, prize, id, shop.now)
+      }
+      :cancel(pick) => if shop.pick(pick) is some((_, prize)) {
+        stock.cancel(edit shop.state, prize, shop.now)
+      }
+      :withdraw(pick) => if shop.pick(pick) is some((id, prize)) {
+        stock.withdraw(edit shop.state, shop.state.voucher(id).batch, [id])
+        if shop.state.voucher(id).custody is :pending(_) { shop.swap_out(id, prize) }
+      }
+      :replace(pick) => if shop.pick(pick) is some((id, prize)) {
+        stock.mark_served(edit shop.state, prize, id, shop.now)
+        shop.swap_out(id, prize)
+      }
       :pass(days) => shop.pass(days)
       :set_days_to_spend(days) => shop.timing.to_spend = day * days
     }
 
+    expect count_values_on_offer(shop.state, "EUR", shop.now) == shop.counted().size
+    if step is not :add(_, _) { expect before.has_all(shop.counted()) }
     good_until = shop.timing.good_until(shop.now)
     expect shop.values(good_until, voucher => voucher.custody is :in_stock).size <= 100
   }
@@ -248,6 +291,11 @@ fn check_value_limit(steps: [Step]) {
 
 test "a prize never meets over 100 values, and none is refused needlessly" (steps: List<Step>) {
   check_value_limit(steps)
+}
+
+// This leaves out the larger values, so it has time for many more histories.
+test "a value counts while it could come back, and only an upload adds one" (steps: List<Step>) {
+  check_value_limit(steps, larger_values: 0)
 }
 
 test "a shorter SPEND_DAYS can't bring back a 101st value" {
