@@ -2,10 +2,7 @@
 
 ## Open questions
 
-SPEC.md and the tickets are silent on these. Each says what the program does for now.
-
-- **Should a claimed prize's unserved vouchers count toward a currency's 100 values?** They still don't, so cancelling such prizes can take the stock past 100, which slows the search. One prize took 0.5 s among 200 values and 4 s among 300. Among 400, after 100 cancellations of four sold-out values each, it got 422 `over_cpu`, which would break rule 9. Counting them would stop that, but uploads that work today would be refused, since a half-downloaded prize would keep its values until they expired.
-- **What should replacing a served voucher in a cancelled prize get?** 409 `cancelled`, since the prize can't gain a substitute.
+None.
 
 ## Rules that must always hold
 
@@ -26,6 +23,7 @@ SPEC.md and the tickets are silent on these. Each says what the program does for
 15. Only the game cancels a prize, and no other prize changes when it does.
 16. A download that's asked for after a cancellation was answered gets none of the file.
 17. A cancelled prize stays cancelled, and never gains a voucher.
+18. A currency that's within 100 values never goes past them, whatever is cancelled, lapses or is swapped.
 
 ## Other rules
 
@@ -40,7 +38,7 @@ SPEC.md and the tickets are silent on these. Each says what the program does for
 - A mispriced voucher can only be withdrawn. Its bytes are still a duplicate after that, so the sponsor has to issue a new code.
 - A cancellation only frees the vouchers that are unserved. A served one stays in the cancelled prize (rules 1 and 14), and a pending one is withdrawn (rule 13).
 - A download that has begun when its prize is cancelled may run to its end, but can't be resumed. One that races the cancellation may count as served, and still get 410.
-- The game can still issue a key for a cancelled prize.
+- The game can still issue a key for a cancelled prize. Replacing a voucher in one gets 409 `cancelled`.
 - A withdrawal's body can be 1 MiB, and a larger one gets 413. An id may repeat, and counts toward the 1,000 each time.
 - A withdrawn voucher's record shows no prize, even if it was swapped out of one.
 - Winners get no plain link. They send their key in a header.
@@ -54,7 +52,8 @@ SPEC.md and the tickets are silent on these. Each says what the program does for
 - Currencies and regions are codes in capitals, and have to match exactly, so `US` doesn't cover `US-CA`. A batch has at most 250 regions, of up to 8 characters each.
 - A sponsor's name and a prize's id are 1 to 64 letters, digits, hyphens or underscores. Sponsors see prize ids, but not winners' names.
 - An upload is accepted or refused as a whole. It's refused if a part isn't a file, a file is empty, or a file's name is over 255 bytes.
-- An upload with any file that isn't already the sponsor's own is refused if its vouchers would expire too soon to be given (`expires_too_soon`), or would be a 101st different value in their currency, among all sponsors (`too_many_values`). A value counts until all its vouchers have expired, are withdrawn or pending, are in claimed prizes, or have been served. That limit keeps the search quick. A cancellation frees its vouchers even if that makes over 100 values, and no new one is then accepted until there are under 100.
+- An upload with any file that isn't already the sponsor's own is refused if its vouchers would expire too soon to be given (`expires_too_soon`), or would be a 101st different value in their currency, among all sponsors (`too_many_values`). That limit keeps the search quick.
+- A value counts while any voucher of it is in stock or could come back, which includes a claimed prize's unserved vouchers. It stops once they've all expired, are pending or withdrawn, or have been served. A cancellation is never refused over it. Data from an earlier build may have over 100 values, and then takes no new one until there are under 100.
 - One prize may mix sponsors. They share the 100 values and the memory, so one can use up either. They may learn that those are full, or what the choice or the swapping of their own vouchers hints at.
 - The game and the operator are fully trusted. The game can issue itself any winner's key, and the operator any sponsor's.
 - Bytes that another sponsor uploaded first stay that sponsor's. The second is told that they're a duplicate, but not whose.

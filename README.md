@@ -143,7 +143,7 @@ Reserving, lapsing, cancelling, withdrawing and swapping also check each voucher
 - That a prize gets the best combination in the whole stock, against a search of every subset, both on the tables and through the server.
 - That a withdrawal takes the vouchers that were named and lists them correctly, and that swaps happen whenever they can, in order and with the best substitutes. Those are compared with a plain model, and tried in races and with crashes.
 - That a cancellation works whenever it should, and that other winners can then have what it freed. That's compared with the same model, and tried in races and with crashes.
-- That a prize never has over 100 values to search, unless a claimed prize was cancelled (see NOTES.md), and that earlier batches don't slow an upload or a prize.
+- That a prize never has over 100 values to search, whatever is cancelled, lapses or is swapped, unless an earlier build stored more. And that earlier batches don't slow an upload or a prize.
 - That what's saved is what the request asked for, and that a new key goes to the holder who was named.
 - That outsiders are sent the same replies whatever an unserved voucher's file is, whatever another sponsor has uploaded, whatever substitutes a swap took, and whoever won a prize. Each scene is played with two secrets, and the replies are compared. NOTES.md says what a sponsor can still learn.
 - That an upload with another sponsor's files is refused just as it would be with new ones, for any mix of a past date, a 101st value, full memory and a used quota.

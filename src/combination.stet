@@ -11,8 +11,7 @@ import ./terms { Amount }
 pub const max_vouchers = 5
 
 // The search's time grows with the fourth power of the number of different values, and other writes
-// wait for it. With this many, and every one of them usable, it takes about 0.2 s. Uploads keep to
-// this limit, but cancelling a claimed prize can go past it (see NOTES.md).
+// wait for it. With this many, and every one of them usable, it takes about 0.2 s.
 pub const max_values = 100
 
 // A voucher that the winner could be given.

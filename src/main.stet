@@ -54,7 +54,8 @@ pub fn serve(quota: attachments.Options) {
   store_options = saved_state.Options { files: quota }
   with saved_state.Store = database.open(store_options), settings.Given = settings.give(timing) {
     quotas = uploads.Quotas(quota, database.state())
-    with settings.Given = settings.give(quotas) {
+    overlooked = uploads.Overlooked(database.state(), Clock.now())
+    with settings.Given = settings.give(quotas), settings.Given = settings.give(overlooked) {
       cores.each(config.core_count(port), _ => {
         http.serve(
           host,

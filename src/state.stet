@@ -18,10 +18,10 @@ pub KeyIndexes is store.Indexes<Text, Key> {
   fn add_keys(edit self, _hash: Text, key: Key) { @holder.add_unique(key.holder) }
 }
 
-// What's left of a batch, unless a claimed prize is cancelled.
+// What's left of a batch.
 pub type Supply =
   | in_stock  // It has a voucher in stock.
-  | reserved  // It has none, but one may come back.
+  | reserved  // It has none, but one may come back by a lapse or a cancellation.
   | used_up   // None of its vouchers can come back.
   | returned  // It's in stock, but came back when there was no memory to index it by region.
 
@@ -31,12 +31,13 @@ pub const some_regions = ""
 // `sponsor` is the id of the caller who uploaded it.
 //
 // `supply` keeps a batch out of the indexes that it would only slow. One that was saved without
-// that field reads as `:in_stock`, so look at its vouchers before relying on that.
+// that field reads as `:in_stock`, and an earlier build saved `:used_up` once its prizes were
+// claimed, so look at its vouchers before relying on either.
 pub data Batch { sponsor: Text, terms: Terms, uploaded_at: Moment, supply: Supply = :in_stock }
 
 pub data BatchIndexes {
   sponsor: store.Index<Text>,
-  unclaimed: store.Index<(Text, Int, time.Date)>,       // by currency, value and expiry
+  on_offer: store.Index<(Text, Int, time.Date)>,        // by currency, value and expiry
   in_stock: store.Index<(Text, Text, Int, time.Date)>,  // by currency, region, value and expiry
 }
 
@@ -49,7 +50,7 @@ pub BatchIndexes is store.Indexes<Text, Batch> {
 
     @sponsor.add(batch.sponsor)
     Terms { value, currency, regions, expires } = batch.terms
-    if batch.supply is not :used_up { @unclaimed.add((currency, value, expires)) }
+    if batch.supply is not :used_up { @on_offer.add((currency, value, expires)) }
     if batch.supply is :in_stock {
       for region in regions { @in_stock.add((currency, region, value, expires)) }
     }
@@ -178,11 +179,7 @@ pub fn State.batch_of(self, voucher: Voucher) -> Batch {
 // Works out a batch's supply from its vouchers, which can't tell `:returned` from `:in_stock`.
 pub fn State.supply_of(self, batch: Str) -> Supply {
   if @vouchers.count_by(it => it.in_stock, batch) > 0 { return :in_stock }
-  may_come_back = @vouchers.all_with_key(it => it.held, batch).any(row => {
-    row.value().custody is :held(id) and @prizes.get(id)?.status == :reserved
-  })
-
-  if may_come_back { :reserved } else { :used_up }
+  if @vouchers.count_by(it => it.held, batch) > 0 { :reserved } else { :used_up }
 }
 
 // Returns the voucher that has this file's bytes, and its id.

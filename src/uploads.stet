@@ -169,22 +169,52 @@ fn check_room(state: State, tx: Tx, files: [attachments.File], room: Room) {
   }
 }
 
-// Whether a prize may yet be offered this value. That includes a reserved voucher's, since it may
-// lapse, and a short-dated one's, since the settings may change.
+// The batches that an earlier build marked as used up, though a claimed prize held some of their
+// vouchers. The index leaves them out, so they're found at the start, which writes nothing.
+pub type Overlooked { batches: Map<(Text, Amount), List<Text>> = Map() }  // by currency and value
+
+pub fn Overlooked.new(state: State, now: Moment) -> Overlooked {
+  var found = Overlooked {}
+  for row in state.batches.all() {
+    Batch { terms, supply, .. } = row.value()
+    if supply is :used_up and has_some_left(state, row.key(), now) {
+      found.batches.get_or_insert((terms.currency, terms.value), []).push(row.key())
+    }
+  }
+
+  found
+}
+
+// Whether a prize may yet be offered one of the batch's vouchers. That includes one that's held,
+// since its prize may lapse or be cancelled, and a short-dated one, since the settings may change.
+fn has_some_left(state: State, id: Str, now: Moment) -> Bool {
+  if state.supply_of(id) is :used_up { return false }
+  batch = state.batches.get(id) else panic("a batch is never removed")
+  time.date(now) < batch.terms.expires
+}
+
 fn is_on_offer(state: State, currency: Str, value: Amount, now: Moment) -> Bool {
-  batches = state.batches.all_by(it => it.unclaimed).under((currency, value))
-  batches.after((currency, value, time.date(now)))
-    .any(row => state.supply_of(row.key()) is not :used_up)
+  indexed = state.batches.all_by(it => it.on_offer).under((currency, value))
+  overlooked = settings.Given<Overlooked>.get()
+  indexed.after((currency, value, time.date(now))).any(row => has_some_left(state, row.key(), now))
+    or (overlooked.batches.get((currency, value)) is some(ids)
+      and ids.any(id => has_some_left(state, id, now)))
 }
 
 // This skips from one value to the next, without reading the batches in between.
 fn count_values_on_offer(state: State, currency: Str, now: Moment) -> Int {
-  var count = 0, previous = 0
+  var values = Set<Amount>(), previous = 0
+  for (other, value), _ in settings.Given<Overlooked>.get().batches {
+    if other == currency { values.add(value) }
+  }
+
   loop {
-    batches = state.batches.all_by(it => it.unclaimed).under(currency)
-    next = batches.after((currency, previous)).first() else return count
+    batches = state.batches.all_by(it => it.on_offer).under(currency)
+    next = batches.after((currency, previous)).first() else break
     value = next.value().terms.value
-    if is_on_offer(state, currency, value, now) { count += 1 }
+    values.add(value)
     previous = value
   }
+
+  values.count(value => is_on_offer(state, currency, value, now))
 }

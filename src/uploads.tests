@@ -87,7 +87,7 @@ test "a currency has at most 100 values" {
     expect upload(acme, "value=101&currency=USD&region=US&expires=2028-01-01", ["C"]).status()
       == 201
 
-    // A value stops counting once its vouchers have expired, or their prizes are claimed.
+    // A value stops counting once its vouchers have expired, or have been served.
     move_clock(day * 17)
     expect upload(acme, terms(101), ["A"]).status() == 409
     move_clock(day)
@@ -170,11 +170,13 @@ type Step =
   | replace(Pick)
   | pass(Days)
   | set_days_to_spend(Days)
+  | open_earlier_data
 
 type Shop {
   state: State = State {},
   now: Moment = Moment.epoch(),
   timing: Timing = Timing { to_claim: 24h, to_spend: 24h },
+  overlooked: Overlooked = Overlooked {},
 }
 
 // The values of the vouchers that last until then, and that the filter keeps.
@@ -193,7 +195,7 @@ fn Shop.add(edit self, value: Amount, days_to_spare: Int) {
   file = attachments.fake_file("{@state.vouchers.size()}")
   var tx = saved_state.fake_tx("sponsor:acme", @now)
   room = Room { limits: quota, files_at_start: 0, has_memory: true }
-  with settings.Given = settings.give(@timing) {
+  with settings.Given = settings.give(@timing), settings.Given = settings.give(@overlooked) {
     _ = add_batch(edit @state, edit tx, sent, [""], [file], room)
   }
 }
@@ -246,6 +248,22 @@ fn Shop.swap_out(edit self, id: Text, prize: Str) {
   _ = stock.swap(edit @state, prize, [id], @timing, @now, edit memo)
 }
 
+// Marks the batches as the build did that left out claimed prizes, and starts on that data.
+fn Shop.open_earlier_data(edit self) {
+  for id in @state.batches.all().keys() {
+    is_left = @state.vouchers.all_with_key(it => it.batch, id).values().any(voucher => {
+      voucher.custody is :in_stock
+        or (voucher.custody is :held(prize) and @state.prizes.get(prize)?.status == :reserved)
+    })
+
+    if not is_left {
+      expect @state.batches.update(id, batch => { batch.supply = :used_up })
+    }
+  }
+
+  @overlooked = Overlooked(@state, @now)
+}
+
 // The values that are in stock or could come back, in the words of NOTES.md.
 fn Shop.counted(self) -> Set<Amount> {
   @values(@now, voucher => {
@@ -280,9 +298,13 @@ fn check_value_limit(steps: [Step], larger_values: Int = 98) {
       }
       :pass(days) => shop.pass(days)
       :set_days_to_spend(days) => shop.timing.to_spend = day * days
+      :open_earlier_data => shop.open_earlier_data()
     }
 
-    expect count_values_on_offer(shop.state, "EUR", shop.now) == shop.counted().size
+    with settings.Given = settings.give(shop.overlooked) {
+      expect count_values_on_offer(shop.state, "EUR", shop.now) == shop.counted().size
+    }
+
     if step is not :add(_, _) { expect before.has_all(shop.counted()) }
     good_until = shop.timing.good_until(shop.now)
     expect shop.values(good_until, voucher => voucher.custody is :in_stock).size <= 100
@@ -317,6 +339,36 @@ test "a batch that was used up before supplies were saved doesn't count toward t
   }
 
   expect shop.try_add(101, 100) and not shop.try_add(102, 100)
+}
+
+test "earlier data with over 100 values takes no new one until there are under 100" {
+  var shop = Shop {}
+  shop.add(1, 100)
+  for value in [1_000, 2_000] {
+    shop.add(1, 100)
+    shop.add(value, 100)
+    shop.win(value + 1, is_claimed: true)
+  }
+
+  // The earlier build didn't count those two, so it took 99 more.
+  shop.open_earlier_data()
+  shop.overlooked = Overlooked {}
+  for value in 2..=100 { shop.add(value, 100) }
+
+  shop.open_earlier_data()
+  expect shop.counted().size == 102 and not shop.try_add(101, 100) and shop.try_add(2, 100)
+  stock.cancel(edit shop.state, "p0", shop.now)
+  for value in [100, 99] {
+    expect not shop.try_add(101, 100)
+    batch = shop.state.batches.all_by(it => it.on_offer).under(("EUR", value)).keys()[0]
+    ids = shop.state.vouchers.all_with_key(it => it.batch, batch).keys()
+    stock.withdraw(edit shop.state, batch, ids)
+  }
+
+  expect shop.counted().size == 100 and not shop.try_add(101, 100)
+  owed = shop.state.vouchers.all_with_key(it => it.prize, "p1").keys()[1]
+  stock.mark_served(edit shop.state, "p1", owed, shop.now)
+  expect shop.try_add(101, 100)
 }
 
 // ## Many batches
