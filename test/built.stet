@@ -1,0 +1,81 @@
+// Helpers for the scripts that check the built server.
+//
+// A script runs in an empty folder, with the program's path in PROGRAM, and its address in PORT and
+// URL.
+import exec
+import json { Json }
+import multipart
+import settings
+import time
+import web
+
+pub const operator_token = "the-operator's-token"
+pub const game_token = "the-game-server's-token"
+
+data Issued is Json { key: Text }
+pub data Line is Json { id: Text, value: Int }
+pub data Withdrawal is Json { withdrawn: List<Text>, pending: List<Text> }
+pub data Prize is Json { status: Text, vouchers: List<Line> }
+
+// Starts the server, and waits until it says that it's ready.
+pub fn start(memory: Str = "4G") -> exec.Child {
+  program = settings.program("PROGRAM") else panic("PROGRAM isn't set")
+  options = exec.Start {
+    output: :pipe,
+    error: :inherit,
+    env: [
+      exec.Variable { name: "OPERATOR_TOKEN", value: operator_token },
+      exec.Variable { name: "GAME_TOKEN", value: game_token },
+      exec.Variable { name: "STET_MEMORY", value: memory },
+    ],
+    overrides: exec.any_environment(),
+  }
+
+  :started(server) = exec.start(program, options) else panic("the server didn't start")
+  if Exec.stream(server, :output)?.next() is none { panic("the server didn't start") }
+  server
+}
+
+pub fn client(token: Str) -> web.Client {
+  url = settings.url("URL") else panic("URL isn't set")
+  web.Client { site: web.site(url), auth: web.bearer_from_secret(copy token, url), timeout: 5m }
+}
+
+pub fn upload(
+  sponsor: web.Client,
+  value: Int,
+  regions: [Text],
+  days_left: Int,
+  files: [List<u8>],
+  currency: Str = "EUR",
+) {
+  var parts = List<multipart.Part>()
+  for file in files { parts.push(:file("voucher", "voucher.bin", "", file)) }
+  form = multipart.encode(parts)
+  expires = time.date(Clock.now() + 24h * days_left)
+  var path: Url = "/batches?value={value}&currency={currency}&expires={expires}"
+  for region in regions { path = "{path}&region={region}" }
+  _ = sponsor.post(path, :bytes(form.content_type, form.body))
+}
+
+pub fn register(id: Str, value: Int, region: Str, currency: Str = "EUR") -> Prize {
+  award = json.object().put("winner", "ann").put("value", value).put("currency", currency)
+  body = award.put("region", region).finish()
+  reply =
+    client(game_token).request("/prizes/{id}", web.Request { method: "PUT", body: :json(body) })
+  prize = reply.parse_json<Prize>()
+  if prize.vouchers.sum(line => line.value) != value { panic("the prize doesn't add up") }
+  prize
+}
+
+pub fn numbered_files(label: Str, count: Size, size: Size) -> List<List<u8>> {
+  List.filled_by(count, i => "{label} {i}".pad_end(size).into_bytes())
+}
+
+pub fn winner(prize: Str) -> web.Client {
+  client(client(game_token).post_json<Issued>("/prizes/{prize}/key", "\{}").key)
+}
+
+pub fn issue_sponsor_key(name: Str) -> Text {
+  client(operator_token).post_json<Issued>("/sponsors/{name}/key", "\{}").key
+}
