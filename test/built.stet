@@ -13,8 +13,10 @@ pub const operator_token = "the-operator's-token"
 pub const game_token = "the-game-server's-token"
 
 data Issued is Json { key: Text }
+pub data Added { voucher: Text }
+pub data Receipt is Json { batch: Text?, added: List<Added> }
 pub data Line is Json { id: Text, value: Int }
-pub data Withdrawal is Json { withdrawn: List<Text>, pending: List<Text> }
+pub data Withdrawal is Json { withdrawn: List<Text>, pending: List<Text>, served: List<Text> }
 pub data Prize is Json { status: Text, vouchers: List<Line> }
 
 // Starts the server, and waits until it says that it's ready.
@@ -36,26 +38,31 @@ pub fn start(memory: Str = "4G") -> exec.Child {
   server
 }
 
+pub fn stop(server: exec.Child) {
+  if exec.stop(server, :term, 10s) is not :exited(0) { panic("the server didn't stop cleanly") }
+}
+
 pub fn client(token: Str) -> web.Client {
   url = settings.url("URL") else panic("URL isn't set")
   web.Client { site: web.site(url), auth: web.bearer_from_secret(copy token, url), timeout: 5m }
 }
 
+// The batch expires `day` days after 2099-01-01, so that a run is the same on any date.
 pub fn upload(
   sponsor: web.Client,
   value: Int,
   regions: [Text],
-  days_left: Int,
+  day: Int,
   files: [List<u8>],
   currency: Str = "EUR",
-) {
+) -> ignorable Receipt {
   var parts = List<multipart.Part>()
   for file in files { parts.push(:file("voucher", "voucher.bin", "", file)) }
   form = multipart.encode(parts)
-  expires = time.date(Clock.now() + 24h * days_left)
+  expires = time.Date.from_day_number(47_117 + day)
   var path: Url = "/batches?value={value}&currency={currency}&expires={expires}"
   for region in regions { path = "{path}&region={region}" }
-  _ = sponsor.post(path, :bytes(form.content_type, form.body))
+  sponsor.post(path, :bytes(form.content_type, form.body)).parse_json<Receipt>()
 }
 
 pub fn register(id: Str, value: Int, region: Str, currency: Str = "EUR") -> Prize {
@@ -66,6 +73,13 @@ pub fn register(id: Str, value: Int, region: Str, currency: Str = "EUR") -> Priz
   prize = reply.parse_json<Prize>()
   if prize.vouchers.sum(line => line.value) != value { panic("the prize doesn't add up") }
   prize
+}
+
+pub fn shown(prize: Str) -> Prize { client(game_token).get_json<Prize>("/prizes/{prize}") }
+
+pub fn withdraw_all(sponsor: web.Client, upload: Receipt) -> Withdrawal {
+  batch = upload.batch else panic("the upload added nothing")
+  sponsor.post_json<Withdrawal>("/batches/{batch}/withdraw", `{"all": true}`)
 }
 
 pub fn numbered_files(label: Str, count: Size, size: Size) -> List<List<u8>> {

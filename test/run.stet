@@ -6,7 +6,7 @@ import tasks
 import web
 import ./built {
   Prize, Withdrawal, client, game_token, issue_sponsor_key, numbered_files, operator_token,
-  register, start, upload, winner,
+  register, start, stop, upload, winner,
 }
 
 // The most files and regions in one batch, and then the most values that the search can meet.
@@ -151,6 +151,5 @@ fn main() {
   _ = exec.stop(server, :kill, 0s)
   server = start(memory: "32M")
   check_full_memory(sponsor)
-
-  if exec.stop(server, :term, 10s) is not :exited(0) { panic("the server didn't stop cleanly") }
+  stop(server)
 }
