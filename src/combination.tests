@@ -1,3 +1,6 @@
+import random
+import tasks
+
 // Each voucher is its value and the day on which it expires.
 fn offers_of(vouchers: [(Int, Int)]) -> List<Offer> {
   var offers = List<Offer>()
@@ -73,5 +76,52 @@ test "a remembered search gives the same answer, whatever the ids" (stocks: List
         expect memo.choose(offers, amount, kept) == choose(offers, amount, kept)
       }
     }
+  }
+}
+
+type Places = Int where 1 <= it <= 5
+type TiedStock = List<(Value, Small)> where it.size <= 10
+
+// Which of the equally good combinations is chosen decides whose vouchers are given.
+test "of combinations that tie, the one with the largest and first offers is chosen" (
+  stock: TiedStock,
+  places: Places,
+) {
+  offers = offers_of(stock.map(((value, day)) => (Int(value), Int(day))))
+  in_order = offers.sorted_by(offer => (-offer.value, offer.expires))
+  var subsets: List<List<Int>> = [[]]
+  for at in 0..in_order.size { subsets += subsets.map(subset => subset + [at]) }
+  candidates = subsets.sorted().map(subset => subset.map(at => in_order[at]))
+  for prize in 1..=24 {
+    paying = candidates.filter(it => it.size <= places and it.sum(offer => offer.value) == prize)
+    best = paying.map(it => score(it)).max()
+    chosen = choose(offers, prize, kept: 5 - places)
+    expect chosen.map(it => it.reversed()) == paying.first_where(it => score(it) == best)
+  }
+}
+
+// ## Speed
+
+// Close values have many combinations to compare, and scattered ones have many that miss.
+table Spacing | step: Int | jitter: Int {
+  even        | 100       | 1
+  close       | 30        | 30
+  scattered   | 10_000    | 10_000
+}
+
+type Steps = Int where 100 <= it <= 400  // The most combinations add up to 250.
+
+// A withdrawal may search 1,000 times in its ten seconds. A test's CPU time is counted in calls and
+// loop passes, so this limit is the same on any machine. It's about 5 ms of real time.
+test "a search of 100 values is quick, whatever they are" (seed: u32, steps: Steps) {
+  set_time_limit(120s)
+  var rng = random.new(seed)
+  for spacing in Spacing.all {
+    (floor, days) = ([0, 200][rng.below(2)], [1, 2, 340][rng.below(3)])
+    values =
+      List.filled_by(max_values, i => (floor + i + 1) * spacing.step + rng.below(spacing.jitter))
+    offers = offers_of(values.flat_map(value => List.filled_by(5, _ => (value, rng.below(days)))))
+    prize = (5 * floor + steps) * spacing.step
+    tasks.isolated(limits: tasks.Limits { cpu: :total(40ms) }, () => { _ = choose(offers, prize) })
   }
 }
