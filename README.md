@@ -81,7 +81,7 @@ A withdrawal lists each voucher that it names once:
 
 A swap makes up the missing value exactly from any sponsor's stock, in the usual order, with at most five vouchers in the prize. Substitutes need as much time left as a new prize's. The prize keeps its other vouchers, status, deadline and key, and its winner gets 404 for a voucher that has left.
 
-Withdrawing from 1,000 prizes takes 0.1 to 1 s, and took 8 s with a stock of 99 values that was chosen to be slow. Other requests get their turns meanwhile. If a withdrawal gets a 5xx or no reply, send it again.
+Withdrawing from 1,000 prizes takes 0.1 to 1 s, or about 3 s if each needs five substitutes from among 99 values. The slowest that's known took 10 s, when each of those substitutes was also the last of a batch of 250 regions. Other requests get their turns meanwhile. If a withdrawal gets a 5xx or no reply, send it again.
 
 ## Cancelling
 

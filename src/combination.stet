@@ -10,12 +10,13 @@ import ./terms { Amount }
 
 pub const max_vouchers = 5
 
-// The search's time grows with the fourth power of the number of different values, and other writes
-// wait for it. With this many, and every one of them usable, it takes about 0.2 s.
+// The search's time grows with the cube of the number of different values, and other writes wait
+// for it. With this many, and every one of them usable, it takes about 3 ms.
 pub const max_values = 100
 
-// A voucher that the winner could be given.
-pub data Offer { id: Text, value: Amount, expires: time.Date }
+// A voucher that the winner could be given. `place` tells it from the others, and `expires` is the
+// number of its day. The search copies and compares these many times, so they're just numbers.
+pub data Offer { place: Size, value: Amount, expires: time.DayNumber }
 
 // How many vouchers a prize already has.
 pub type Kept = Int where 0 <= it < max_vouchers
@@ -26,27 +27,30 @@ pub fn choose(offers: [Offer], amount: Amount, kept: Kept = 0) -> List<Offer>? {
   claim if result is some(chosen) { pays(chosen, amount, 5 - kept) and is_among(chosen, offers) }
   claim is_best(result, offers, amount, 5 - kept)
 
-  best_of(offers.sorted_by(offer => (-offer.value, offer.expires)), amount, max_vouchers - kept)
+  in_order = offers.sorted_by(offer => (-offer.value, offer.expires))
+  most = max_vouchers - kept
+
+  // The smallest two have at most their share of the amount. A short search is quick without them.
+  pairs = pairs_of(in_order, up_to: if most > 3 { 2 * amount / most } else { 0 })
+  best_of(in_order, amount, most, pairs)
 }
 
-// Offers' values and dates, an amount, and a number kept. That's all that a search depends on.
-data Question { offers: List<(Amount, time.Date)>, amount: Amount, kept: Kept }
+// All that a search depends on.
+data Question { offers: List<Offer>, amount: Amount, kept: Kept }
 
-// Remembers searches, since one withdrawal may ask the same of 1,000 prizes. An answer has
-// positions among the offers, so it still holds when other vouchers like them have moved up.
-pub type Memo { answers: Map<Question, List<Size>?> = Map() }
+// Remembers the latest searches, since one withdrawal may ask the same of 1,000 prizes. Offers have
+// no ids, so an answer still holds when other vouchers like them have moved up.
+pub type Memo { answers: Map<Question, List<Offer>?> = Map() }
+
+// A question can take 12 KB, and a withdrawal has to work when memory is short.
+const max_answers = 32
 
 pub fn Memo.new() -> Memo { Memo {} }
 
 // Gives the same answer as `choose`.
 pub fn Memo.choose(edit self, offers: [Offer], amount: Amount, kept: Kept) -> List<Offer>? {
-  question = Question { offers: offers.map(offer => (offer.value, offer.expires)), amount, kept }
-  positions = try @answers.get_or_insert_by(question, () => {
-    chosen = try choose(offers, amount, kept)
-    chosen.map(offer => offers.find(offer) else panic("a choice is among the offers"))
-  })
-
-  positions.map(at => offers[at])
+  if @answers.size > max_answers { @answers = Map() }
+  @answers.get_or_insert_by(Question { offers, amount, kept }, () => choose(offers, amount, kept))
 }
 
 spec fn pays(chosen: [Offer], amount: Int, most: Int) -> Bool {
@@ -70,31 +74,32 @@ spec fn is_best(best: List<Offer>?, offers: [Offer], amount: Int, most: Int) -> 
 // The first has more of its value expiring sooner, or else the same value on every day and no more
 // vouchers.
 spec fn is_as_good(first: [Offer], second: [Offer]) -> Bool {
-  is_sooner = any day: time.Date { leads_on(first, second, day) }
-  is_level = every day: time.Date { due_on(first, day) == due_on(second, day) }
+  is_sooner = any day: Int { leads_on(first, second, day) }
+  is_level = every day: Int { due_on(first, day) == due_on(second, day) }
   is_sooner or (is_level and first.size <= second.size)
 }
 
 // Whether the two are level before this day, and the first has more value that expires on it.
-spec fn leads_on(first: [Offer], second: [Offer], day: time.Date) -> Bool {
-  due_on(first, day) > due_on(second, day) and every earlier: time.Date {
+spec fn leads_on(first: [Offer], second: [Offer], day: Int) -> Bool {
+  due_on(first, day) > due_on(second, day) and every earlier: Int {
     if earlier < day { due_on(first, earlier) == due_on(second, earlier) }
   }
 }
 
-spec fn due_on(offers: [Offer], day: time.Date) -> Int {
+spec fn due_on(offers: [Offer], day: Int) -> Int {
   offers.sum(offer => if offer.expires == day { offer.value } else { 0 })
 }
 
 // Tries each value as the largest in the combination, and finds the rest among the offers after it.
 // `offers` has the largest values first, and the soonest first among those of one value.
-fn best_of(offers: [Offer], amount: Size, most: Size) -> List<Offer>? {
+fn best_of(offers: [Offer], amount: Size, most: Size, pairs: Pairs) -> List<Offer>? {
   proved require is_in_order(offers)
   claim if result is some(chosen) { pays(chosen, amount, most) and is_among(chosen, offers) }
   claim is_best(result, offers, amount, most)
   claim terminates
 
   if amount == 0 { return [] }
+  if most == 2 and amount <= pairs.up_to { return pairs.best(amount, offers.size) }
 
   var best: List<Offer>? = none, at = offers.partition_point(offer => offer.value > amount)
   while at < offers.size and offers[at].value * most >= amount {
@@ -111,9 +116,11 @@ fn best_of(offers: [Offer], amount: Size, most: Size) -> List<Offer>? {
     others = offers[at + 1..]
 
     // allow(deep-input): `most` goes down from five.
-    best_rest = best_of(others, amount - largest.value, most - 1)
-    if best_rest is some(rest) {
-      found = rest + [largest]
+    best_rest = best_of(others, amount - largest.value, most - 1, pairs)
+    spec tried_rest = best_rest
+    if take best_rest is some(rest) {
+      var found = rest
+      found.push(largest)
       spec tried = found
       if best is not some(earlier) or is_better(found, earlier) { best = found }
       prove every picked: List<Offer> {
@@ -124,13 +131,13 @@ fn best_of(offers: [Offer], amount: Size, most: Size) -> List<Offer>? {
     }
 
     // Another voucher of this value expires no sooner, so it can't be a better start.
-    count = 1 + others.partition_point(offer => offer.value == largest.value)
+    count = 1 + (others.find_where(offer => offer.value != largest.value) else others.size)
     prove every picked: List<Offer> {
       if is_among(picked, offers[at..]) and pays(picked, amount, most) {
         is_among(picked, offers[at + count..]) or is_matched_by(picked, best)
       }
     } by {
-      first_is_best_start(picked, offers[at..], count, best_rest, amount, most)
+      first_is_best_start(picked, offers[at..], count, tried_rest, amount, most)
     }
 
     at += count
@@ -145,24 +152,73 @@ fn best_of(offers: [Offer], amount: Size, most: Size) -> List<Offer>? {
   best
 }
 
+// The best one or two offers for a sum, among the last `reach` offers.
+data Pair { reach: Size, chosen: List<Offer> }
+
+// Spares the search its two innermost loops. Each sum has a pair for every reach at which the best
+// one changes, with the shortest reach first.
+type Pairs { up_to: Size, by_sum: Map<Int, List<Pair>> = Map() }
+
+fn pairs_of(offers: [Offer], up_to: Size) -> Pairs {
+  var pairs = Pairs { up_to }
+  for at, largest in reverse offers {
+    if largest.value > up_to { break }
+
+    others = offers[at + 1..]
+    pairs.consider([largest], largest.value, others.size + 1)
+    for i, other in others {
+      is_first = i == 0 or others[i - 1].value != other.value
+      sum = largest.value + other.value
+      if is_first and sum <= up_to { pairs.consider([other, largest], sum, others.size + 1) }
+    }
+  }
+
+  pairs
+}
+
+// A tie goes to the longer reach, which has the larger voucher, as it does in `best_of`.
+fn Pairs.consider(edit self, found: [Offer], sum: Int, reach: Size) {
+  edit known = @by_sum.get_or_insert(sum, [])
+  if known.last() is some(last) and is_better(last.chosen, found) { return }
+  known.push(Pair { reach, chosen: found })
+}
+
+fn Pairs.best(self, sum: Int, reach: Size) -> List<Offer>? {
+  known = try @by_sum.get(sum)
+  pair = try known.get(known.partition_point(pair => pair.reach <= reach) - 1)
+  var chosen = List<Offer>()
+  chosen.reserve(max_vouchers)  // The search adds the larger ones.
+  chosen.extend(pair.chosen)
+  chosen
+}
+
 // Compares two combinations of the same total. Adding one voucher to both doesn't change the
 // answer, which is why `best_of` only needs the best way to make up the rest.
 fn is_better(first: [Offer], second: [Offer]) -> Bool {
   claim if result { is_as_good(first, second) } else { is_as_good(second, first) }
 
-  differences = (first.map(offer => offer.expires) + second.map(offer => offer.expires)).filter(
-    day => value_expiring(first, day) != value_expiring(second, day)
-  )
-  prove every other: time.Date {
-    differences.has(other) == (due_on(first, other) != due_on(second, other))
-  }
+  var day = Int.min_value()
+  loop {
+    day = min(next_expiry(first, day), next_expiry(second, day))
+    if day == no_day { return first.size < second.size }
 
-  day = differences.min() else return first.size < second.size
-  prove leads_on(first, second, day) or leads_on(second, first, day)
-  value_expiring(first, day) > value_expiring(second, day)
+    lead = value_expiring(first, day) - value_expiring(second, day)
+    if lead != 0 { return lead > 0 }
+  }
 }
 
-fn value_expiring(offers: [Offer], day: time.Date) -> Int {
+const no_day = Int.max_value()
+
+fn next_expiry(offers: [Offer], after: Int) -> Int {
+  var day = no_day
+  for offer in offers {
+    day = min(day, if offer.expires > after { offer.expires } else { no_day })
+  }
+
+  day
+}
+
+fn value_expiring(offers: [Offer], day: Int) -> Int {
   claim result == due_on(offers, day)
 
   offers.sum(offer => if offer.expires == day { offer.value } else { 0 })

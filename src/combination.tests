@@ -4,16 +4,14 @@ import tasks
 // Each voucher is its value and the day on which it expires.
 fn offers_of(vouchers: [(Int, Int)]) -> List<Offer> {
   var offers = List<Offer>()
-  for i, (value, day) in vouchers {
-    offers.push(Offer { id: "{i}", value, expires: time.Date.from_day_number(day) })
-  }
+  for i, (value, day) in vouchers { offers.push(Offer { place: i, value, expires: day }) }
 
   offers
 }
 
 fn paid(prize: Amount, vouchers: [(Int, Int)]) -> List<(Int, Int)>? {
   chosen = try choose(offers_of(vouchers), prize)
-  chosen.map(offer => (Int(offer.value), Int(offer.expires.day_number()))).sorted()
+  chosen.map(offer => (Int(offer.value), Int(offer.expires))).sorted()
 }
 
 test "a prize is paid exactly or not at all" {
@@ -47,7 +45,7 @@ type Stock = List<(Value, Day)> where it.size <= 10
 // The value that expires on each day, and then fewness. A higher score is better.
 fn score(offers: [Offer]) -> List<Int> {
   var by_day = List.filled(4, 0)
-  for offer in offers { by_day[offer.expires.day_number()] += offer.value }
+  for offer in offers { by_day[offer.expires] += offer.value }
   by_day + [-offers.size]
 }
 
@@ -59,18 +57,19 @@ test "the choice is as good as the best of all subsets" (stock: Stock, prize: Pr
 
   chosen = choose(offers, prize)
   expect chosen.map(some_offers => score(some_offers)) == subsets.map(subset => score(subset)).max()
-  if chosen is some(some_offers) { expect subsets.has(some_offers.sorted_by(offer => offer.id)) }
+  if chosen is some(some_offers) {
+    expect subsets.has(some_offers.sorted_by(offer => offer.place))
+  }
 }
 
 // Small ranges make it likely that two questions differ in just one part.
 type Small = Int where 1 <= it <= 2
 type SmallStock = List<(Small, Small)> where it.size <= 3
 
-test "a remembered search gives the same answer, whatever the ids" (stocks: List<SmallStock>) {
+test "a remembered search gives the same answer" (stocks: List<SmallStock>) {
   var memo = Memo()
-  for i, stock in stocks.first_items(20) {
-    plain = offers_of(stock.map(((value, day)) => (Int(value), Int(day))))
-    offers = plain.map(offer => Offer { ..offer, id: "{i}.{offer.id}" })
+  for stock in stocks.first_items(20) {
+    offers = offers_of(stock.map(((value, day)) => (Int(value), Int(day))))
     for amount in 1..=4 {
       for kept in 2..=4 {
         expect memo.choose(offers, amount, kept) == choose(offers, amount, kept)

@@ -18,9 +18,10 @@ pub fn reserve(edit state: State, id: Str, award: Award, timing: Timing, now: Mo
     good_until: timing.good_until(now),
   }
 
-  chosen = combination.choose(offers_for(state, prize), award.value) else fail out_of_stock()
+  offers = offers_for(state, prize)
+  chosen = combination.choose(offers.all, award.value) else fail out_of_stock()
   state.prizes.insert(id, prize)
-  hold(edit state, id, prize, chosen, award.value)
+  hold(edit state, id, prize, offers.ids_of(chosen), award.value)
   update_supplies(edit state, batches_in(state, id))
 }
 
@@ -30,53 +31,62 @@ fn out_of_stock() -> error.Error {
 
 // Moves the chosen vouchers from the stock to the prize. The choice is checked against the rows, so
 // the rules' proofs needn't trust the search.
-fn hold(edit state: State, id: Str, prize: Prize, chosen: [Offer], amount: Int) {
+fn hold(edit state: State, id: Str, prize: Prize, chosen: [Text], amount: Int) {
   claim only_holds(old state, state, id, prize)
   claim every other: Text {
     value_gained(old state, state, other) == if other == id { amount } else { 0 }
   }
 
   var total = 0
-  for offer in chosen {
+  for voucher_id in chosen {
     invariant every other: Text {
       value_gained(old state, state, other) == if other == id { total } else { 0 }
     }
 
-    var voucher = state.vouchers.get(offer.id) else panic("an offer is a stored voucher")
+    var voucher = state.vouchers.get(voucher_id) else panic("an offer is a stored voucher")
     if voucher.custody is not :in_stock { panic("an offer is in stock") }
     if not state.batch_of(voucher).suits(prize) { panic("an offer suits its prize") }
     total += voucher.value
     voucher.custody = :held(prize: id)
-    state.vouchers.put(offer.id, voucher)
+    state.vouchers.put(voucher_id, voucher)
   }
 
   if total != amount { panic("a combination is worth what was asked for") }
 }
 
+// An offer's place is its position in both lists.
+type Offers { all: List<Offer> = [], ids: List<Text> = [] }
+
+fn Offers.ids_of(self, chosen: [Offer]) -> List<Text> { chosen.map(offer => @ids[offer.place]) }
+
 // Returns the vouchers in stock that suit the prize.
-fn offers_for(state: State, prize: Prize) -> List<Offer> {
-  offers_under(state, prize, prize.award.region) + offers_under(state, prize, some_regions)
+fn offers_for(state: State, prize: Prize) -> Offers {
+  var offers = Offers {}
+  offers.add_under(state, prize, prize.award.region)
+  offers.add_under(state, prize, some_regions)
+  offers
 }
 
-// The same, from the batches that the index has under this region. Of each value, only the few that
+// Adds those of the batches that the index has under this region. Of each value, only the few that
 // expire soonest could be chosen, so this skips the rest without reading them.
-fn offers_under(state: State, prize: Prize, region: Str) -> List<Offer> {
+fn Offers.add_under(edit self, state: State, prize: Prize, region: Str) {
   currency = prize.award.currency
   soonest = first_lasting_until(prize.good_until)
-  var offers = List<Offer>(), value = 0
+  var value = 0
   loop {
     market = state.batches.all_by(it => it.in_stock).under((currency, region))
-    next = market.after((currency, region, value)).first() else return offers
-    value = next.value().terms.value
+    next = market.after((currency, region, value)).first() else return
+    value = next.walk_key().2
 
     var wanted = max_vouchers
     batches = state.batches.all_by(it => it.in_stock).under((currency, region, value))
     for row in batches.from((currency, region, value, soonest)) {
-      terms = row.value().terms
-      if region == some_regions and not terms.regions.has(prize.award.region) { continue }
+      if region == some_regions and not row.read(batch => batch.suits(prize)) { continue }
 
+      expires = row.walk_key().3.day_number()  // A row may have 250 regions, so it isn't copied.
       for id in state.vouchers.all_with_key(it => it.in_stock, row.key()).limit(wanted).keys() {
-        offers.push(Offer { id, value: terms.value, expires: terms.expires })
+        @all.push(Offer { place: @ids.size, value, expires })
+        @ids.push(id)
         wanted -= 1
       }
 
@@ -239,7 +249,8 @@ pub fn swap(
   prize.good_until = max(prize.good_until, timing.good_until(now))
   missing = leaving.sum(voucher_id => state.voucher(voucher_id).value)
   kept = state.vouchers.count_by(it => it.prize, id) - leaving.size
-  chosen = memo.choose(offers_for(state, prize), missing, kept) else return false
+  offers = offers_for(state, prize)
+  chosen = memo.choose(offers.all, missing, kept) else return false
 
   batches = batches_in(state, id)
   var total = 0
@@ -259,7 +270,7 @@ pub fn swap(
     state.vouchers.put(voucher_id, voucher)
   }
 
-  hold(edit state, id, prize, chosen, total)
+  hold(edit state, id, prize, offers.ids_of(chosen), total)
   update_supplies(edit state, batches + batches_in(state, id))
   true
 }

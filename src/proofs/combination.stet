@@ -27,11 +27,11 @@ proof fn adding_keeps_as_good(rest: [Offer], largest: Offer, picked: [Offer], at
   claim is_as_good(rest + [largest], picked)
 
   middle = picked.without(at) + [largest]
-  prove every day: time.Date {
+  prove every day: Int {
     due_on(rest + [largest], day) == due_on(rest, day) + due_on([largest], day)
   }
 
-  prove every day: time.Date {
+  prove every day: Int {
     due_on(middle, day) == due_on(picked.without(at), day) + due_on([largest], day)
   }
 
