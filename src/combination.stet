@@ -93,13 +93,16 @@ spec fn due_on(offers: [Offer], day: Int) -> Int {
 // Tries each value as the largest in the combination, and finds the rest among the offers after it.
 // `offers` has the largest values first, and the soonest first among those of one value.
 fn best_of(offers: [Offer], amount: Size, most: Size, pairs: Pairs) -> List<Offer>? {
-  proved require is_in_order(offers)
+  proved require is_in_order(offers) and pairs.covers(offers)
   claim if result is some(chosen) { pays(chosen, amount, most) and is_among(chosen, offers) }
   claim is_best(result, offers, amount, most)
   claim terminates
 
   if amount == 0 { return [] }
-  if most == 2 and amount <= pairs.up_to { return pairs.best(amount, offers.size) }
+  if most == 2 and amount <= pairs.up_to {
+    proof covers_all(pairs, offers, amount)
+    return pairs.best(amount, offers.size)
+  }
 
   var best: List<Offer>? = none, at = offers.partition_point(offer => offer.value > amount)
   while at < offers.size and offers[at].value * most >= amount {
@@ -114,6 +117,7 @@ fn best_of(offers: [Offer], amount: Size, most: Size, pairs: Pairs) -> List<Offe
 
     largest = offers[at]
     others = offers[at + 1..]
+    proof covers_the_rest(pairs, offers, at + 1)
 
     // allow(deep-input): `most` goes down from five.
     best_rest = best_of(others, amount - largest.value, most - 1, pairs)
@@ -158,32 +162,78 @@ data Pair { reach: Size, chosen: List<Offer> }
 // Spares the search its two innermost loops. Each sum has a pair for every reach at which the best
 // one changes, with the shortest reach first.
 type Pairs { up_to: Size, by_sum: Map<Int, List<Pair>> = Map() }
+  claim every _, known in @by_sum { is_by_reach(known) }
 
 fn pairs_of(offers: [Offer], up_to: Size) -> Pairs {
-  var pairs = Pairs { up_to }
-  for at, largest in reverse offers {
-    if largest.value > up_to { break }
+  proved require is_in_order(offers)
+  claim result.covers(offers)
 
-    others = offers[at + 1..]
-    pairs.consider([largest], largest.value, others.size + 1)
-    for i, other in others {
-      is_first = i == 0 or others[i - 1].value != other.value
-      sum = largest.value + other.value
-      if is_first and sum <= up_to { pairs.consider([other, largest], sum, others.size + 1) }
-    }
+  var pairs = Pairs { up_to }
+  for at in reverse 0..offers.size {
+    invariant pairs.covers(offers[at..]) and pairs.is_within(offers.size - at)
+
+    pairs.add_first(offers[at..])
   }
 
   pairs
 }
 
+// Adds the pairs that have the first offer, to those of the offers after it.
+fn Pairs.add_first(edit self, offers: [Offer]) {
+  proved require not offers.is_empty() and is_in_order(offers)
+  proved require @covers(offers[1..]) and @is_within(offers.size - 1)
+  claim @covers(offers) and @is_within(offers.size)
+
+  (largest, reach) = (offers[0], offers.size)
+  proof begins_adding(self, offers)
+  @consider([largest], largest.value, reach)
+  for at in 1..offers.size {
+    invariant is_adding(old self, self, offers) and @is_within(reach)
+    invariant @matches([largest], largest.value, reach)
+    invariant every i in 1..at {
+      @matches([offers[i], largest], offers[i].value + largest.value, reach)
+    }
+
+    // Another voucher of the same value expires no sooner.
+    other = offers[at]
+    if at == 1 or offers[at - 1].value != other.value {
+      @consider([other, largest], other.value + largest.value, reach)
+    } else {
+      proof same_value_is_matched(self, offers[at - 1], other, largest, reach)
+    }
+  }
+
+  proof ends_adding(old self, self, offers)
+}
+
 // A tie goes to the longer reach, which has the larger voucher, as it does in `best_of`.
 fn Pairs.consider(edit self, found: [Offer], sum: Int, reach: Size) {
+  proved require @is_within(reach)
+  claim @is_within(reach) and @up_to == old @up_to
+  claim @matches(found, sum, reach)
+  claim every other: Int {
+    every shorter: Int {
+      if shorter < reach or other != sum { @at(other, shorter) == (old self).at(other, shorter) }
+    }
+  }
+
+  claim @at(sum, reach) == found or @at(sum, reach) == (old self).at(sum, reach)
+  claim every picked: List<Offer> {
+    every other: Int {
+      if (old self).matches(picked, other, reach) { @matches(picked, other, reach) }
+    }
+  }
+
+  if sum > @up_to { return }
+
   edit known = @by_sum.get_or_insert(sum, [])
   if known.last() is some(last) and is_better(last.chosen, found) { return }
   known.push(Pair { reach, chosen: found })
 }
 
 fn Pairs.best(self, sum: Int, reach: Size) -> List<Offer>? {
+  claim result == @at(sum, reach)
+
   known = try @by_sum.get(sum)
   pair = try known.get(known.partition_point(pair => pair.reach <= reach) - 1)
   var chosen = List<Offer>()
@@ -199,10 +249,17 @@ fn is_better(first: [Offer], second: [Offer]) -> Bool {
 
   var day = Int.min_value()
   loop {
+    invariant every other: Int {
+      if other <= day { due_on(first, other) == due_on(second, other) }
+    }
+
+    decreases no_day - day
+
     day = min(next_expiry(first, day), next_expiry(second, day))
     if day == no_day { return first.size < second.size }
 
     lead = value_expiring(first, day) - value_expiring(second, day)
+    prove lead == 0 or leads_on(first, second, day) or leads_on(second, first, day)
     if lead != 0 { return lead > 0 }
   }
 }
@@ -210,6 +267,11 @@ fn is_better(first: [Offer], second: [Offer]) -> Bool {
 const no_day = Int.max_value()
 
 fn next_expiry(offers: [Offer], after: Int) -> Int {
+  claim result > after or result == no_day
+  claim every other: Int {
+    if after < other and (other < result or result == no_day) { due_on(offers, other) == 0 }
+  }
+
   var day = no_day
   for offer in offers {
     day = min(day, if offer.expires > after { offer.expires } else { no_day })
