@@ -35,7 +35,8 @@ fn main() {
   digest = codec.hex(sha256.sha256("{choices}"))
   if digest != expected_choices { panic("the substitutes differ: {digest}") }
 
-  // The promise is about ten seconds, and other scripts share the machine.
-  if took > 15s { panic("the withdrawal took {took}") }
+  // The promise is about ten seconds. A script gets a development build, which is three times
+  // slower, and shares the machine with the other scripts.
+  if took > 40s { panic("the withdrawal took {took}") }
   stop(server)
 }
