@@ -93,3 +93,8 @@ pub fn winner(prize: Str) -> web.Client {
 pub fn issue_sponsor_key(name: Str) -> Text {
   client(operator_token).post_json<Issued>("/sponsors/{name}/key", "\{}").key
 }
+
+// How many of the sponsor's vouchers have this standing.
+pub fn count(sponsor: web.Client, currency: Str, standing: Str) -> Int {
+  sponsor.get("/reconciliation").json().at("currencies").at(currency).at(standing).at("count").int()
+}
