@@ -21,14 +21,20 @@ pub data Prize is Json { status: Text, vouchers: List<Line> }
 
 // Starts the server, and waits until it says that it's ready.
 pub fn start(memory: Str = "4G") -> exec.Child {
-  program = settings.program("PROGRAM") else panic("PROGRAM isn't set")
+  start_as(settings.program("PROGRAM") else panic("PROGRAM isn't set"), memory)
+}
+
+pub fn start_as(program: Command, memory: Str, data: Str = "data") -> exec.Child {
   options = exec.Start {
+    input: :pipe,
+    input_permit: exec.any_input(),
     output: :pipe,
     error: :inherit,
     env: [
       exec.Variable { name: "OPERATOR_TOKEN", value: operator_token },
       exec.Variable { name: "GAME_TOKEN", value: game_token },
       exec.Variable { name: "STET_MEMORY", value: memory },
+      exec.Variable { name: "DATA", value: data },
     ],
     overrides: exec.any_environment(),
   }
