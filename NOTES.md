@@ -24,6 +24,7 @@ None.
 16. A download that's asked for after a cancellation was answered gets none of the file.
 17. A cancelled prize stays cancelled, and never gains a voucher.
 18. A currency that's within 100 values never goes past them, whatever is cancelled, lapses or is swapped.
+19. Once a prize is accepted, full memory never stops its winner getting a key and their vouchers, or stops it lapsing or being cancelled.
 
 ## Other rules
 
@@ -57,5 +58,6 @@ None.
 - One prize may mix sponsors. They share the 100 values and the memory, so one can use up either. They may learn that those are full, or what the choice or the swapping of their own vouchers hints at.
 - The game and the operator are fully trusted. The game can issue itself any winner's key, and the operator any sponsor's.
 - Bytes that another sponsor uploaded first stay that sponsor's. The second is told that they're a duplicate, but not whose.
-- When memory is full, new prizes get 507, and uploads do sooner. A registered winner can still be given a key and download, vouchers can still be withdrawn and replaced, and prizes cancelled.
+- When memory is full, a voucher can still be replaced, a sponsor's key replaced, and a prize or an upload repeated. A prize that the stock can't pay gets 409, and not 507.
+- When there's no room to store a reply, an `Idempotency-Key` is ignored, so a repeated request for a key ends the last key.
 - A sponsor can store a million files and 100 GiB in all, including those that have been served, withdrawn or replaced. Past that, an upload gets 507 `too_many_files` or 403 `over_quota`.

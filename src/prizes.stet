@@ -9,6 +9,7 @@ import server/http { Request, Response }
 import server/jobs
 import server/verbs { Verbs }
 import ./access { Game, Operator, Winner }
+import ./memory
 import ./state { database, Prize, State, Status }
 import ./stock
 import ./terms { Award, Name }
@@ -35,7 +36,8 @@ pub fn add_routes(edit router: http.Router<Text>) {
 
 // The game server chooses the id, so it can repeat a request for as long as it likes.
 fn put(game: Game, request: Request, id: Name, award: Award) -> Response {
-  database.write(request, game.caller, (state, tx) => {
+  allowance = memory.allowance_for(:prize_or_key)
+  database.write(request, memory.author(game.caller), (state, tx) => {
     if state.prizes.get(id) is some(earlier) {
       if earlier.award != award {
         fail error.conflict("that id is for a different prize", code: "id_taken")
@@ -45,6 +47,7 @@ fn put(game: Game, request: Request, id: Name, award: Award) -> Response {
     }
 
     stock.reserve(edit state, id, award, settings.Given<Timing>.get(), tx.now)
+    allowance.check(state)
     http.json_of(201, view(state, id))
   })
 }
@@ -71,7 +74,7 @@ fn cancel(game: Game, id: Name) -> PrizeView {
 }
 
 fn replace_served(operator: Operator, request: Request, id: Name, voucher: Str) -> Response {
-  database.write(request, operator.caller, (state, tx) => {
+  database.write(request, memory.author(operator.caller), (state, tx) => {
     tx.allow_when_full()  // The winner is owed this, and it adds no vouchers.
     stock.replace_served(edit state, id, voucher, settings.Given<Timing>.get(), tx.now)
     http.json_of(200, view(state, id))

@@ -37,8 +37,9 @@ pub data Batch { sponsor: Text, terms: Terms, uploaded_at: Moment, supply: Suppl
 
 pub data BatchIndexes {
   sponsor: store.Index<Text>,
-  on_offer: store.Index<(Text, Int, time.Date)>,        // by currency, value and expiry
+  on_offer: store.Index<(Text, Int, time.Date)>,  // by currency, value and expiry
   in_stock: store.Index<(Text, Text, Int, time.Date)>,  // by currency, region, value and expiry
+  unindexed: store.Index<Int>,  // by number of regions, if `in_stock` may yet need room for them
 }
 
 pub BatchIndexes is store.Indexes<Text, Batch> {
@@ -56,6 +57,9 @@ pub BatchIndexes is store.Indexes<Text, Batch> {
     }
 
     if batch.supply is :returned { @in_stock.add((currency, some_regions, value, expires)) }
+
+    // One region fits in the room that's kept for the batch's vouchers.
+    if batch.supply is :reserved | :returned and regions.size > 1 { @unindexed.add(regions.size) }
   }
 }
 
@@ -180,6 +184,16 @@ pub fn State.batch_of(self, voucher: Voucher) -> Batch {
 pub fn State.supply_of(self, batch: Str) -> Supply {
   if @vouchers.count_by(it => it.in_stock, batch) > 0 { return :in_stock }
   if @vouchers.count_by(it => it.held, batch) > 0 { :reserved } else { :used_up }
+}
+
+// How many entries the index by region would gain, if every batch that can came back to stock.
+pub fn State.count_unindexed(self) -> Int {
+  var total = 0, regions = 0
+  loop {
+    next = @batches.all_by(it => it.unindexed).after(regions).first() else return total
+    regions = next.walk_key()
+    total += regions * @batches.count_by(it => it.unindexed, regions)
+  }
 }
 
 // Returns the voucher that has this file's bytes, and its id.

@@ -5,12 +5,12 @@ import multipart
 import settings
 import time
 import server/attachments
-import server/config
 import server/http { Response }
 import server/saved_state { Tx }
 import server/verbs { Verbs }
 import ./access { Sponsor }
 import ./combination { max_values }
+import ./memory { Allowance }
 import ./rules
 import ./state { Batch, database, FileName, State, Voucher }
 import ./terms { Amount, Currency, Regions, Terms }
@@ -52,17 +52,14 @@ pub fn Quotas.new(limits: attachments.Options, state: State) -> Quotas {
 }
 
 // What one sponsor's upload has to fit in.
-data Room { limits: attachments.Options, files_at_start: Int, has_memory: Bool }
-
-// The store refuses a large change a little sooner than a small one, and this leaves room for that.
-const spare_memory = 6 << 20
+data Room { limits: attachments.Options, files_at_start: Int, allowance: Allowance }
 
 fn room_for(sponsor: Sponsor) -> Room {
   quotas = settings.Given<Quotas>.get()
   Room {
     limits: quotas.limits,
     files_at_start: quotas.files_at_start.get(sponsor.caller.id) else 0,
-    has_memory: config.has_memory_for_growth(spare_memory),
+    allowance: memory.allowance_for(:stock),
   }
 }
 
@@ -151,7 +148,7 @@ fn check_usable(state: State, terms: Terms, now: Moment) {
   }
 }
 
-// Fails as the store would if these files were all new, and a little sooner for memory. The store
+// Fails as the store would if these files were all new, and sooner for memory. The store
 // only checks what's really added, so by itself it would let a right guess through.
 fn check_room(state: State, tx: Tx, files: [attachments.File], room: Room) {
   sizes = Map.of(files, file => (file.sha256, file.blob.size)).values()  // A repeat is stored once.
@@ -164,9 +161,7 @@ fn check_room(state: State, tx: Tx, files: [attachments.File], room: Room) {
     fail error.with_client_message(error.new(507, code: "too_many_files"), "too_many_files")
   }
 
-  if not room.has_memory {
-    fail error.with_client_message(error.new(507, code: "memory"), "there's no room to save it")
-  }
+  room.allowance.check(state)
 }
 
 // The batches that an earlier build marked as used up, though a claimed prize held some of their

@@ -194,7 +194,7 @@ fn Shop.add(edit self, value: Amount, days_to_spare: Int) {
   sent = Terms { value, currency: "EUR", regions: ["DE"], expires }
   file = attachments.fake_file("{@state.vouchers.size()}")
   var tx = saved_state.fake_tx("sponsor:acme", @now)
-  room = Room { limits: quota, files_at_start: 0, has_memory: true }
+  room = Room { limits: quota, files_at_start: 0, allowance: Allowance {} }
   with settings.Given = settings.give(@timing), settings.Given = settings.give(@overlooked) {
     _ = add_batch(edit @state, edit tx, sent, [""], [file], room)
   }

@@ -67,7 +67,7 @@ fn fill_memory(sponsor: web.Client) {
   panic("the memory never stayed full")
 }
 
-// Uploads are refused first, so sponsors' keys take up the rest.
+// Uploads are refused first, so sponsors' keys take up the rest of what's allowed.
 fn fill_until_refused(sponsor: web.Client, round: Int) {
   for i in 0..10_000 {
     if not has_room_for(sponsor, "filler {round} {i}") { break }
@@ -89,7 +89,6 @@ fn register_widest(sponsor: web.Client, id: Str) {
   _ = register(id, 5, regions[0], "CHF")
 }
 
-// It takes several to use up the slack that a store has when it first says that it's full.
 const cheats = 20
 
 fn check_cancellations(sponsor: web.Client) {
@@ -149,7 +148,7 @@ fn main() {
   if rest.status != 206 or first.body + rest.body != largest { panic("the download differs") }
 
   _ = exec.stop(server, :kill, 0s)
-  server = start(memory: "32M")
+  server = start(memory: "48M")
   check_full_memory(sponsor)
   stop(server)
 }
