@@ -25,6 +25,7 @@ None.
 17. A cancelled prize stays cancelled, and never gains a voucher.
 18. A currency that's within 100 values never goes past them, whatever is cancelled, lapses or is swapped.
 19. Once a prize is accepted, full memory never stops its winner getting a key and their vouchers, or stops it lapsing or being cancelled.
+20. Full memory never stops a sponsor withdrawing a batch, whatever its size.
 
 ## Other rules
 
@@ -32,7 +33,7 @@ None.
 - One range, with the ETag in `If-Range` or `If-Match`, gets 206, or 416 if it starts at or past the end. Several ranges, a malformed one or an `If-Range` that doesn't match get the whole file.
 - A voucher whose file is lost or damaged on disk gets 503, but counts as served, so the operator can replace it.
 - A prize's named, unserved vouchers are swapped together or not at all. Prizes go oldest first, then by id, and no voucher that the request names is a substitute.
-- A withdrawal takes effect on all its vouchers at once, but its swaps are saved about 100 ms of work at a time, so that other requests get their turns. If a long one is cut short, the rest stay pending until they're named again.
+- A withdrawal takes effect on all its vouchers at once, but its swaps are saved at most 100, or about 100 ms of work, at a time, so that other requests get their turns. If a long one is cut short, the rest stay pending until they're named again.
 - A pending voucher that a request doesn't name stays in its prize, and counts toward the five. New stock doesn't swap it by itself. Once it's downloaded it's `served`, and no longer pending.
 - A prize that's past its deadline lapses when a withdrawal or a cancellation reaches it, and takes no substitute.
 - A substitute lasts as long as a new prize needs, and at least as long as its prize was promised, even if the settings have been shortened since.

@@ -2,6 +2,7 @@
 import error
 import json { Json }
 import settings
+import server/config
 import server/http
 import server/verbs { Verbs }
 import ./access { Sponsor }
@@ -32,27 +33,48 @@ fn receive(sponsor: Sponsor, id: Str, selection: Selection) -> Outcome {
     fail error.bad_request("send either `all` as true, or a list of `vouchers`")
   }
 
+  // If the data was stored under a higher limit, a change may only fit if it frees as much as it
+  // adds. It's the first that frees, so that one then takes all the swaps that it has time for.
+  var most = if config.has_memory_for_growth() { swaps_per_turn } else { Int.max_value() }
+
   // The first change withdraws every named voucher or makes it pending. It's usually the only one.
-  (named, unfinished) = database.change(sponsor.caller, (state, tx) => {
-    tx.allow_when_full()  // A leak doesn't wait for room, and this adds no rows.
-    ids = selected(state, sponsor, id, selection)
-    stock.withdraw(edit state, id, ids)
-    var queue = Queue { swaps: swaps_for(state, ids) }
-    queue.take_turn(edit state, settings.Given<Timing>.get(), tx.now)
-    (ids, queue)
-  })
+  (named, unfinished) = shrinking(
+    edit most,
+    limit => database.change(sponsor.caller, (state, tx) => {
+      tx.allow_when_full()  // A leak doesn't wait for room, and this adds no rows.
+      ids = selected(state, sponsor, id, selection)
+      stock.withdraw(edit state, id, ids)
+      var queue = Queue { swaps: swaps_for(state, ids) }
+      queue.take_turn(edit state, settings.Given<Timing>.get(), tx.now, limit)
+      (ids, queue)
+    }),
+  )
 
   var waiting = unfinished
   while not waiting.swaps.is_empty() {
-    waiting = database.change(sponsor.caller, (state, tx) => {
+    waiting = shrinking(edit most, limit => database.change(sponsor.caller, (state, tx) => {
       tx.allow_when_full()
       var queue = copy waiting
-      queue.take_turn(edit state, settings.Given<Timing>.get(), tx.now)
+      queue.take_turn(edit state, settings.Given<Timing>.get(), tx.now, limit)
       queue
-    })
+    }))
   }
 
   outcome_of(database.state(), named)
+}
+
+// Until it's saved, a change takes about 8 KB for each swap, and as much again for indexing this
+// many regions.
+const swaps_per_turn = 100
+const regions_per_swap = 25
+
+// Makes a change of at most this many swaps. A store that's full may still take a small one, so if
+// it's refused, the withdrawal goes on one swap at a time.
+inline fn shrinking<T: Owned>(edit most: Int, change: fn(Int) -> T fails error.Error) -> T {
+  change(most) catch error.Error { status: 507, .. } {
+    most = 1
+    change(most)
+  }
 }
 
 // Returns each selected voucher's id once. Fails unless they're all in this batch of the sponsor's.
@@ -83,22 +105,26 @@ fn swaps_for(state: State, named: [Text]) -> List<Swap> {
 type Queue { swaps: List<Swap>, memo: Memo = Memo() }
 
 // Other writers wait for a change, and each of 1,000 prizes may need a long search. So this stops
-// once its time is up, and leaves the rest for another change.
+// once its time is up or it has done `most` swaps' work, and leaves the rest for another change.
 fn Queue.take_turn(
   edit self,
   edit state: State,
   timing: Timing,
   now: Moment,
+  most: Int = swaps_per_turn,
   turn: Duration = 100ms,
 ) {
   claim stock.is_rearranged(old state, state, timing, now)
 
   ends = Clock.monotonic() + turn
+  var done = 0
   while not @swaps.is_empty() {
     invariant stock.is_rearranged(old state, state, timing, now)
 
+    unindexed = state.count_unindexed()
     try_swap(edit state, @swaps.remove(0), timing, now, edit @memo)
-    if Clock.monotonic() >= ends { return }
+    done += 1 + (state.count_unindexed() - unindexed).abs() / regions_per_swap
+    if done >= most or Clock.monotonic() >= ends { return }
   }
 }
 

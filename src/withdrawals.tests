@@ -260,6 +260,42 @@ test "a prize that's cancelled before its turn takes no substitute" {
   expect outcome_of(state, leaked) == Outcome { withdrawn: copy leaked[..3], pending: [leaked[3]] }
 }
 
+test "a withdrawal of more swaps than one change takes still does them all, in order" {
+  set_time_limit(120s)
+  with_server(() => {
+    acme = sponsor("acme")
+    codes = List.filled_by(swaps_per_turn + 20, i => "leak {i}")
+    receipt = upload(acme, terms(10), codes.map(code => code[..]))
+    for i in 0..codes.size { _ = register("p{i.zero_pad(3)}", 10) }
+    spare_codes = List.filled_by(codes.size - 1, i => "spare {i}")
+    spares = added_ids(upload(acme, terms(10), spare_codes.map(code => code[..])))
+
+    ids = added_ids(receipt)
+    expect withdraw_all(acme, receipt.text_at("batch")).body
+      == lists(withdrawn: ids[..spares.size], pending: ids[spares.size..])
+    for i, spare in spares { expect vouchers_of("p{i.zero_pad(3)}") == [spare] }
+  })
+}
+
+test "a turn ends sooner if its swaps use up batches of many regions" {
+  var state = four_prizes()
+  regions: values.Regions = List.filled_by(250, i => if i == 0 { "DE" } else { "R{i}" })
+  expect state.batches.update("spare", batch => { batch.terms.regions = regions })
+  var queue = Queue { swaps: swaps_for(state, leaked) }
+  queue.take_turn(edit state, one_day_each, Moment.epoch() + 3h, most: 10)
+  expect queue.swaps.size == 2
+}
+
+test "a change that there's no room for is made again with one swap, and so are the later ones" {
+  var most = swaps_per_turn
+  expect shrinking(edit most, limit => if limit > 1 { fail error.new(507) } else { limit }) == 1
+  expect most == 1
+  expect shrinking(edit most, _ => if true { fail error.new(507) }) fails error.Error {
+    status: 507,
+    ..,
+  }
+}
+
 // ## Races and failures
 
 test "a download that races a withdrawal gets the voucher or its substitute, and never both" {
