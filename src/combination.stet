@@ -99,10 +99,7 @@ fn best_of(offers: [Offer], amount: Size, most: Size, pairs: Pairs) -> List<Offe
   claim terminates
 
   if amount == 0 { return [] }
-  if most == 2 and amount <= pairs.up_to {
-    proof covers_all(pairs, offers, amount)
-    return pairs.best(amount, offers.size)
-  }
+  if most == 2 and amount <= pairs.up_to { return pairs.best(amount, offers.size) }
 
   var best: List<Offer>? = none, at = offers.partition_point(offer => offer.value > amount)
   while at < offers.size and offers[at].value * most >= amount {
@@ -117,7 +114,6 @@ fn best_of(offers: [Offer], amount: Size, most: Size, pairs: Pairs) -> List<Offe
 
     largest = offers[at]
     others = offers[at + 1..]
-    proof covers_the_rest(pairs, offers, at + 1)
 
     // allow(deep-input): `most` goes down from five.
     best_rest = best_of(others, amount - largest.value, most - 1, pairs)
@@ -170,6 +166,7 @@ fn pairs_of(offers: [Offer], up_to: Size) -> Pairs {
 
   var pairs = Pairs { up_to }
   for at in reverse 0..offers.size {
+    // The table grows from the smallest offers, and answers for every reach so far.
     invariant pairs.covers(offers[at..]) and pairs.is_within(offers.size - at)
 
     pairs.add_first(offers[at..])
@@ -259,7 +256,6 @@ fn is_better(first: [Offer], second: [Offer]) -> Bool {
     if day == no_day { return first.size < second.size }
 
     lead = value_expiring(first, day) - value_expiring(second, day)
-    prove lead == 0 or leads_on(first, second, day) or leads_on(second, first, day)
     if lead != 0 { return lead > 0 }
   }
 }

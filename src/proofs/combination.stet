@@ -51,7 +51,6 @@ proof fn is_too_small(picked: [Offer], offers: [Offer], amount: Int, most: Int) 
   require offers.is_empty() or offers[0].value * most < amount
   claim not pays(picked, amount, most)
 
-  members_are_offers(picked, offers)
   if not offers.is_empty() {
     prove picked.sum(offer => offer.value) <= offers[0].value * picked.size
   }
@@ -133,23 +132,6 @@ spec fn Pairs.covers(self, offers: [Offer]) -> Bool {
   every at in 0..=offers.size { @solves(offers[at..]) }
 }
 
-proof fn covers_all(pairs: Pairs, offers: [Offer], sum: Int) {
-  require pairs.covers(offers), 1 <= sum <= pairs.up_to
-  claim is_sound(pairs.at(sum, offers.size), offers, sum)
-  claim is_best(pairs.at(sum, offers.size), offers, sum, 2)
-
-  prove pairs.solves(offers[0..])
-}
-
-proof fn covers_the_rest(pairs: Pairs, offers: [Offer], from: Int) {
-  require pairs.covers(offers), 0 <= from <= offers.size
-  claim pairs.covers(offers[from..])
-
-  prove every at in 0..=offers.size - from { pairs.solves(offers[from..][at..]) } by {
-    prove pairs.solves(offers[from + at..])
-  }
-}
-
 // Partway through `add_first`, the shorter reaches are as they were, and the new one is no worse.
 spec fn is_adding(before: Pairs, after: Pairs, offers: [Offer]) -> Bool {
   after.up_to == before.up_to and every sum in 1..=after.up_to {
@@ -162,17 +144,6 @@ spec fn is_adding(before: Pairs, after: Pairs, offers: [Offer]) -> Bool {
 proof fn begins_adding(pairs: Pairs, offers: [Offer]) {
   require not offers.is_empty(), pairs.covers(offers[1..]), pairs.is_within(offers.size - 1)
   claim is_adding(pairs, pairs, offers)
-
-  prove every sum in 1..=pairs.up_to {
-    pairs.at(sum, offers.size) == pairs.at(sum, offers.size - 1)
-  }
-
-  prove every sum in 1..=pairs.up_to {
-    is_sound(pairs.at(sum, offers.size), offers, sum)
-      and is_best(pairs.at(sum, offers.size), offers[1..], sum, 2)
-  } by {
-    covers_all(pairs, offers[1..], sum)
-  }
 }
 
 proof fn same_value_is_matched(
@@ -246,10 +217,5 @@ proof fn ends_adding(before: Pairs, pairs: Pairs, offers: [Offer]) {
     }
   } by {
     small_pick_is_matched(pairs, offers, picked, sum)
-  }
-
-  prove pairs.solves(offers[0..])
-  prove every at in 1..=offers.size { pairs.solves(offers[at..]) } by {
-    prove before.solves(offers[1..][at - 1..])
   }
 }
