@@ -15,7 +15,7 @@ An HTTP store of single-use voucher files. Sponsors upload them in batches, the 
 | `SPEND_DAYS` | 14 | How long after that deadline their vouchers have to last |
 | `HOST`, `PORT`, `DATA` | 127.0.0.1, 8080, data | Where it listens, and the folder for its data |
 
-It speaks plain HTTP, so put it behind a proxy that has TLS. The data folder holds the vouchers unencrypted. Rows are kept in memory, at about 1 KB a voucher and 100 bytes for each region of a batch that's in stock. **Restoring an older copy of the folder forgets what was served or withdrawn since,** so its stock is no longer safe to give out. Once a voucher has been withdrawn, made pending or replaced, or a prize cancelled, an earlier build won't open the folder.
+It speaks plain HTTP, so put it behind a proxy that has TLS. The data folder holds the vouchers unencrypted. Rows are kept in memory (see "Memory"). **Restoring an older copy of the folder forgets what was served or withdrawn since,** so its stock is no longer safe to give out. Once a voucher has been withdrawn, made pending or replaced, or a prize cancelled, an earlier build won't open the folder.
 
 ## A prize from start to finish
 
@@ -81,7 +81,7 @@ A withdrawal lists each voucher that it names once:
 
 A swap makes up the missing value exactly from any sponsor's stock, in the usual order, with at most five vouchers in the prize. Substitutes need as much time left as a new prize's. The prize keeps its other vouchers, status, deadline and key, and its winner gets 404 for a voucher that has left.
 
-Withdrawing from 1,000 prizes takes 0.1 to 1 s, or about 3 s if each needs five substitutes from among 99 values. The slowest that's known took 10 s, when each of those substitutes was also the last of a batch of 250 regions. Other requests get their turns meanwhile. If a withdrawal gets a 5xx or no reply, send it again.
+Withdrawing from 1,000 prizes takes 0.1 to 1 s, or 3 to 4 s if each needs five substitutes from among 99 values, and up to 9 s on a busy machine. The slowest that's known took 10 to 17 s, when each of those substitutes was also the last of a batch of 250 regions. Other requests get their turns meanwhile. If a withdrawal gets a 5xx or no reply, send it again.
 
 ## Cancelling
 
@@ -92,20 +92,44 @@ The game can cancel a prize at any time unless it has lapsed, even when memory i
 
 The winner's key still shows the prize, but every download gets 410 `cancelled`, even of a voucher that they've had before. The id stays used, so registering the same prize again gets 200 and the cancelled prize.
 
+## Memory
+
+`STET_MEMORY` sets the limit, as in `STET_MEMORY=2G`. It's otherwise the container's or the machine's. Some is kept back, so that full memory never stops a winner's key or download, a lapse, a cancellation, a withdrawal or a replacement. That's 400 bytes for each prize that has no key yet, 256 for each voucher that could still join a prize, and 100 for each region of a batch that could come back to stock.
+
+Something new is refused when the stored data and what's kept back come within 3 MiB of its share of the limit:
+
+| Share | From then on |
+|-|-|
+| 56% | An upload gets 507 `memory`, unless it's all the sponsor's own files. So stock always leaves room for prizes |
+| 66% | A new prize, or a new sponsor's first key, gets 507 `memory` |
+| 69% | An `Idempotency-Key` is ignored, since its reply would have to be stored |
+
+A voucher takes about 1 KB of that, and a prize about 600 bytes. A batch takes about 400 bytes, and up to 25 KB with 250 regions. So this is roughly what fits:
+
+| Limit | Vouchers | And then prizes |
+|-|-|-|
+| 32M | 5,000 | 2,000 |
+| 128M | 63,000 | 24,000 |
+| 512M | 285,000 | 90,000 |
+
+Data from an earlier build, or that was stored under a higher limit, may be past those points already. It still opens, and what worked with it still works, apart from the refusals above. But nothing was kept back, so a key, a lapse or a withdrawal may find no room. **Raise the limit** until new prizes are accepted again.
+
+Running requests need memory too. Many large uploads at once can use up the rest for a moment, and any request may then get a 5xx, and should be sent again.
+
 ## For sponsors
 
 **Give every file a long random part,** such as 32 random hex digits. A sponsor who uploads another's exact bytes is told that they're a duplicate, so a file that's just a short code can be found by trying many. Each wrong guess uses the guesser's quota and stays on record.
 
 An upload of nothing but your own vouchers gets 200, whatever its date or value. Any other is checked as if other sponsors' files were new, so a refusal says nothing about them:
 - **The date, the value and the quota** are checked exactly. Another sponsor's file has to fit in your quota, though it doesn't use any.
-- **Memory** has a simpler rule. Such an upload gets 507 once the stored data is within 6 MiB of 70% of the memory limit (`STET_MEMORY`), which is before the store itself is full, at 75%. The rule only looks at stored data, as the upload begins. So if running requests use up the rest, as a large one can when the limit is under 64 MiB, a wrong guess may be refused where a right one gets 200.
+- **Memory** has a simpler rule. Such an upload gets 507 once stock has had its share (see "Memory"), whatever its files are. That's well before the store itself is full, at 75%. The rule only looks at stored data, so if running requests use up the rest, as a large one can when the limit is under 64 MiB, a wrong guess may be refused where a right one gets 200.
 
 ## What's proved, checked and tested
 
 The proofs have three gaps in common:
 - They trust the server library's sign-in, store, hashing and file handling, and the machine's clock. They also assume that the data folder never goes back to an older or shorter copy.
 - They begin once the caller is known. That a key or token signs in the right sponsor, winner, operator or game is only tested.
-- They don't show that a request succeeds, or how long it takes. One can still be refused for lack of time or memory, and REVIEWS.md has such cases.
+- They don't show that a request succeeds, or how long it takes. So that none is refused for lack of time or memory is only tested.
 
 **Proved of the stored records,** for every route and job, starting from an empty store:
 - A served voucher can only become replaced, with the same prize and time served, and then never changes again. So it can't pass to another prize.
@@ -126,7 +150,7 @@ The proofs have three gaps in common:
 - A refused upload must say nothing about other sponsors' files. What's proved is the order: its date, value, quota and memory are checked before it looks up who else has its files. Telling which files are the sponsor's own is only tested. So is that the store won't refuse it afterward, which can fail when memory is short (see "For sponsors").
 - A sponsor gets a report on each of their own batches and on no other. Their reports, totals and list only count their own vouchers and summarize their own batches. That the figures are right, and that nothing else in those replies depends on another sponsor, is only tested.
 
-**Proved of the search:** if any five or fewer of the vouchers that it's offered are worth exactly the prize, it returns the best such combination, and otherwise none. The same holds for a swap's missing value, with fewer places left. The search is offered only part of the stock, so it isn't proved that a prize is paid whenever the stock could pay it. Picking those offers, working out what a swap is missing and reusing an earlier search's answer are only tested.
+**Proved of the search:** if any five or fewer of the vouchers that it's offered are worth exactly the prize, it returns the best such combination, and otherwise none. The same holds for a swap's missing value, with fewer places left. The search is offered only part of the stock, so it isn't proved that a prize is paid whenever the stock could pay it. Picking those offers, turning their dates into numbers, working out what a swap is missing and reusing an earlier search's answer are only tested. So are the search's speed, and which of two equally good combinations it takes.
 
 **Checked on every change,** which is refused if it fails:
 - A prize's stored vouchers add up to its value, or to nothing once it has lapsed, unless it's cancelled. There are at most five.
@@ -150,4 +174,4 @@ Reserving, lapsing, cancelling, withdrawing and swapping also check each voucher
 - That the log has no voucher's name, bytes or hash.
 - That reservations do lapse, that a download resumes from any byte, and that each route admits the right callers.
 - That the service survives crashes and full disks.
-- That claiming, withdrawing, replacing and cancelling work when memory is full. Only a small withdrawal is tested, and a large one can be refused (see REVIEWS.md).
+- That keys, downloads, lapses, cancellations, replacements and withdrawals of any size work when memory is full. Scripts fill the real server's memory in several ways, and then ask for those. The sizes that are kept back were measured.

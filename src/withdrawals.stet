@@ -37,7 +37,8 @@ fn receive(sponsor: Sponsor, id: Str, selection: Selection) -> Outcome {
   // adds. It's the first that frees, so that one then takes all the swaps that it has time for.
   var most = if config.has_memory_for_growth() { swaps_per_turn } else { Int.max_value() }
 
-  // The first change withdraws every named voucher or makes it pending. It's usually the only one.
+  // The first change withdraws every named voucher or makes it pending. A small withdrawal needs no
+  // other.
   (named, unfinished) = shrinking(
     edit most,
     limit => database.change(sponsor.caller, (state, tx) => {
