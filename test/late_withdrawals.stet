@@ -25,10 +25,10 @@ fn main() {
     server = start(memory: "128M")
     (acme, bolt) = (client(issue_sponsor_key("acme")), client(issue_sponsor_key("bolt")))
 
-    // Each voucher of A needs five substitutes.
+    // Each voucher of A needs five substitutes. Prizes of the same millisecond are swapped by id.
     a = upload(acme, 1_000, ["DE"], 0, numbered_files("A", 50, 20))
-    leaked = List.filled_by(50, i => register("a{i}", 1_000, "DE").vouchers[0].id)
-    first = winner("a0")
+    leaked = List.filled_by(50, i => register("a{i.zero_pad(2)}", 1_000, "DE").vouchers[0].id)
+    first = winner("a00")
     fifths = upload(bolt, 200, ["DE"], 0, numbered_files("fifth", 250, 20)).added
 
     // B is just in stock, and each voucher of C has one substitute.
@@ -40,7 +40,8 @@ fn main() {
     full = fill_memory()
     expect_all_withdrawn(acme, a)
     for i in 0..50 {
-      if shown("a{i}").vouchers.map(line => line.id) != fifths[5 * i..][..5].map(it => it.voucher) {
+      if shown("a{i.zero_pad(2)}").vouchers.map(line => line.id)
+          != fifths[5 * i..][..5].map(it => it.voucher) {
         panic("a prize has the wrong substitutes")
       }
     }
