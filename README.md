@@ -70,7 +70,7 @@ A prize is at most five vouchers. It takes as much of its value as it can from t
 
 A voucher's standing is `available`, `short_dated` (too near its expiry to give), `expired`, `reserved` (it may come back), `owed` (its prize is claimed, but it isn't downloaded yet), `served`, `withdrawn` or `replaced` (served, and then swapped out).
 
-NOTES.md has the open questions and the finer rules.
+NOTES.md has the rules that must always hold, and the finer ones.
 
 ## Withdrawing and swapping
 
