@@ -1,20 +1,14 @@
 // The six cases of the ticket "Let the game cancel a prize", in order on one server.
 import server/scenarios { Reply, TestClient, kill, start }
 import ./scenes {
-  added_ids, cancel, game, lists, operator, refusal, register, skip, sponsor, standings, terms,
-  upload, voucher_ids, winner, with_server, withdraw_all,
+  added_ids, cancel, count, lists, operator, refusal, register, shown, skip, sponsor, standings,
+  terms, upload, voucher_ids, winner, with_server, withdraw_all,
 }
 
 with scenarios
 
 fn add(client: TestClient, names: [Str], value: Int, currency: Str = "EUR") -> Reply {
-  upload(client, terms(value, "2099-01-01").replace("EUR", currency), names)
-}
-
-fn shown(prize: Str) -> Reply { game().get("/prizes/{prize}") }
-
-fn count(client: TestClient, total: Str, currency: Str = "EUR") -> Int {
-  client.get("/reconciliation").int_at("currencies.{currency}.{total}.count")
+  upload(client, terms(value, "2099-01-01", currency: currency), names)
 }
 
 fn expect_cancelled(reply: Reply) {

@@ -2,8 +2,8 @@
 import tasks
 import server/scenarios { move_clock, power_loss, start }
 import ./scenes {
-  added_ids, cancel, game, lists, refusal, register, replace_voucher, skip, sponsor, standings,
-  terms, upload, voucher_ids, winner, with_server, withdraw, withdraw_all,
+  added_ids, cancel, count, lists, refusal, register, replace_voucher, shown, skip, sponsor,
+  standings, terms, upload, voucher_ids, winner, with_server, withdraw, withdraw_all,
 }
 
 with scenarios
@@ -68,7 +68,7 @@ test "neither a replacement nor a withdrawal gives a cancelled prize a substitut
     expect refusal(replace_voucher("p", ids[1])) == "409 cancelled"
     expect replace_voucher("p", ids[2]).status() == 404
     expect withdraw(acme, batch, ids[..3]).body == lists(withdrawn: [ids[2]], served: ids[..2])
-    expect game().get("/prizes/p").body == prize.body
+    expect shown("p").body == prize.body
     expect standings(acme, batch) == ["replaced", "served", "withdrawn", "available"]
   })
 }
@@ -99,7 +99,7 @@ test "a cancellation frees the 100th value, which is paid out, and no new one is
 
     expect refusal(upload(acme, terms(100), ["the 101st"])) == "409 too_many_values"
     expect cancel("p").status() == 200
-    expect acme.get("/reconciliation").int_at("currencies.EUR.available.count") == 100
+    expect count(acme, "available") == 100
     expect voucher_ids(register("q", 1_001)).has(ids[1])
     _ = winner("q").get("/my/vouchers/{ids[1]}")
     expect upload(acme, terms(101), ["the 100th"]).status() == 201
@@ -150,7 +150,7 @@ test "a withdrawal and a replacement that race two cancellations leave the prize
     expect replies[0].body == lists(withdrawn: [ids[1]], served: [ids[0]])
     is_replaced = replies[1].status() == 200
     expect is_replaced or refusal(replies[1]) == "409 cancelled"
-    for reply in replies[2..] { expect reply.body == game().get("/prizes/p").body }
+    for reply in replies[2..] { expect reply.body == shown("p").body }
     expect standings(acme, batch) == [if is_replaced { "replaced" } else { "served" }, "withdrawn"]
     expect standings(bolt, spares) == ["available", "available"]
   })

@@ -5,7 +5,8 @@ import server/scenarios {
   anonymous, checkpoint, kill, main_host, move_clock, power_loss, set_disk_fault, start,
 }
 import ./scenes {
-  game, operator, register, sponsor, terms, upload, upload_parts, voucher_ids, winner, with_server,
+  damage_file, game, operator, register, shown, sponsor, terms, upload, upload_parts, voucher_ids,
+  winner, with_server,
 }
 
 with scenarios
@@ -63,7 +64,7 @@ test "a plain range gets the whole file, and is a download like any other" {
     reply = ann.with_header("range", "bytes=4-").get(path)
     expect reply.status() == 200 and reply.body == "ABCDEFGHIJ"
     expect not reply.contains("content-range")
-    expect game().get("/prizes/p1").text_at("status") == "claimed"
+    expect shown("p1").text_at("status") == "claimed"
     expect acme.get("/batches/{batch}").text_at("vouchers.0.standing") == "served"
 
     whole = ann.get(path)
@@ -142,14 +143,7 @@ test "no range of a damaged file is sent" {
     path = prize_of("p", ["ABCDEFGHIJ"])[0]
     ann = winner("p")
     etag = ann.get(path).header("etag")
-    kill()
-    main_host().edit_disk(disk => {
-      for _, edit bytes in disk.files {
-        if bytes.starts_with("ABCDEFGHIJ") { bytes[5] = 'X' }
-      }
-    })
-
-    start([])
+    damage_file("ABCDEFGHIJ")
     expect ann.get(path).status() == 503
     for client in [ann, ann.with_header("if-range", etag)] {
       expect client.with_header("range", "bytes=4-").get(path).status() == 503
@@ -167,7 +161,7 @@ test "only its winner can download a voucher, before or after it's served" {
       expect winner("p").get(path).body == "A"
     }
 
-    expect game().get("/prizes/q").text_at("status") == "reserved"
+    expect shown("q").text_at("status") == "reserved"
     expect game().post("/prizes/unknown/key", "").status() == 404
   })
 }
@@ -179,7 +173,7 @@ test "nothing about a voucher's file is shown or logged while it could still ret
     path = prize_of("p", [code])[0]
     ann = winner("p")
     hash = codec.hex(sha256.sha256(code))
-    for reply in [ann.get("/my/prize"), game().get("/prizes/p"), ann.call("HEAD", path, "")] {
+    for reply in [ann.get("/my/prize"), shown("p"), ann.call("HEAD", path, "")] {
       expect not reply.contains(code) and not reply.contains(hash[..16])
     }
 

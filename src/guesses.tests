@@ -5,7 +5,7 @@ import tasks
 import server/attachments
 import server/scenarios { TestClient, kill, start, stored_rows }
 import ./main as service
-import ./scenes { sponsor, terms, upload, with_server }
+import ./scenes { count, sponsor, terms, upload, with_server }
 
 with scenarios
 
@@ -40,7 +40,7 @@ fn use_up_values() {
 }
 
 fn in_pounds(value: Int, expires: Str = "2099-01-01") -> Text {
-  terms(value, expires).replace("EUR", "GBP")
+  terms(value, expires, currency: "GBP")
 }
 
 test "a guess with a past expiry date is refused, even if it's right" {
@@ -51,7 +51,7 @@ test "a guess with a past expiry date is refused, even if it's right" {
 
     expect upload(bolt, terms(500), ["bolt-1"]).status() == 201
     expect_both_refused(bolt, terms(500, past), ["bolt-1"], 400, "expires_too_soon")
-    expect bolt.get("/reconciliation").int_at("currencies.EUR.uploaded.count") == 1
+    expect count(bolt, "uploaded") == 1
   })
 }
 
@@ -159,9 +159,9 @@ fn Pick.code(self, name: Str, other_initial: Str) -> Text {
   }
 }
 
-fn sponsor_with(name: Str, count: Int) -> TestClient {
+fn sponsor_with(name: Str, files: Int) -> TestClient {
   client = sponsor(name)
-  for i in 0..count {
+  for i in 0..files {
     expect upload(client, terms(1), [code(name[..1], i)]).status() == 201
   }
 

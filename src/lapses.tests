@@ -1,11 +1,9 @@
 // What happens at a prize's deadline.
 import tasks
 import server/scenarios { kill, move_clock, power_loss, start, wait }
-import ./scenes { game, register, skip, sponsor, terms, upload, voucher_ids, winner, with_server }
+import ./scenes { register, shown, skip, sponsor, terms, upload, voucher_ids, winner, with_server }
 
 with scenarios
-
-fn status_of(prize: Str) -> Text { game().get("/prizes/{prize}").text_at("status") }
 
 test "an untouched reservation returns to stock, and its first winner can't have it back" {
   with_server(() => {
@@ -37,7 +35,7 @@ test "one byte of one voucher keeps the whole prize with its winner" {
     start([])
 
     skip(1_000h)
-    expect status_of("p") == "claimed"
+    expect shown("p").text_at("status") == "claimed"
     expect register("q", 10).status() == 409
     expect ann.get("/my/vouchers/{ids[1]}").body == "BBBB"
   })
@@ -51,7 +49,7 @@ test "a deadline that passes while the server is down still takes effect" {
     move_clock(73h)
     start([])
     wait(5s)
-    expect status_of("p") == "lapsed"
+    expect shown("p").text_at("status") == "lapsed"
   })
 }
 
@@ -60,7 +58,7 @@ test "a voucher that comes back with too little time left isn't given again" {
     _ = upload(sponsor("acme"), terms(10, "2027-03-19"), ["A"])
     _ = register("p", 10)
     skip(72h)
-    expect status_of("p") == "lapsed" and register("q", 10).status() == 409
+    expect shown("p").text_at("status") == "lapsed" and register("q", 10).status() == 409
   })
 }
 
@@ -75,7 +73,7 @@ test "a download that races its deadline gets the voucher or frees it, and never
     })
 
     wait(5s)
-    outcome = (reply.status(), status_of("p"), register("q", 10).status())
+    outcome = (reply.status(), shown("p").text_at("status"), register("q", 10).status())
     expect outcome == (200, "claimed", 409) or outcome == (410, "lapsed", 201)
   })
 }

@@ -2,8 +2,8 @@
 // server.
 import server/scenarios { Reply, TestClient, kill, start, wait }
 import ./scenes {
-  added_ids, game, lists, register, replace_voucher, skip, sponsor, standings, terms, upload,
-  voucher_ids, winner, with_server, withdraw, withdraw_all,
+  added_ids, count, game, lists, register, replace_voucher, shown, skip, sponsor, standings, terms,
+  upload, voucher_ids, winner, with_server, withdraw, withdraw_all,
 }
 
 with scenarios
@@ -17,7 +17,7 @@ type Agency {
 }
 
 fn query(value: Int, currency: Str = "EUR", expires: Str = "2099-01-01") -> Text {
-  terms(value, expires).replace("EUR", currency)
+  terms(value, expires, currency: currency)
 }
 
 // `names` are separated by spaces, here and below.
@@ -40,13 +40,6 @@ fn Agency.withdraw_one(self, client: TestClient, name: Str) -> Text {
 
 fn Agency.path(self, name: Str) -> Text { "/my/vouchers/{@vouchers[name]}" }
 
-fn shown(prize: Str) -> Reply { game().get("/prizes/{prize}") }
-
-fn counts(client: TestClient, currency: Str, names: Str) -> List<Int> {
-  report = client.get("/reconciliation")
-  names.words().map(name => report.int_at("currencies.{currency}.{name}.count"))
-}
-
 // Cases 1 and 2.
 fn Agency.withdraw_from_stock(edit self) {
   @add(@acme, "a1 a2 a3", query(1_000))
@@ -59,7 +52,7 @@ fn Agency.withdraw_from_stock(edit self) {
   expect again.int_at("duplicates.size") == 1
   refused = register("p0", 3_000)
   expect refused.status() == 409 and refused.text_at("error") == "out_of_stock"
-  expect counts(@acme, "EUR", "uploaded available withdrawn") == [3, 2, 1]
+  expect ["uploaded", "available", "withdrawn"].map(it => count(@acme, it)) == [3, 2, 1]
   expect @acme.get("/reconciliation").int_at("currencies.EUR.withdrawn.value") == 1_000
 
   batch = @batches["a1"]
@@ -129,7 +122,8 @@ fn Agency.replace_served(edit self, ann: TestClient) {
   expect report.text_at("vouchers.0.standing") == "replaced"
   expect report.text_at("vouchers.0.prize") == "p1"
   expect report.text_at("vouchers.0.served_at") == served_at
-  expect counts(@bolt, "EUR", "uploaded available owed served replaced") == [4, 1, 1, 1, 1]
+  expect ["uploaded", "available", "owed", "served", "replaced"].map(it => count(@bolt, it))
+    == [4, 1, 1, 1, 1]
 }
 
 // Case 6.
@@ -140,7 +134,7 @@ fn Agency.withdraw_from_full_prize(edit self) {
   expect @withdraw_one(@acme, "d1") == lists(pending: @ids("d1"))
   skip(72h)
   expect standings(@acme, @batches["d1"])[0] == "withdrawn"
-  expect counts(@acme, "USD", "uploaded available withdrawn") == [7, 6, 1]
+  expect ["uploaded", "available", "withdrawn"].map(it => count(@acme, it, "USD")) == [7, 6, 1]
 }
 
 // Case 7.

@@ -4,7 +4,7 @@ import server/attachments
 import server/scenarios { stored_rows }
 import ./scenes {
   added_ids, cancel, game, lists, operator, refusal, register, replace_voucher, sponsor, terms,
-  upload, voucher_ids, winner, with_server, withdraw_all,
+  upload, winner, with_server, withdraw_all,
 }
 import ./state { Batch, Key, Voucher }
 import ./stock

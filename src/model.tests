@@ -5,8 +5,8 @@ import time
 import server/scenarios { TestClient, move_clock, power_loss, start, wait }
 import ./plain_choice { Piece, best_rank, rank }
 import ./scenes {
-  cancel, game, lists, replace_voucher, withdraw, withdraw_all, register, sponsor, upload,
-  voucher_ids, winner, with_server,
+  cancel, lists, register, replace_voucher, shown, sponsor, upload, voucher_ids, winner,
+  with_server, withdraw, withdraw_all,
 }
 
 type Code = Int where 0 <= it <= 19
@@ -187,7 +187,7 @@ fn Model.swap(edit self, prize: Size, leaving: [Text]) -> Bool {
   best =
     best_rank(usable.map(id => @items[id].piece()), missing, most: 5 - kept.size) else return false
 
-  vouchers = voucher_ids(game().get("/prizes/p{prize}"))
+  vouchers = voucher_ids(shown("p{prize}"))
   substitutes = vouchers.filter(id => not kept.has(id))
   expect kept.all(id => vouchers.has(id)) and substitutes.all(id => usable.has(id))
   expect rank(substitutes.map(id => @items[id].piece())) == best
@@ -243,7 +243,7 @@ fn Model.cancel(edit self, prize: Size) {
     return
   }
 
-  expect reply.status() == 200 and reply.body == game().get("/prizes/p{prize}").body
+  expect reply.status() == 200 and reply.body == shown("p{prize}").body
   @wins[prize].is_cancelled = true
 }
 
@@ -323,7 +323,7 @@ fn Model.check_reconciliation(self, supplier: Supplier) {
 
 fn Model.check_prizes(self) {
   for i, win in @wins {
-    prize = game().get("/prizes/p{i}")
+    prize = shown("p{i}")
     expect voucher_ids(prize) == win.still_has()
     expect (prize.text_at("status") == "cancelled") == win.is_cancelled
     if win.has_ended() { continue }

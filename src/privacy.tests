@@ -4,8 +4,8 @@ import json
 import server/scenarios { Reply, TestClient, anonymous, move_clock, set_disk_fault, wait }
 import server/two_worlds { Worlds }
 import ./scenes {
-  cancel, game, operator, register, replace_voucher, withdraw, withdraw_all, sponsor, terms, upload,
-  upload_parts, voucher_ids, winner, with_server,
+  cancel, game, operator, register, replace_voucher, sponsor, terms, upload, upload_parts,
+  voucher_ids, winner, with_server, withdraw, withdraw_all,
 }
 
 with scenarios
@@ -127,7 +127,7 @@ test "a sponsor can't tell that another has vouchers, or what became of them" {
         owner: acme,
         outsiders: [bolt, bystander, operator(), anonymous()],
         () => {
-          _ = upload(acme, "value=7&currency=USD&region=US&expires=2028-01-01", ["dollars"])
+          _ = upload(acme, terms(7, region: "US", currency: "USD"), ["dollars"])
           receipt = upload(acme, terms(10), ["AAA", "B", "C"])
           id = voucher_ids(register("p", 20))[0]
           expect winner("p").get("/my/vouchers/{id}").body == "AAA"

@@ -1,6 +1,6 @@
 import tasks
 import server/scenarios { kill, move_clock, start }
-import ./scenes { game, register, sponsor, terms, upload, voucher_ids, with_server }
+import ./scenes { register, shown, sponsor, terms, upload, voucher_ids, with_server }
 
 with scenarios
 
@@ -14,7 +14,7 @@ test "a prize gets the vouchers that expire soonest, from any sponsor" {
     expect prize.text_at("vouchers.0.expires") == "2027-06-01"
     expect prize.text_at("vouchers.1.expires") == "2027-09-01"
     expect prize.is_time_near("claim_by", 72h)
-    expect game().get("/prizes/p").body == prize.body
+    expect shown("p").body == prize.body
   })
 }
 
@@ -23,7 +23,7 @@ test "a prize that can't be paid exactly isn't registered, and can be tried agai
     acme = sponsor("acme")
     _ = upload(acme, terms(10), ["A", "B"])
     expect register("p", 15).text_at("error") == "out_of_stock"
-    expect game().get("/prizes/p").status() == 404
+    expect shown("p").status() == 404
     _ = upload(acme, terms(5), ["C"])
     expect register("p", 15).status() == 201
   })

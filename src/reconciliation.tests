@@ -11,7 +11,7 @@ test "every voucher is counted once, under where it stands" {
     _ = upload(acme, terms(1, "2027-03-31"), ["old"])
     _ = upload(acme, terms(2, "2027-04-01"), ["aging"])
     _ = upload(acme, terms(100), ["A", "B", "C", "D", "E", "F", "G", "H", "A"])
-    _ = upload(acme, "value=7&currency=USD&region=US&expires=2028-01-01", ["dollars"])
+    _ = upload(acme, terms(7, region: "US", currency: "USD"), ["dollars"])
     _ = upload(sponsor("bolt"), terms(5), ["theirs"])
     move_clock(day * 30)
     _ = winner_downloads_one("p", 300)

@@ -2,8 +2,8 @@
 import tasks
 import server/scenarios { kill, main_host, start }
 import ./scenes {
-  added_ids, game, lists, register, replace_voucher, skip, sponsor, standings, terms, upload,
-  voucher_ids, winner, with_server, withdraw, withdraw_all,
+  added_ids, damage_file, game, lists, register, replace_voucher, skip, sponsor, standings, terms,
+  upload, voucher_ids, winner, with_server, withdraw, withdraw_all,
 }
 
 with scenarios
@@ -15,14 +15,7 @@ test "a damaged file is replaced, and never goes to another winner" {
     (batch, ids) = (receipt.text_at("batch"), added_ids(receipt))
     _ = register("p", 10)
     ann = winner("p")
-    kill()
-    main_host().edit_disk(disk => {
-      for _, edit bytes in disk.files {
-        if bytes.starts_with("ABCDEFGHIJ") { bytes[5] = 'X' }
-      }
-    })
-
-    start([])
+    damage_file("ABCDEFGHIJ")
     expect ann.get("/my/vouchers/{ids[0]}").status() == 503
     served_at = acme.get("/batches/{batch}").text_at("vouchers.0.served_at")
     skip(100h)

@@ -1,7 +1,7 @@
 // Helpers for the tests that run the real server on a simulated network, disk and clock.
 import json
 import multipart
-import server/scenarios { Reply, TestClient, as_user, move_clock, wait }
+import server/scenarios { Reply, TestClient, as_user, kill, main_host, move_clock, start, wait }
 import ./main
 
 pub const operator_token = "the-operator's-token"
@@ -15,6 +15,18 @@ pub fn with_server(scene: fn()) { scenarios.run(main.main, settings: tokens, sce
 pub fn skip(duration: Duration) {
   move_clock(duration)
   wait(5s)
+}
+
+// Kills the server, changes the sixth byte of the voucher that has this code, and starts it again.
+pub fn damage_file(code: Str) {
+  kill()
+  main_host().edit_disk(disk => {
+    for _, edit bytes in disk.files {
+      if bytes.starts_with(code) { bytes[5] = 'X' }
+    }
+  })
+
+  start([])
 }
 
 pub fn operator() -> TestClient {
@@ -31,8 +43,13 @@ pub fn sponsor(name: Str) -> TestClient {
 }
 
 // A scene begins on 2027-03-01, just after 09:00 UTC.
-pub fn terms(value: Int, expires: Str = "2028-01-01", region: Str = "DE") -> Text {
-  "value={value}&currency=EUR&region={region}&expires={expires}"
+pub fn terms(
+  value: Int,
+  expires: Str = "2028-01-01",
+  region: Str = "DE",
+  currency: Str = "EUR",
+) -> Text {
+  "value={value}&currency={currency}&region={region}&expires={expires}"
 }
 
 // Uploads a file for each code. The file's name is the code too, as a careless sponsor's might be.
@@ -76,10 +93,18 @@ pub fn standings(client: TestClient, batch: Str) -> List<Text> {
   })
 }
 
+// How many of the sponsor's vouchers their reconciliation has under this total.
+pub fn count(client: TestClient, total: Str, currency: Str = "EUR") -> Int {
+  client.get("/reconciliation").int_at("currencies.{currency}.{total}.count")
+}
+
 pub fn register(id: Str, value: Int, region: Str = "DE", currency: Str = "EUR") -> Reply {
   award = json.object().put("winner", "player {id}").put("value", value)
   game().put("/prizes/{id}", award.put("currency", currency).put("region", region).finish())
 }
+
+// The prize, as the game is shown it now.
+pub fn shown(prize: Str) -> Reply { game().get("/prizes/{prize}") }
 
 // The ids of the vouchers in a reply that shows a prize.
 pub fn voucher_ids(prize: Reply) -> List<Text> {

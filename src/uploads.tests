@@ -3,8 +3,8 @@ import server/saved_state
 import server/scenarios { TestClient, day, kill, move_clock, start, stored_rows, wait }
 import ./combination { Memo }
 import ./scenes {
-  added_ids, cancel, operator, refusal, register, replace_voucher, sponsor, terms, upload,
-  upload_parts, voucher_ids, winner, with_server,
+  added_ids, cancel, count, operator, refusal, register, replace_voucher, sponsor, terms, upload,
+  upload_parts, voucher_ids, winner, with_server, withdraw,
 }
 import ./state { quota }
 import ./stock
@@ -84,8 +84,7 @@ test "a currency has at most 100 values" {
 
     expect upload(acme, terms(101), ["A"]).text_at("error") == "too_many_values"
     expect upload(acme, terms(100), ["B"]).status() == 201
-    expect upload(acme, "value=101&currency=USD&region=US&expires=2028-01-01", ["C"]).status()
-      == 201
+    expect upload(acme, terms(101, region: "US", currency: "USD"), ["C"]).status() == 201
 
     // A value stops counting once its vouchers have expired, or have been served.
     move_clock(day * 17)
@@ -109,7 +108,7 @@ test "a reservation that lapses can't bring back a 101st value" {
 
     move_clock(72h)
     wait(5s)
-    expect acme.get("/reconciliation").int_at("currencies.EUR.available.count") == 100
+    expect count(acme, "available") == 100
   })
 }
 
@@ -134,7 +133,7 @@ test "a claimed prize's voucher counts toward the 100 values until it's served" 
     acme = sponsor("acme")
     (ann, _, owed) = claim_the_100th_value(acme)
     expect upload(acme, terms(2_001), ["another"]).status() == 201
-    expect upload(acme, terms(3_000).replace("EUR", "USD"), ["dollars"]).status() == 201
+    expect upload(acme, terms(3_000, currency: "USD"), ["dollars"]).status() == 201
     expect ann.get("/my/vouchers/{owed}").status() == 200
     expect upload(acme, terms(3_000), ["new"]).status() == 201
   })

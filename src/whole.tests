@@ -4,8 +4,8 @@ import server/access_test { Customer }
 import server/request_search
 import server/scenarios { power_loss, start }
 import ./scenes {
-  added_ids, cancel, game, operator, register, replace_voucher, sponsor, terms, upload, voucher_ids,
-  winner, with_server, withdraw, withdraw_all,
+  added_ids, cancel, count, game, operator, register, replace_voucher, sponsor, terms, upload,
+  voucher_ids, winner, with_server, withdraw, withdraw_all,
 }
 
 with scenarios
@@ -56,7 +56,7 @@ test "whatever fails, an upload is stocked whole or not at all, and a retry adds
 
     power_loss()
     start([])
-    expect acme.get("/reconciliation").int_at("currencies.EUR.uploaded.count") == 2
+    expect count(acme, "uploaded") == 2
     ids = voucher_ids(register("p", 20))
     ann = winner("p")
     expect ids.map(id => ann.get("/my/vouchers/{id}").body) == ["A", "B"]
@@ -75,6 +75,6 @@ test "whatever fails, an acknowledged prize is kept, and a retry doesn't pay it 
       if reply.end is :status(201) { expect retry.status() == 200 and retry.body == reply.body }
     }
 
-    expect acme.get("/reconciliation").int_at("currencies.EUR.reserved.count") == 4
+    expect count(acme, "reserved") == 4
   })
 }

@@ -3,8 +3,8 @@ import time
 import server/attachments
 import server/scenarios { kill, move_clock, power_loss, start }
 import ./scenes {
-  added_ids, game, lists, operator, register, skip, sponsor, standings, terms, upload, voucher_ids,
-  winner, with_server, withdraw, withdraw_all,
+  added_ids, count, game, lists, operator, register, shown, skip, sponsor, standings, terms, upload,
+  voucher_ids, winner, with_server, withdraw, withdraw_all,
 }
 import ./state { Batch, Voucher }
 import ./terms as values { Award, Terms }
@@ -69,7 +69,7 @@ test "a withdrawal that's refused changes nothing" {
       expect acme.post("/batches/{batch}/withdraw", body.replace("ID", id)).status() == 400
     }
 
-    expect acme.get("/reconciliation").int_at("currencies.EUR.available.count") == 2
+    expect count(acme, "available") == 2
     expect withdraw(acme, batch, List.filled(1_000, id)).body == lists(withdrawn: [id])
   })
 }
@@ -122,8 +122,6 @@ test "a pending voucher's value doesn't count toward the 100" {
 
 // ## Swapping
 
-fn vouchers_of(prize: Str) -> List<Text> { voucher_ids(game().get("/prizes/{prize}")) }
-
 test "a swap keeps the prize's other vouchers, status, deadline and key" {
   with_server(() => {
     (acme, bolt) = (sponsor("acme"), sponsor("bolt"))
@@ -160,7 +158,7 @@ test "a prize's named vouchers are swapped together or not at all" {
     expect withdraw(acme, batch, [ids[0]]).body == lists(withdrawn: [ids[0]])
     double = added_ids(upload(acme, terms(20), ["E"]))
     expect withdraw_all(acme, batch).body == lists(withdrawn: ids)
-    expect vouchers_of("p") == single + double
+    expect voucher_ids(shown("p")) == single + double
   })
 }
 
@@ -170,7 +168,7 @@ test "a substitute has the prize's currency and region, and the time that a new 
     batch = upload(acme, terms(10), ["A"]).text_at("batch")
     ids = voucher_ids(register("p", 10))
     _ = upload(acme, terms(10, region: "FR"), ["French"])
-    _ = upload(acme, terms(10).replace("EUR", "USD"), ["dollars"])
+    _ = upload(acme, terms(10, currency: "USD"), ["dollars"])
     _ = upload(acme, terms(10, "2027-03-19"), ["good enough yesterday"])
     skip(24h)
     expect withdraw_all(acme, batch).body == lists(pending: ids)
@@ -178,7 +176,7 @@ test "a substitute has the prize's currency and region, and the time that a new 
     _ = upload(acme, terms(10), ["later"])
     soonest = added_ids(upload(acme, terms(10, "2027-03-20"), ["just enough"]))
     expect withdraw_all(acme, batch).body == lists(withdrawn: ids)
-    expect vouchers_of("p") == soonest
+    expect voucher_ids(shown("p")) == soonest
   })
 }
 
@@ -273,7 +271,7 @@ test "a withdrawal of more swaps than one change takes still does them all, in o
     ids = added_ids(receipt)
     expect withdraw_all(acme, receipt.text_at("batch")).body
       == lists(withdrawn: ids[..spares.size], pending: ids[spares.size..])
-    for i, spare in spares { expect vouchers_of("p{i.zero_pad(3)}") == [spare] }
+    for i, spare in spares { expect voucher_ids(shown("p{i.zero_pad(3)}")) == [spare] }
   })
 }
 
@@ -309,7 +307,7 @@ test "a download that races a withdrawal gets the voucher or its substitute, and
       tasks.all(() => ann.get("/my/vouchers/{ids[0]}"), () => withdraw_all(acme, batch))
     })
 
-    outcome = (download.status(), reply.body, vouchers_of("p"))
+    outcome = (download.status(), reply.body, voucher_ids(shown("p")))
     expect outcome == (200, lists(served: ids), ids)
       or outcome == (404, lists(withdrawn: ids), spare)
   })
@@ -323,7 +321,7 @@ test "the same withdrawal, sent twice at once, takes one substitute" {
     spares = added_ids(upload(acme, terms(10), ["B", "C"]))
     replies = simulate(only: [], () => tasks.map_index(2, _ => withdraw_all(acme, batch)))
     for reply in replies { expect reply.body == lists(withdrawn: ids) }
-    expect vouchers_of("p") == spares[..1]
+    expect voucher_ids(shown("p")) == spares[..1]
   })
 }
 
@@ -338,7 +336,7 @@ test "two withdrawals and a new prize that race for one voucher don't share it" 
     }))
 
     for i in 0..2 {
-      outcome = (replies[i].body, vouchers_of("p{i}"))
+      outcome = (replies[i].body, voucher_ids(shown("p{i}")))
       expect outcome == (lists(withdrawn: ids[i]), spare)
         or outcome == (lists(pending: ids[i]), ids[i])
     }
@@ -359,9 +357,9 @@ test "whatever fails, a prize stays whole, and a withdrawal that was answered is
     power_loss()
     start([])
 
-    kept = vouchers_of("p")
+    kept = voucher_ids(shown("p"))
     expect kept == spares[..2] or (kept == ids and first.end is not :status(200))
     expect withdraw_all(acme, batch).body == lists(withdrawn: ids)
-    expect vouchers_of("p") == spares[..2]
+    expect voucher_ids(shown("p")) == spares[..2]
   })
 }
