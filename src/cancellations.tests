@@ -2,7 +2,7 @@
 import tasks
 import server/scenarios { move_clock, power_loss, start }
 import ./scenes {
-  added_ids, cancel, count, lists, refusal, register, replace_voucher, shown, skip, sponsor,
+  added_ids, cancel, count, game, lists, refusal, register, replace_voucher, shown, skip, sponsor,
   standings, terms, upload, voucher_ids, winner, with_server, withdraw, withdraw_all,
 }
 
@@ -70,6 +70,23 @@ test "neither a replacement nor a withdrawal gives a cancelled prize a substitut
     expect withdraw(acme, batch, ids[..3]).body == lists(withdrawn: [ids[2]], served: ids[..2])
     expect shown("p").body == prize.body
     expect standings(acme, batch) == ["replaced", "served", "withdrawn", "available"]
+  })
+}
+
+test "a registration that repeats an Idempotency-Key gets its first reply, even once cancelled" {
+  with_server(() => {
+    acme = sponsor("acme")
+    _ = upload(acme, terms(1_000, "2099-01-01"), ["A"])
+    award = `{"winner":"ann","value":1000,"currency":"EUR","region":"DE"}`
+    keyed = game().with_header("idempotency-key", "one")
+    first = keyed.put("/prizes/p", award)
+    expect first.status() == 201 and cancel("p").status() == 200
+
+    repeat = keyed.put("/prizes/p", award)
+    expect repeat.status() == 201 and repeat.body == first.body
+    plain = game().put("/prizes/p", award)
+    expect plain.status() == 200 and plain.text_at("status") == "cancelled"
+    expect voucher_ids(plain).is_empty() and count(acme, "available") == 1
   })
 }
 

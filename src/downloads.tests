@@ -2,11 +2,12 @@ import codec
 import sha256
 import tasks
 import server/scenarios {
-  anonymous, checkpoint, kill, main_host, move_clock, power_loss, set_disk_fault, start,
+  anonymous, checkpoint, kill, main_host, move_clock, power_loss, read_file_bytes, remove_file,
+  send_sigterm, set_disk_fault, start, write_file,
 }
 import ./scenes {
-  damage_file, game, operator, register, shown, sponsor, terms, upload, upload_parts, voucher_ids,
-  winner, with_server,
+  count, damage_file, game, operator, register, shown, sponsor, stored_file, terms, upload,
+  upload_parts, voucher_ids, winner, with_server,
 }
 
 with scenarios
@@ -148,6 +149,29 @@ test "no range of a damaged file is sent" {
     for client in [ann, ann.with_header("if-range", etag)] {
       expect client.with_header("range", "bytes=4-").get(path).status() == 503
     }
+  })
+}
+
+test "the server starts without a voucher's file, and the download that fails counts as served" {
+  with_server(() => {
+    acme = sponsor("acme")
+    _ = upload(acme, terms(1_000, "2099-01-01"), ["ABCDEFGHIJ"])
+    path = "/my/vouchers/{voucher_ids(register("p", 1_000))[0]}"
+    ann = winner("p")
+    send_sigterm()
+    file = stored_file("ABCDEFGHIJ")
+    contents = read_file_bytes(file) else panic("the file was just found")
+    remove_file(file)
+    start([])
+    expect anonymous().get("/healthz").status() == 200
+    expect ann.get(path).status() == 503
+    expect shown("p").text_at("status") == "claimed" and count(acme, "served") == 1
+
+    send_sigterm()
+    write_file(file, contents)
+    start([])
+    reply = ann.get(path)
+    expect reply.status() == 200 and reply.body == "ABCDEFGHIJ"
   })
 }
 

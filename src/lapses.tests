@@ -1,7 +1,10 @@
 // What happens at a prize's deadline.
 import tasks
-import server/scenarios { kill, move_clock, power_loss, start, wait }
-import ./scenes { register, shown, skip, sponsor, terms, upload, voucher_ids, winner, with_server }
+import server/scenarios { as_user, kill, move_clock, power_loss, start, wait }
+import ./scenes {
+  count, game, refusal, register, replace_voucher, shown, skip, sponsor, terms, upload, voucher_ids,
+  winner, with_server,
+}
 
 with scenarios
 
@@ -22,6 +25,24 @@ test "an untouched reservation returns to stock, and its first winner can't have
     move_clock(-24h)
     expect ann.get("/my/vouchers/{ids[0]}").status() == 410
     expect winner("q").get("/my/vouchers/{ids[0]}").body == "A"
+  })
+}
+
+test "a lapsed prize still gets a key, which shows the prize and opens nothing" {
+  with_server(() => {
+    acme = sponsor("acme")
+    _ = upload(acme, terms(1_000, "2099-01-01"), ["A"])
+    id = voucher_ids(register("p", 1_000))[0]
+    skip(72h)
+    issued = game().post("/prizes/p/key", "")
+    expect issued.status() == 201
+
+    ann = as_user("ann").with_login(issued, token_at: "key")
+    prize = ann.get("/my/prize")
+    expect prize.text_at("status") == "lapsed" and voucher_ids(prize).is_empty()
+    expect refusal(ann.get("/my/vouchers/{id}")) == "410 lapsed"
+    expect replace_voucher("p", id).status() == 404
+    expect count(acme, "available") == 1
   })
 }
 

@@ -1,6 +1,6 @@
 import tasks
-import server/scenarios { kill, move_clock, start }
-import ./scenes { register, shown, sponsor, terms, upload, voucher_ids, with_server }
+import server/scenarios { Reply, kill, move_clock, start }
+import ./scenes { game, refusal, register, shown, sponsor, terms, upload, voucher_ids, with_server }
 
 with scenarios
 
@@ -36,6 +36,25 @@ test "a voucher has to be in the winner's currency and region" {
     expect register("p", 10, currency: "USD").status() == 409
     expect register("p", 10, region: "AT").status() == 201
     expect register("q", 10, region: "DE").status() == 201
+  })
+}
+
+fn register_in_us(id: Str, player: Str) -> Reply {
+  award = json.object().put("winner", player).put("value", 1_000).put("currency", "EUR")
+  game().put("/prizes/{id}", award.put("region", "US").finish())
+}
+
+test "a prize's id and its winner's name end at their limits, and its region is exact" {
+  with_server(() => {
+    _ = upload(sponsor("acme"), terms(1_000, "2099-01-01", "US"), ["A", "B"])
+    expect register_in_us("p".repeat(65), "ann").status() == 404
+    expect register_in_us("p", "a".repeat(201)).status() == 400
+    expect register("p", 1_000, region: "us").status() == 400
+    expect refusal(register("p", 1_000, region: "US-CA")) == "409 out_of_stock"
+
+    longest = "p".repeat(64)
+    expect register_in_us(longest, "a".repeat(200)).status() == 201
+    expect refusal(register_in_us(longest, "b".repeat(200))) == "409 id_taken"
   })
 }
 

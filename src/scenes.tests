@@ -17,15 +17,19 @@ pub fn skip(duration: Duration) {
   wait(5s)
 }
 
+// The path of the file in which the server keeps this voucher's code.
+pub fn stored_file(code: Str) -> Text {
+  paths = main_host()
+    .edit_disk(disk => disk.files.keys().filter(path => disk.files[path].starts_with(code)))
+  expect paths.size == 1
+  paths[0]
+}
+
 // Kills the server, changes the sixth byte of the voucher that has this code, and starts it again.
 pub fn damage_file(code: Str) {
   kill()
-  main_host().edit_disk(disk => {
-    for _, edit bytes in disk.files {
-      if bytes.starts_with(code) { bytes[5] = 'X' }
-    }
-  })
-
+  path = stored_file(code)
+  main_host().edit_disk(disk => { disk.files[path][5] = 'X' })
   start([])
 }
 

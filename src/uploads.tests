@@ -64,6 +64,30 @@ test "a bad upload adds nothing" {
   })
 }
 
+test "an upload's regions, files and names, and a page of batches, end at their limits" {
+  with_server(() => {
+    acme = sponsor("acme")
+    usual = terms(1_000, "2099-01-01")
+    more_regions = List.filled_by(250, i => "&region=R{i}").join("")
+    expect upload(acme, usual + more_regions, ["A"]).status() == 400
+    expect upload(acme, terms(1_000, "2099-01-01", "ABCDEFGHI"), ["A"]).status() == 400
+    codes = List.filled_by(1_001, i => "code {i}")
+    expect refusal(upload(acme, usual, codes.map(code => code[..]))) == "413 too_large"
+
+    expect upload(acme, terms(1_000, "2099-01-01", "ABCDEFGH"), ["A"]).status() == 201
+    expect upload_parts(acme, usual, [:file("f", "n".repeat(255), "", "B")]).status() == 201
+    repeated = upload(acme, "{usual}&region=AT&region=DE", ["C"])
+    expect repeated.status() == 201
+    report = acme.get("/batches/{repeated.text_at("batch")}")
+    expect report.json_at("batch.terms.regions") == `["DE","AT"]`
+    expect count(acme, "uploaded") == 3
+
+    for (limit, status) in [(200, 200), (0, 400), (201, 400)] {
+      expect acme.get("/batches?limit={limit}").status() == status
+    }
+  })
+}
+
 test "a batch that expires too soon is refused, and can be sent again with the right date" {
   with_server(() => {
     acme = sponsor("acme")

@@ -74,6 +74,24 @@ test "a withdrawal that's refused changes nothing" {
   })
 }
 
+test "a withdrawal's body can be 1 MiB, and the prize moves to the substitute's record" {
+  with_server(() => {
+    (acme, bolt) = (sponsor("acme"), sponsor("bolt"))
+    batch = upload(acme, terms(1_000, "2099-01-01"), ["a"]).text_at("batch")
+    ids = voucher_ids(register("p", 1_000))
+    spare = upload(bolt, terms(1_000, "2099-01-01"), ["b"])
+    (path, body) = ("/batches/{batch}/withdraw", `{"all": true}`.pad_end(1 << 20))
+    expect acme.post(path, "{body} ").status() == 413
+    expect voucher_ids(shown("p")) == ids
+
+    reply = acme.post(path, body)
+    expect reply.status() == 200 and reply.body == lists(withdrawn: ids)
+    expect voucher_ids(shown("p")) == added_ids(spare)
+    expect not acme.get("/batches/{batch}").json_at("vouchers.0").contains(`"prize"`)
+    expect bolt.get("/batches/{spare.text_at("batch")}").text_at("vouchers.0.prize") == "p"
+  })
+}
+
 test "a pending voucher keeps its standing, and its winner may still download it" {
   with_server(() => {
     acme = sponsor("acme")
