@@ -1,13 +1,17 @@
-// Keeps enough memory back for what has been promised.
+// Every decision about whether memory is full.
 //
 // The store refuses changes from 75% of the memory limit, whoever they're owed to. So anything new
-// is refused well before that, and as if every promise had already been called in.
+// is refused well before that, and as if every promise had already been called in. The last section
+// is for data that's past that point already.
 import error
 import runtime
+import server/config
 import server/http { SignedIn }
 import server/rules { Actor }
 import ./access
 import ./state { database, State }
+
+// ## Keeping room back
 
 // How much of the limit each kind of new data may fill. The rest is for requests that are running,
 // and for the old rows that the store holds while it compacts.
@@ -71,9 +75,37 @@ pub fn Allowance.check(self, state: State) {
   }
 }
 
+fn has_room_for_reply() -> Bool {
+  left = left_for(:stored_reply, database.state()) else return true
+  left >= 0
+}
+
 // Pass this to `database.write`, which stores a reply for each Idempotency-Key. Those would use up
 // what's kept back, so the header is ignored once there's no other room.
 pub fn author(caller: SignedIn<Text>) -> Actor<Text> {
-  is_full = left_for(:stored_reply, database.state()) is some(left) and left < 0
-  if is_full { rules.caller(caller).ignore_idempotency_key() } else { rules.caller(caller) }
+  actor = rules.caller(caller)
+  if has_room_for_reply() { actor } else { actor.ignore_idempotency_key() }
+}
+
+// ## When no room was kept back
+//
+// Data from an earlier build, or that was stored under a higher limit, may fill the store itself.
+// The store then only takes a change that adds about 1 KB, and cancellations and withdrawals still
+// have to work. A limit can always be lowered, so these are needed for good.
+
+// Whether the stored data has reached 70% of the limit, which is past every share of `Growth`.
+pub fn is_store_nearly_full() -> Bool { not config.has_memory_for_growth() }
+
+// How a batch that comes back to stock is indexed.
+pub type Restocking =
+  | by_region        // as usual, with an entry for each of its regions
+  | without_regions  // with just one entry, by marking it as `:returned`
+
+// Enough to index five batches of 250 regions, with the copies that are made meanwhile.
+const room_to_restock = 6 << 20
+
+// How a cancellation should restock. This errs toward `:without_regions`, which is always correct,
+// so it may also choose that when a small limit is close to its shares.
+pub fn restocking() -> Restocking {
+  if config.has_memory_for_growth(room_to_restock) { :by_region } else { :without_regions }
 }

@@ -4,7 +4,6 @@ import error
 import json { Json }
 import settings
 import time
-import server/config
 import server/http { Request, Response }
 import server/jobs
 import server/verbs { Verbs }
@@ -52,15 +51,11 @@ fn put(game: Game, request: Request, id: Name, award: Award) -> Response {
   })
 }
 
-// Enough to index five batches of 250 regions, with the copies that are made meanwhile.
-const room_to_restock = 6 << 20
-
 fn cancel(game: Game, id: Name) -> PrizeView {
-  // A full store only lets a change add about 1 KB, and a batch's regions may need more than that.
-  is_full = not config.has_memory_for_growth(room_to_restock)
+  restocking = memory.restocking()
   prize = database.change(game.caller, (state, tx) => {
     tx.allow_when_full()  // Stopping a cheat doesn't wait for room, and this adds no rows.
-    stock.cancel(edit state, id, tx.now, is_full)
+    stock.cancel(edit state, id, tx.now, restocking)
     view(state, id)
   })
 

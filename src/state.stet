@@ -23,10 +23,11 @@ pub type Supply =
   | in_stock  // It has a voucher in stock.
   | reserved  // It has none, but one may come back by a lapse or a cancellation.
   | used_up   // None of its vouchers can come back.
-  | returned  // It's in stock, but came back when there was no memory to index it by region.
+  | returned  // It's in stock, but isn't indexed by region. `memory.restocking` says when.
 
-// What the index has in place of a `:returned` batch's regions. No region is blank.
-pub const some_regions = ""
+// The index has every `:returned` batch under this, in place of its regions, so a prize looks here
+// as well as under its own. No region is blank.
+pub const returned_batches = ""
 
 // `sponsor` is the id of the caller who uploaded it.
 //
@@ -56,7 +57,7 @@ pub BatchIndexes is store.Indexes<Text, Batch> {
       for region in regions { @in_stock.add((currency, region, value, expires)) }
     }
 
-    if batch.supply is :returned { @in_stock.add((currency, some_regions, value, expires)) }
+    if batch.supply is :returned { @in_stock.add((currency, returned_batches, value, expires)) }
 
     // One region fits in the room that's kept for the batch's vouchers.
     if batch.supply is :reserved | :returned and regions.size > 1 { @unindexed.add(regions.size) }

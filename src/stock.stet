@@ -4,8 +4,9 @@ part proofs/stock
 import error
 import time
 import ./combination { Memo, Offer, max_vouchers }
+import ./memory { Restocking }
 import ./rules
-import ./state { Batch, Custody, Prize, State, Voucher, some_regions }
+import ./state { Batch, Custody, Prize, State, Voucher, returned_batches }
 import ./terms { Amount, Award }
 import ./timing { Timing, first_lasting_until, lasts_until }
 
@@ -63,7 +64,7 @@ fn Offers.ids_of(self, chosen: [Offer]) -> List<Text> { chosen.map(offer => @ids
 fn offers_for(state: State, prize: Prize) -> Offers {
   var offers = Offers {}
   offers.add_under(state, prize, prize.award.region)
-  offers.add_under(state, prize, some_regions)
+  offers.add_under(state, prize, returned_batches)
   offers
 }
 
@@ -81,7 +82,7 @@ fn Offers.add_under(edit self, state: State, prize: Prize, region: Str) {
     var wanted = max_vouchers
     batches = state.batches.all_by(it => it.in_stock).under((currency, region, value))
     for row in batches.from((currency, region, value, soonest)) {
-      if region == some_regions and not row.read(batch => batch.suits(prize)) { continue }
+      if region == returned_batches and not row.read(batch => batch.suits(prize)) { continue }
 
       expires = row.walk_key().3.day_number()  // A row may have 250 regions, so it isn't copied.
       for id in state.vouchers.all_with_key(it => it.in_stock, row.key()).limit(wanted).keys() {
@@ -118,7 +119,7 @@ pub fn mark_served(edit state: State, prize_id: Str, voucher_id: Str, now: Momen
 
 // Returns an untouched prize's vouchers to stock, once its deadline has passed. Any that are
 // pending are withdrawn instead.
-pub fn lapse(edit state: State, id: Str, now: Moment, is_full: Bool = false) {
+pub fn lapse(edit state: State, id: Str, now: Moment, restocking: Restocking = :by_region) {
   claim every timing: Timing { is_rearranged(old state, state, timing, now) }
 
   var prize = state.prizes.get(id) else panic("a prize is never removed")
@@ -131,22 +132,22 @@ pub fn lapse(edit state: State, id: Str, now: Moment, is_full: Bool = false) {
 
   prize.status = :lapsed
   state.prizes.put(id, prize)
-  update_supplies(edit state, batches, is_full)
+  update_supplies(edit state, batches, restocking)
 }
 
 // Cancels the prize, unless it has ended already. One that's overdue lapses instead.
-pub fn cancel(edit state: State, id: Str, now: Moment, is_full: Bool = false) {
+pub fn cancel(edit state: State, id: Str, now: Moment, restocking: Restocking = :by_region) {
   var prize = error.found(state.prizes.get(id))
   if prize.status is :lapsed | :cancelled { return }
   if prize.status is :reserved and now >= prize.claim_by {
-    return lapse(edit state, id, now, is_full)
+    return lapse(edit state, id, now, restocking)
   }
 
   batches = batches_in(state, id)
   _ = release(edit state, id)
   prize.status = :cancelled
   state.prizes.put(id, prize)
-  update_supplies(edit state, batches, is_full)
+  update_supplies(edit state, batches, restocking)
 }
 
 pub fn refuse_if_cancelled(state: State, id: Str, status: u16) {
@@ -280,9 +281,9 @@ fn batches_in(state: State, prize: Str) -> List<Text> {
   state.vouchers.all_with_key(it => it.prize, prize).map(row => row.value().batch)
 }
 
-// With `is_full`, a batch that comes back to stock takes next to no memory. It then stays
-// `:returned` until it runs out, so that no later change has to find that room.
-fn update_supplies(edit state: State, batches: [Text], is_full: Bool = false) {
+// Marks each batch with what's left of it. One that's `:returned` stays so until it runs out, so
+// that no later change has to find room for its regions.
+fn update_supplies(edit state: State, batches: [Text], restocking: Restocking = :by_region) {
   claim keeps_batches(old state, state)
 
   for id in batches {
@@ -292,7 +293,12 @@ fn update_supplies(edit state: State, batches: [Text], is_full: Bool = false) {
     supply = state.supply_of(id)
     if supply == batch.supply or (supply is :in_stock and batch.supply is :returned) { continue }
 
-    batch.supply = if supply is :in_stock and is_full { :returned } else { supply }
+    batch.supply = if supply is :in_stock and restocking is :without_regions {
+      :returned
+    } else {
+      supply
+    }
+
     state.batches.put(id, batch)
   }
 }

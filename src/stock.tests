@@ -94,7 +94,7 @@ fn return_all(edit state: State, batch: Str, lot: Lot) {
   }
 
   update_supplies(edit state, [batch])
-  cancel(edit state, id, at, is_full: true)
+  cancel(edit state, id, at, :without_regions)
   expect state.batches.get(batch)?.supply == :returned
 }
 
@@ -117,7 +117,7 @@ test "an overdue prize that's cancelled when memory is full lapses, and takes no
   lots = [Lot { market: :listed_first, value: 2, day: 5, count: 2 }]
   var state = stock_of(lots)
   check_prize(edit state, lots, "p", 4, hour: 0)
-  cancel(edit state, "p", Moment.epoch() + 24h, is_full: true)
+  cancel(edit state, "p", Moment.epoch() + 24h, :without_regions)
   expect state.prizes.get("p")?.status == :lapsed
 
   check_prize(edit state, lots, "q", 2, hour: 24)

@@ -2,11 +2,11 @@
 import error
 import json { Json }
 import settings
-import server/config
 import server/http
 import server/verbs { Verbs }
 import ./access { Sponsor }
 import ./combination { Memo }
+import ./memory
 import ./state { database, State }
 import ./stock
 import ./timing { Timing }
@@ -35,7 +35,7 @@ fn receive(sponsor: Sponsor, id: Str, selection: Selection) -> Outcome {
 
   // If the data was stored under a higher limit, a change may only fit if it frees as much as it
   // adds. It's the first that frees, so that one then takes all the swaps that it has time for.
-  var most = if config.has_memory_for_growth() { swaps_per_turn } else { Int.max_value() }
+  var most = if memory.is_store_nearly_full() { Int.max_value() } else { swaps_per_turn }
 
   // The first change withdraws every named voucher or makes it pending. A small withdrawal needs no
   // other.
