@@ -41,7 +41,7 @@ fn promised(state: State) -> Int {
     state.vouchers.all_by(it => it.in_stock).count() + state.vouchers.all_by(it => it.held).count()
   (state.prizes.size() - keys) * key_bytes
     + vouchers * joining_bytes
-    + state.count_unindexed() * region_bytes
+    + state.count_unindexed_regions() * region_bytes
 }
 
 // Rows are never removed, so this goes up by at least what a change adds and promises.

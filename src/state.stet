@@ -188,7 +188,7 @@ pub fn State.supply_of(self, batch: Str) -> Supply {
 }
 
 // How many entries the index by region would gain, if every batch that can came back to stock.
-pub fn State.count_unindexed(self) -> Int {
+pub fn State.count_unindexed_regions(self) -> Int {
   var total = 0, regions = 0
   loop {
     next = @batches.all_by(it => it.unindexed).after(regions).first() else return total

@@ -242,7 +242,13 @@ fn take_turns(edit state: State, take swaps: List<Swap>, hour: Int) -> List<Text
   var queue = Queue { swaps }
   for _ in 0..4 {
     expect not queue.swaps.is_empty()
-    queue.take_turn(edit state, one_day_each, Moment.epoch() + 1h * hour, turn: 0s)
+    queue.take_turn(
+      edit state,
+      one_day_each,
+      Moment.epoch() + 1h * hour,
+      size: :unlimited,
+      time_limit: 0s,
+    )
   }
 
   expect queue.swaps.is_empty()
@@ -298,15 +304,17 @@ test "a turn ends sooner if its swaps use up batches of many regions" {
   regions: values.Regions = List.filled_by(250, i => if i == 0 { "DE" } else { "R{i}" })
   expect state.batches.update("spare", batch => { batch.terms.regions = regions })
   var queue = Queue { swaps: swaps_for(state, leaked) }
-  queue.take_turn(edit state, one_day_each, Moment.epoch() + 3h, most: 10)
+  queue.take_turn(edit state, one_day_each, Moment.epoch() + 3h, size: :up_to(10))
   expect queue.swaps.size == 2
 }
 
 test "a change that there's no room for is made again with one swap, and so are the later ones" {
-  var most = swaps_per_turn
-  expect shrinking(edit most, limit => if limit > 1 { fail error.new(507) } else { limit }) == 1
-  expect most == 1
-  expect shrinking(edit most, _ => if true { fail error.new(507) }) fails error.Error {
+  (usual, done) = (Progress { size: :up_to(swaps_per_turn) }, Queue { swaps: [] })
+  expect usual.after_turn(_ => done).size == usual.size
+
+  shrunk = usual.after_turn(size => if size == :up_to(1) { done } else { fail error.new(507) })
+  expect shrunk.is_done() and shrunk.size == :up_to(1)
+  expect shrunk.after_turn(_ => if true { fail error.new(507) } else { done }) fails error.Error {
     status: 507,
     ..,
   }
