@@ -11,6 +11,7 @@ import ./access { AgencyTokens }
 import ./downloads
 import ./keys
 import ./prizes
+import ./quotas { Quotas }
 import ./reconciliation
 import ./state { database }
 import ./timing { Timing }
@@ -38,7 +39,7 @@ fn add_routes(edit router: http.Router<Text>) {
   router.health("/healthz", () => true)
 }
 
-fn main() { serve(state.quota) }
+fn main() { serve(quotas.usual_limits) }
 
 // Tests pass a quota that's small enough to use up.
 pub fn serve(quota: attachments.Options) {
@@ -53,9 +54,10 @@ pub fn serve(quota: attachments.Options) {
   http_config.validate(host)
   store_options = saved_state.Options { files: quota }
   with saved_state.Store = database.open(store_options), settings.Given = settings.give(timing) {
-    quotas = uploads.Quotas(quota, database.state())
+    sponsor_quotas = Quotas(quota, database.state())
     overlooked = uploads.Overlooked(database.state(), Clock.now())
-    with settings.Given = settings.give(quotas), settings.Given = settings.give(overlooked) {
+    with settings.Given = settings.give(sponsor_quotas),
+        settings.Given = settings.give(overlooked) {
       cores.each(config.core_count(port), _ => {
         http.serve(
           host,

@@ -166,7 +166,7 @@ pub type State {
   pub vouchers: store.Table<Text, Voucher, store.InMemory, VoucherIndexes> = store.Table(),
   pub prizes: store.Table<Text, Prize, store.InMemory, PrizeIndexes> = store.Table(),
 
-  // How many vouchers each sponsor has added since the server started.
+  // How many vouchers each sponsor has added since the server started, for quotas.stet.
   pub added: store.Table<Text, Int, store.Unsaved> = store.Table(),
 }
 
@@ -216,12 +216,6 @@ pub fn State.count_copies(self, voucher: Voucher) -> Int {
 }
 
 pub const database = saved_state.Database<State>.new()
-
-// Files are kept for good, so these are each sponsor's quotas for all time.
-pub const quota = attachments.Options {
-  max_bytes_per_owner: 100 << 30,
-  max_files_per_owner: 1_000_000,
-}
 
 pub State is saved_state.Stored {
   keeps_files = true

@@ -11,6 +11,7 @@ import server/verbs { Verbs }
 import ./access { Sponsor }
 import ./combination { max_values }
 import ./memory { Allowance }
+import ./quotas
 import ./rules
 import ./state { Batch, database, FileName, State, Voucher }
 import ./terms { Amount, Currency, Regions, Terms }
@@ -37,44 +38,18 @@ FileOutcome is Json { writes_null = true }
 data Receipt { batch: Text?, added: List<FileOutcome>, duplicates: List<FileOutcome> }
 Receipt is Json { writes_null = true }
 
-// The store counts each sponsor's files but doesn't say how many, so they're counted at the start,
-// and in `State.added` from then on. That writes nothing, so a store that's full still starts.
-pub type Quotas { limits: attachments.Options, files_at_start: Map<Text, Int> }
-
-pub fn Quotas.new(limits: attachments.Options, state: State) -> Quotas {
-  var files_at_start = Map<Text, Int>()
-  for row in state.batches.all() {
-    count = state.vouchers.count_by(it => it.batch, row.key())
-    files_at_start.get_or_insert(row.value().sponsor, 0) += count
-  }
-
-  Quotas { limits, files_at_start }
-}
-
-// What one sponsor's upload has to fit in.
-data Room { limits: attachments.Options, files_at_start: Int, allowance: Allowance }
-
-fn room_for(sponsor: Sponsor) -> Room {
-  quotas = settings.Given<Quotas>.get()
-  Room {
-    limits: quotas.limits,
-    files_at_start: quotas.files_at_start.get(sponsor.caller.id) else 0,
-    allowance: memory.allowance_for(:stock),
-  }
-}
-
 fn receive(sponsor: Sponsor, sent: SentTerms, form: multipart.Form) -> Response {
   SentTerms { value, currency, region, expires } = sent
   terms = Terms { value, currency, regions: Set.of(region).keys(), expires }
   names = file_names(form)
-  room = room_for(sponsor)
+  allowance = memory.allowance_for(:stock)
   receipt = attachments.create_many(
     sponsor.caller,
     sponsor.caller.id,
     database.upload_folder(),
     form.files.map(file => file.content[..]),
     database,
-    (state, tx, files) => add_batch(edit state, edit tx, terms, names, files, room),
+    (state, tx, files) => add_batch(edit state, edit tx, terms, names, files, allowance),
   )
 
   http.json_of(if receipt.batch is none { 200 } else { 201 }, receipt)
@@ -97,7 +72,7 @@ fn add_batch(
   terms: Terms,
   names: [FileName],
   files: [attachments.File],
-  room: Room,
+  allowance: Allowance,
 ) -> Receipt {
   // A refusal costs nothing, so it's decided before anyone's files are searched for these.
   claim if fails { State.original_of never called }
@@ -107,7 +82,8 @@ fn add_batch(
   unowned = files.filter(file => not state.has_own_copy(tx.user_id, file))
   if not unowned.is_empty() {
     check_usable(state, terms, tx.now)
-    check_room(state, tx, unowned, room)
+    quotas.check(state, tx, unowned)
+    allowance.check(state)
   }
 
   batch = tx.new_id()
@@ -130,7 +106,7 @@ fn add_batch(
 
   if added.is_empty() { return Receipt { batch: none, added, duplicates } }
 
-  state.added.put(tx.user_id, state.added_by(tx.user_id) + added.size)
+  quotas.count_added(edit state, tx.user_id, added.size)
   state.batches.insert(batch, Batch { sponsor: tx.user_id, terms, uploaded_at: tx.now })
   Receipt { batch, added, duplicates }
 }
@@ -146,22 +122,6 @@ fn check_usable(state: State, terms: Terms, now: Moment) {
       and count_values_on_offer(state, terms.currency, now) >= max_values {
     fail error.conflict("that currency has {max_values} values in stock", code: "too_many_values")
   }
-}
-
-// Fails as the store would if these files were all new, and sooner for memory. The store
-// only checks what's really added, so by itself it would let a right guess through.
-fn check_room(state: State, tx: Tx, files: [attachments.File], room: Room) {
-  sizes = Map.of(files, file => (file.sha256, file.blob.size)).values()  // A repeat is stored once.
-  if tx.files.bytes_used_by(tx.user_id) + sizes.sum() > room.limits.max_bytes_per_owner {
-    fail error.forbidden(code: "over_quota")
-  }
-
-  files_used = room.files_at_start + state.added_by(tx.user_id)
-  if files_used + sizes.size > room.limits.max_files_per_owner {
-    fail error.with_client_message(error.new(507, code: "too_many_files"), "too_many_files")
-  }
-
-  room.allowance.check(state)
 }
 
 // The batches that an earlier build marked as used up, though a claimed prize held some of their

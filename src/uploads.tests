@@ -6,7 +6,6 @@ import ./scenes {
   added_ids, cancel, count, operator, refusal, register, replace_voucher, sponsor, terms, upload,
   upload_parts, voucher_ids, winner, with_server, withdraw,
 }
-import ./state { quota }
 import ./stock
 import ./terms as values { Award }
 
@@ -200,6 +199,7 @@ type Shop {
   now: Moment = Moment.epoch(),
   timing: Timing = Timing { to_claim: 24h, to_spend: 24h },
   overlooked: Overlooked = Overlooked {},
+  quotas: quotas.Quotas = quotas.Quotas(quotas.usual_limits, State {}),
 }
 
 // The values of the vouchers that last until then, and that the filter keeps.
@@ -217,9 +217,10 @@ fn Shop.add(edit self, value: Amount, days_to_spare: Int) {
   sent = Terms { value, currency: "EUR", regions: ["DE"], expires }
   file = attachments.fake_file("{@state.vouchers.size()}")
   var tx = saved_state.fake_tx("sponsor:acme", @now)
-  room = Room { limits: quota, files_at_start: 0, allowance: Allowance {} }
-  with settings.Given = settings.give(@timing), settings.Given = settings.give(@overlooked) {
-    _ = add_batch(edit @state, edit tx, sent, [""], [file], room)
+  with settings.Given = settings.give(@timing),
+      settings.Given = settings.give(@overlooked),
+      settings.Given = settings.give(@quotas) {
+    _ = add_batch(edit @state, edit tx, sent, [""], [file], Allowance {})
   }
 }
 

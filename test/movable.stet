@@ -5,7 +5,7 @@ import net { ProcessCounters }
 import serving
 import tasks
 import /src/main as service
-import /src/state { quota }
+import /src/quotas
 import ./built
 
 // The store reads the clock while it holds its lock, so this can't have a lock of its own.
@@ -24,7 +24,7 @@ MovableClock is Clock {
 pub fn serve() {
   with Clock = MovableClock {} {
     _ = tasks.all(
-      () => service.serve(quota),
+      () => service.serve(quotas.usual_limits),
       () => {
         _ = Stdin.read(1)
         _ = ProcessCounters.take(hours_skipped, 72, limit: 72)
