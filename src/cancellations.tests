@@ -104,27 +104,6 @@ test "a prize that's too late to cancel has lapsed for good, even if the clock g
   })
 }
 
-test "a cancellation frees the 100th value, which is paid out, and no new one is let in" {
-  with_server(() => {
-    acme = sponsor("acme")
-    ids = added_ids(upload(acme, terms(1_000), ["served", "owed"]))
-    _ = register("p", 2_000)
-    _ = winner("p").get("/my/vouchers/{ids[0]}")
-    for value in 1..=99 {
-      expect upload(acme, terms(value), ["code {value}"]).status() == 201
-    }
-
-    expect refusal(upload(acme, terms(100), ["the 101st"])) == "409 too_many_values"
-    expect cancel("p").status() == 200
-    expect count(acme, "available") == 100
-    expect voucher_ids(register("q", 1_001)).has(ids[1])
-    _ = winner("q").get("/my/vouchers/{ids[1]}")
-    expect upload(acme, terms(101), ["the 100th"]).status() == 201
-    _ = cancel("q")
-    expect refusal(upload(acme, terms(102), ["the 101st"])) == "409 too_many_values"
-  })
-}
-
 // ## Races and failures
 
 test "a download that races a cancellation gets the voucher or frees it, and never both" {

@@ -16,6 +16,7 @@ import ./reconciliation
 import ./state { database }
 import ./timing { Timing }
 import ./uploads
+import ./value_limit { Overlooked }
 import ./withdrawals
 
 // The claim on `download` says when a voucher is sent, so nothing else may send one.
@@ -55,7 +56,7 @@ pub fn serve(quota: attachments.Options) {
   store_options = saved_state.Options { files: quota }
   with saved_state.Store = database.open(store_options), settings.Given = settings.give(timing) {
     sponsor_quotas = Quotas(quota, database.state())
-    overlooked = uploads.Overlooked(database.state(), Clock.now())
+    overlooked = Overlooked(database.state(), Clock.now())
     with settings.Given = settings.give(sponsor_quotas),
         settings.Given = settings.give(overlooked) {
       cores.each(config.core_count(port), _ => {

@@ -38,7 +38,7 @@ pub data Batch { sponsor: Text, terms: Terms, uploaded_at: Moment, supply: Suppl
 
 pub data BatchIndexes {
   sponsor: store.Index<Text>,
-  on_offer: store.Index<(Text, Int, time.Date)>,  // by currency, value and expiry
+  not_used_up: store.Index<(Text, Int, time.Date)>,  // by currency, value and expiry
   in_stock: store.Index<(Text, Text, Int, time.Date)>,  // by currency, region, value and expiry
   unindexed: store.Index<Int>,  // by number of regions, if `in_stock` may yet need room for them
 }
@@ -52,7 +52,7 @@ pub BatchIndexes is store.Indexes<Text, Batch> {
 
     @sponsor.add(batch.sponsor)
     Terms { value, currency, regions, expires } = batch.terms
-    if batch.supply is not :used_up { @on_offer.add((currency, value, expires)) }
+    if batch.supply is not :used_up { @not_used_up.add((currency, value, expires)) }
     if batch.supply is :in_stock {
       for region in regions { @in_stock.add((currency, region, value, expires)) }
     }

@@ -9,13 +9,13 @@ import server/http { Response }
 import server/saved_state { Tx }
 import server/verbs { Verbs }
 import ./access { Sponsor }
-import ./combination { max_values }
 import ./memory { Allowance }
 import ./quotas
 import ./rules
 import ./state { Batch, database, FileName, State, Voucher }
 import ./terms { Amount, Currency, Regions, Terms }
 import ./timing { Timing, lasts_until }
+import ./value_limit
 
 pub fn add_routes(edit router: http.Router<Text>) {
   limits = http.Options { max_body: 64 << 20, memory: 512 << 20, cpu: 5s, time_limit: 10m }
@@ -31,11 +31,11 @@ data SentTerms is http.Query {
 
 // Where one of the files ended up. A duplicate has the id of the voucher with the same bytes,
 // unless that's another sponsor's.
-data FileOutcome { name: Text, voucher: Text? }
+pub data FileOutcome { name: Text, voucher: Text? }
 FileOutcome is Json { writes_null = true }
 
 // There's no batch if every file was a duplicate, as when an upload is sent again.
-data Receipt { batch: Text?, added: List<FileOutcome>, duplicates: List<FileOutcome> }
+pub data Receipt { batch: Text?, added: List<FileOutcome>, duplicates: List<FileOutcome> }
 Receipt is Json { writes_null = true }
 
 fn receive(sponsor: Sponsor, sent: SentTerms, form: multipart.Form) -> Response {
@@ -66,7 +66,8 @@ fn file_names(form: multipart.Form) -> List<FileName> {
   })
 }
 
-fn add_batch(
+// Saves the files that are new as one batch. This is only public for shop.tests.
+pub fn add_batch(
   edit state: State,
   edit tx: Tx,
   terms: Terms,
@@ -81,7 +82,8 @@ fn add_batch(
   // that sending them again is never refused.
   unowned = files.filter(file => not state.has_own_copy(tx.user_id, file))
   if not unowned.is_empty() {
-    check_usable(state, terms, tx.now)
+    check_expiry(terms.expires, tx.now)
+    value_limit.check(state, terms.currency, terms.value, tx.now)
     quotas.check(state, tx, unowned)
     allowance.check(state)
   }
@@ -111,65 +113,10 @@ fn add_batch(
   Receipt { batch, added, duplicates }
 }
 
-// Fails if no winner could be given the batch, or if it would slow the search for all of them.
-// Bytes that are accepted can't be uploaded again, so a mistaken date is better refused.
-fn check_usable(state: State, terms: Terms, now: Moment) {
-  if not lasts_until(terms.expires, settings.Given<Timing>.get().good_until(now)) {
+// Fails if no winner could be given the batch. Bytes that are accepted can't be uploaded again, so
+// a mistaken date is better refused.
+fn check_expiry(expires: time.Date, now: Moment) {
+  if not lasts_until(expires, settings.Given<Timing>.get().good_until(now)) {
     fail error.bad_request("a winner wouldn't have time to spend these", code: "expires_too_soon")
   }
-
-  if not is_on_offer(state, terms.currency, terms.value, now)
-      and count_values_on_offer(state, terms.currency, now) >= max_values {
-    fail error.conflict("that currency has {max_values} values in stock", code: "too_many_values")
-  }
-}
-
-// The batches that an earlier build marked as used up, though a claimed prize held some of their
-// vouchers. The index leaves them out, so they're found at the start, which writes nothing.
-pub type Overlooked { batches: Map<(Text, Amount), List<Text>> = Map() }  // by currency and value
-
-pub fn Overlooked.new(state: State, now: Moment) -> Overlooked {
-  var found = Overlooked {}
-  for row in state.batches.all() {
-    Batch { terms, supply, .. } = row.value()
-    if supply is :used_up and has_some_left(state, row.key(), now) {
-      found.batches.get_or_insert((terms.currency, terms.value), []).push(row.key())
-    }
-  }
-
-  found
-}
-
-// Whether a prize may yet be offered one of the batch's vouchers. That includes one that's held,
-// since its prize may lapse or be cancelled, and a short-dated one, since the settings may change.
-fn has_some_left(state: State, id: Str, now: Moment) -> Bool {
-  if state.supply_of(id) is :used_up { return false }
-  batch = state.batches.get(id) else panic("a batch is never removed")
-  time.date(now) < batch.terms.expires
-}
-
-fn is_on_offer(state: State, currency: Str, value: Amount, now: Moment) -> Bool {
-  indexed = state.batches.all_by(it => it.on_offer).under((currency, value))
-  overlooked = settings.Given<Overlooked>.get()
-  indexed.after((currency, value, time.date(now))).any(row => has_some_left(state, row.key(), now))
-    or (overlooked.batches.get((currency, value)) is some(ids)
-      and ids.any(id => has_some_left(state, id, now)))
-}
-
-// This skips from one value to the next, without reading the batches in between.
-fn count_values_on_offer(state: State, currency: Str, now: Moment) -> Int {
-  var values = Set<Amount>(), previous = 0
-  for (other, value), _ in settings.Given<Overlooked>.get().batches {
-    if other == currency { values.add(value) }
-  }
-
-  loop {
-    batches = state.batches.all_by(it => it.on_offer).under(currency)
-    next = batches.after((currency, previous)).first() else break
-    value = next.value().terms.value
-    values.add(value)
-    previous = value
-  }
-
-  values.count(value => is_on_offer(state, currency, value, now))
 }

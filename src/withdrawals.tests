@@ -126,18 +126,6 @@ test "a pending voucher is withdrawn when its prize lapses" {
   })
 }
 
-test "a pending voucher's value doesn't count toward the 100" {
-  with_server(() => {
-    acme = sponsor("acme")
-    for value in 1..=99 { _ = upload(acme, terms(value), ["code {value}"]) }
-    batch = upload(acme, terms(1_000), ["reserved"]).text_at("batch")
-    ids = voucher_ids(register("p", 1_000))
-    expect upload(acme, terms(100), ["new"]).text_at("error") == "too_many_values"
-    expect withdraw_all(acme, batch).body == lists(pending: ids)
-    expect upload(acme, terms(100), ["new"]).status() == 201
-  })
-}
-
 // ## Swapping
 
 test "a swap keeps the prize's other vouchers, status, deadline and key" {
