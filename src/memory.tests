@@ -1,15 +1,12 @@
 // A scene has no memory limit, so the scripts in test/ check how much is kept back.
-import time
-import server/attachments
 import server/scenarios { stored_rows }
 import ./scenes {
   added_ids, cancel, game, lists, operator, refusal, register, replace_voucher, sponsor, terms,
   upload, winner, with_server, withdraw_all,
 }
-import ./state { Batch, Key, Voucher }
+import ./state { Key }
 import ./stock
-import ./terms as values { Award, Terms }
-import ./timing { Timing }
+import ./tables { award_of, one_day_each, put_batch, terms_of }
 
 // This is how data from an earlier build or a higher limit may be.
 test "with memory full, what's new is refused, and what takes no room still works" with scenarios {
@@ -52,26 +49,12 @@ test "an Idempotency-Key is only ignored when there's no room for its reply" wit
   })
 }
 
-fn add_batch(edit state: State, id: Str, count: Int, regions: Size = 1) {
-  sent = Terms {
-    value: 10,
-    currency: "EUR",
-    regions: List.filled_by(regions, i => "R{i}"),
-    expires: time.Date.from_day_number(9),
-  }
-
-  state.batches.insert(id, Batch { sponsor: "acme", terms: sent, uploaded_at: Moment.epoch() })
-  for i in 0..count {
-    state.vouchers.insert("{id} {i}", Voucher(id, 10, "", attachments.fake_file("{id} {i}")))
-  }
-}
-
 test "uploads that measured the same room stop once they've used it between them" {
   var state = State {}
   allowance = Allowance { weight: 3 * batch_bytes / 2 }
   for id in ["first", "second"] {
     allowance.check(state)
-    add_batch(edit state, id, 1)
+    put_batch(edit state, id, terms_of(10, day: 9), vouchers: 1)
   }
 
   expect allowance.check(state) fails error.Error { status: 507, .. }
@@ -79,13 +62,14 @@ test "uploads that measured the same room stop once they've used it between them
 
 test "room is kept for a key, a voucher or a batch's regions until it can't be needed" {
   var state = State {}
-  (now, timing) = (Moment.epoch(), Timing { to_claim: 24h, to_spend: 24h })
-  add_batch(edit state, "wide", 2, regions: 250)
+  now = Moment.epoch()
+  wide = terms_of(10, day: 9, regions: List.filled_by(250, i => "R{i}"))
+  put_batch(edit state, "wide", wide, vouchers: 2)
   state.keys.insert("sponsor's", Key { holder: access.sponsor_id("acme") })
   expect promised(state) == 2 * joining_bytes
 
-  award = Award { winner: "ann", value: 20, currency: "EUR", region: "R0" }
-  stock.reserve(edit state, "p", award, timing, now)
+  award = award_of(20, region: "R0")
+  stock.reserve(edit state, "p", award, one_day_each, now)
   expect promised(state) == key_bytes + 2 * joining_bytes + 250 * region_bytes
 
   state.keys.insert("winner's", Key { holder: access.winner_id("p") })

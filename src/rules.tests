@@ -1,28 +1,18 @@
 // These break each rule on purpose. The routes never do, so nothing else would notice if one were
 // weakened or left out of `State.rules`.
 import settings
-import time
 import server/attachments
 import server/saved_state
-import ./state { Batch, Custody, Key, Status, Supply }
-import ./terms { Award, Terms }
+import ./state { Custody, Key, Status, Supply }
+import ./tables { award_of, put_batch, terms_of }
 
 const acme = "sponsor:acme"
 const deadline = Moment.epoch() + 72h
 
-with settings.Given = settings.give(Timing { to_claim: 72h, to_spend: 24h * 14 })
+// These just last long enough for a prize that's registered at the start.
+const usual = terms_of(10, day: 17)
 
-fn add_batch(
-  edit state: State,
-  id: Str,
-  currency: Str = "EUR",
-  region: Str = "DE",
-  day: Int = 17,
-  value: Int = 10,
-) {
-  terms = Terms { value, currency, regions: [region], expires: time.Date.from_day_number(day) }
-  state.batches.put(id, Batch { sponsor: acme, terms, uploaded_at: Moment.epoch() })
-}
+with settings.Given = settings.give(Timing { to_claim: 72h, to_spend: 24h * 14 })
 
 fn add_voucher(edit state: State, id: Str, bytes: Str, batch: Str = "batch", value: Int = 10) {
   state.vouchers.put(id, Voucher(batch, value, "", attachments.fake_file(bytes)))
@@ -43,7 +33,7 @@ fn set_status(edit state: State, id: Str, status: Status) {
 
 fn add_prize(edit state: State, id: Str, value: Int, vouchers: [Str]) {
   state.prizes.put(id, Prize {
-    award: Award { winner: "ann", value, currency: "EUR", region: "DE" },
+    award: award_of(value),
     registered_at: Moment.epoch(),
     claim_by: deadline,
     good_until: Moment.epoch() + 24h * 17,
@@ -60,7 +50,7 @@ fn put_key(edit state: State, hash: Str, holder: Str) { state.keys.put(hash, Key
 // The prize "cancelled" has one that was served.
 fn broken_by(make_edit: fn(edit State), now: Moment = Moment.epoch(), caller: Str = acme) -> Text {
   var before = State {}
-  add_batch(edit before, "batch")
+  put_batch(edit before, "batch", usual, vouchers: 0)
   for id in ["free", "spare", "held", "owed", "seen", "pending", "gone", "faulty", "kept"] {
     add_voucher(edit before, id, id)
   }
@@ -89,7 +79,8 @@ test "no record is removed or rewritten" {
   rule = "no record is removed or rewritten"
   expect broken_by(state => state.vouchers.remove("free")) == rule
   expect broken_by(state => add_voucher(edit state, "free", "other bytes")) == rule
-  expect broken_by(state => add_batch(edit state, "batch", region: "FR")) == rule
+  french = terms_of(10, day: 17, regions: ["FR"])
+  expect broken_by(state => put_batch(edit state, "batch", french, vouchers: 0)) == rule
   expect broken_by(state => state.batches.remove("batch")) == rule
   expect broken_by(state => state.prizes.remove("reserved")) == rule
   expect broken_by(state => add_prize(edit state, "reserved", 20, ["free"])) == rule
@@ -185,7 +176,7 @@ test "a prize's dates follow the settings" {
 test "a winner can spend their vouchers" {
   (currency, region, day) = each(("USD", "DE", 17), ("EUR", "FR", 17), ("EUR", "DE", 16))
   broken = broken_by(state => {
-    add_batch(edit state, "other", currency, region, day)
+    put_batch(edit state, "other", terms_of(10, day, currency, [region]), vouchers: 0)
     add_voucher(edit state, "new", "new", batch: "other")
     add_prize(edit state, "new", 10, ["new"])
   })
@@ -239,7 +230,7 @@ test "a prize has at most five vouchers" {
     split = broken_by(state => {
       set_custody(edit state, "held", :withdrawn)
       for i, value in values {
-        add_batch(edit state, "{i}", value: value)
+        put_batch(edit state, "{i}", terms_of(value, day: 17), vouchers: 0)
         add_voucher(edit state, "{i}", "{i}", batch: "{i}", value: value)
         set_custody(edit state, "{i}", :held(prize: "reserved"))
         expect state.batches.update("{i}", batch => { batch.supply = :reserved })
@@ -276,11 +267,7 @@ test "a batch's supply matches its vouchers" {
 }
 
 test "a batch belongs to its uploader" {
-  broken = broken_by(state => {
-    add_batch(edit state, "new")
-    _ = state.batches.update("new", batch => { batch.sponsor = "sponsor:bolt" })
-  })
-
+  broken = broken_by(state => put_batch(edit state, "new", usual, 0, sponsor: "sponsor:bolt"))
   rule = "a batch belongs to its uploader"
   expect broken == rule
   expect broken_by(state => add_voucher(edit state, "new", "new"), caller: "sponsor:bolt") == rule
@@ -336,8 +323,7 @@ test "each caller keeps to their role" {
   expect_only("winner:reserved", rule, state => set_status(edit state, "reserved", :claimed))
   for caller in callers {
     broken = broken_by(state => {
-      add_batch(edit state, "new")
-      _ = state.batches.update("new", batch => { batch.sponsor = caller })
+      put_batch(edit state, "new", usual, vouchers: 0, sponsor: caller)
       add_voucher(edit state, "new", "new", batch: "new")
     }, caller: caller)
 

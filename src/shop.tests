@@ -10,7 +10,8 @@ import ./memory { Allowance }
 import ./quotas { Quotas }
 import ./state { State }
 import ./stock
-import ./terms { Amount, Award, Terms }
+import ./tables { award_of, one_day_each, terms_of }
+import ./terms { Amount }
 import ./timing { Timing }
 import ./uploads
 import ./value_limit { Overlooked }
@@ -18,7 +19,7 @@ import ./value_limit { Overlooked }
 pub data Shop {
   state: State = State {},
   now: Moment = Moment.epoch(),
-  timing: Timing = Timing { to_claim: 24h, to_spend: 24h },
+  timing: Timing = one_day_each,
   overlooked: Overlooked = Overlooked(State {}, Moment.epoch()),
   quotas: Quotas = Quotas(quotas.usual_limits, State {}),
 }
@@ -26,7 +27,7 @@ pub data Shop {
 pub fn Shop.add(edit self, value: Amount, days_to_spare: Int) {
   @now += 1s  // A fake change takes its ids from its time.
   expires = time.date(@timing.good_until(@now) + day * days_to_spare)
-  sent = Terms { value, currency: "EUR", regions: ["DE"], expires }
+  sent = terms_of(value, day: expires.day_number())
   file = attachments.fake_file("{@state.vouchers.size()}")
   var tx = saved_state.fake_tx("sponsor:acme", @now)
   with settings.Given = settings.give(@timing),
@@ -49,7 +50,7 @@ pub fn Shop.try_add(edit self, value: Amount, days_to_spare: Int) -> Bool {
 
 pub fn Shop.win(edit self, value: Amount, is_claimed: Bool) {
   id = "p{@state.prizes.size()}"
-  award = Award { winner: "ann", value, currency: "EUR", region: "DE" }
+  award = award_of(value)
   stock.reserve(
     edit @state,
     id,

@@ -2,7 +2,6 @@
 part proofs/stock
 
 import error
-import time
 import ./combination { Memo, Offer, max_vouchers }
 import ./memory { Restocking }
 import ./rules

@@ -1,12 +1,7 @@
 // Compares `reserve` with a search of every voucher in the tables, so that a slip in narrowing the
 // stock to a few offers can't refuse a payable prize, or pass over a sooner voucher.
-import server/attachments
 import ./plain_choice { Piece, best_rank, rank }
-import ./state { Batch, Voucher }
-import ./terms { Terms }
-
-// A prize that's registered at the start of day 0 needs vouchers that expire on day 2 or later.
-const one_day_each = Timing { to_claim: 24h, to_spend: 24h }
+import ./tables { award_of, one_day_each, put_batch, terms_of }
 
 // Prizes are in euros, for DE. The others sort next to that in an index.
 table Market   | currency: Str | regions: Str {
@@ -25,20 +20,9 @@ data Lot { market: Market, value: Value, day: Day, count: Count }
 fn stock_of(lots: [Lot]) -> State {
   var state = State {}
   for i, lot in lots {
-    batch = "{i}"
-    terms = Terms {
-      value: lot.value,
-      currency: lot.market.currency,
-      regions: lot.market.regions.words().map(region => "{region}"),
-      expires: time.Date.from_day_number(lot.day),
-    }
-
-    state.batches.insert(batch, Batch { sponsor: "{i % 2}", terms, uploaded_at: Moment.epoch() })
-    for n in 0..lot.count {
-      id = "{batch}.{n}"
-      file = attachments.fake_file(id)
-      state.vouchers.insert(id, Voucher(batch, lot.value, "", file))
-    }
+    regions = lot.market.regions.words().map(region => "{region}")
+    terms = terms_of(lot.value, lot.day, lot.market.currency, regions)
+    put_batch(edit state, "{i}", terms, lot.count, sponsor: "{i % 2}")
   }
 
   state
@@ -59,7 +43,7 @@ fn check_prize(edit state: State, lots: [Lot], id: Str, value: Amount, hour: Int
     }
   }
 
-  award = Award { winner: "ann", value, currency: "EUR", region: "DE" }
+  award = award_of(value)
   now = Moment.epoch() + 1h * hour
   best = best_rank(usable.values(), value) else {
     expect reserve(edit state, id, award, one_day_each, now) fails error.Error { status: 409, .. }
@@ -86,7 +70,7 @@ test "each prize gets the best combination in the whole stock" (lots: Lots, priz
 
 // Takes every voucher into a prize, and then frees it as if memory were full.
 fn return_all(edit state: State, batch: Str, lot: Lot) {
-  award = Award { winner: "cheat", value: lot.value, currency: "EUR", region: "DE" }
+  award = award_of(lot.value)
   (id, at) = ("cheat {batch}", Moment.epoch())
   state.prizes.insert(id, Prize { award, registered_at: at, claim_by: at + 1h, good_until: at })
   for voucher_id in state.vouchers.all_with_key(it => it.batch, batch).keys() {

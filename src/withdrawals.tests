@@ -1,13 +1,11 @@
 import tasks
-import time
-import server/attachments
 import server/scenarios { kill, move_clock, power_loss, start }
 import ./scenes {
   added_ids, count, game, lists, operator, register, shown, skip, sponsor, standings, terms, upload,
   voucher_ids, winner, with_server, withdraw, withdraw_all,
 }
-import ./state { Batch, Voucher }
-import ./terms as values { Award, Terms }
+import ./tables { award_of, one_day_each, put_batch, terms_of }
+import ./terms as values { Regions }
 
 with scenarios
 
@@ -200,25 +198,15 @@ test "shorter settings can't give a prize a substitute that expires before its d
 
 // ## Turns
 
-const one_day_each = Timing { to_claim: 24h, to_spend: 24h }
 const leaked: List<Text> = ["leaked 0", "leaked 1", "leaked 2", "leaked 3"]
 
 // Each of four prizes has a leaked voucher, which is pending. There are two spares in stock.
 fn four_prizes() -> State {
   var state = State {}
-  for (batch, count, day) in [("leaked", 4, 8), ("spare", 2, 9)] {
-    expires = time.Date.from_day_number(day)
-    sent = Terms { value: 10, currency: "EUR", regions: ["DE"], expires }
-    state.batches.insert(batch, Batch { sponsor: "acme", terms: sent, uploaded_at: Moment.epoch() })
-    for i in 0..count {
-      id = "{batch} {i}"
-      state.vouchers.insert(id, Voucher(batch, 10, "", attachments.fake_file(id)))
-    }
-  }
-
-  award = Award { winner: "ann", value: 10, currency: "EUR", region: "DE" }
+  put_batch(edit state, "leaked", terms_of(10, day: 8), vouchers: 4)
+  put_batch(edit state, "spare", terms_of(10, day: 9), vouchers: 2)
   for (id, hour) in [("oldest", 0), ("c", 1), ("b", 1), ("a", 2)] {
-    stock.reserve(edit state, id, award, one_day_each, Moment.epoch() + 1h * hour)
+    stock.reserve(edit state, id, award_of(10), one_day_each, Moment.epoch() + 1h * hour)
   }
 
   stock.withdraw(edit state, "leaked", leaked)
@@ -289,7 +277,7 @@ test "a withdrawal of more swaps than one change takes still does them all, in o
 
 test "a turn ends sooner if its swaps use up batches of many regions" {
   var state = four_prizes()
-  regions: values.Regions = List.filled_by(250, i => if i == 0 { "DE" } else { "R{i}" })
+  regions: Regions = List.filled_by(250, i => if i == 0 { "DE" } else { "R{i}" })
   expect state.batches.update("spare", batch => { batch.terms.regions = regions })
   var queue = Queue { swaps: swaps_for(state, leaked) }
   queue.take_turn(edit state, one_day_each, Moment.epoch() + 3h, size: :up_to(10))
