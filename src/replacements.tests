@@ -2,8 +2,8 @@
 import tasks
 import server/scenarios { kill, main_host, start }
 import ./scenes {
-  added_ids, damage_file, game, lists, register, replace_voucher, skip, sponsor, standings, terms,
-  upload, voucher_ids, winner, with_server, withdraw, withdraw_all,
+  added_ids, count, damage_file, game, lists, refusal, register, replace_voucher, skip, sponsor,
+  standings, terms, upload, voucher_ids, winner, with_server, withdraw, withdraw_all,
 }
 
 with scenarios
@@ -30,6 +30,47 @@ test "a damaged file is replaced, and never goes to another winner" {
     expect report.text_at("vouchers.0.served_at") == served_at
     expect upload(acme, terms(10), ["ABCDEFGHIJ"]).int_at("duplicates.size") == 1
     expect register("q", 10).status() == 409
+  })
+}
+
+test "a served voucher can't be withdrawn, but is replaced once, by the soonest substitute" {
+  with_server(() => {
+    (acme, bolt) = (sponsor("acme"), sponsor("bolt"))
+    receipt = upload(bolt, terms(500), ["served", "owed"])
+    (batch, ids) = (receipt.text_at("batch"), added_ids(receipt))
+    kept = [ids[1]] + added_ids(upload(acme, terms(1_000), ["acme's"]))
+    _ = register("p", 2_000)
+    (ann, served) = (winner("p"), ids[0])
+    _ = ann.get("/my/vouchers/{served}")
+    served_at = bolt.get("/batches/{batch}").text_at("vouchers.0.served_at")
+    reply = withdraw(bolt, batch, [served])
+    expect reply.status() == 200 and reply.body == lists(served: [served])
+    expect refusal(replace_voucher("p", served)) == "409 out_of_stock"
+    expect refusal(replace_voucher("p", ids[1])) == "409 not_served"
+
+    _ = upload(bolt, terms(500), ["later"])
+    sooner = added_ids(upload(bolt, terms(500, "2027-12-01"), ["sooner"]))[0]
+    for client in [bolt, game()] {
+      expect client.post("/prizes/p/vouchers/{served}/replace", "").status() == 403
+    }
+
+    prize = replace_voucher("p", served)
+    expect prize.status() == 200 and voucher_ids(prize) == kept + [sooner]
+    kill()
+    start([])
+    repeat = replace_voucher("p", served)
+    expect repeat.status() == 200 and repeat.body == prize.body
+
+    expect ann.get("/my/vouchers/{served}").status() == 404
+    path = "/my/vouchers/{sooner}"
+    resuming = ann.with_header("if-range", ann.get(path).header("etag"))
+    expect resuming.with_header("range", "bytes=1-").get(path).body == "ooner"
+    report = bolt.get("/batches/{batch}")
+    expect report.text_at("vouchers.0.standing") == "replaced"
+    expect report.text_at("vouchers.0.prize") == "p"
+    expect report.text_at("vouchers.0.served_at") == served_at
+    totals = ["uploaded", "available", "owed", "served", "replaced"]
+    expect totals.map(total => count(bolt, total)) == [4, 1, 1, 1, 1]
   })
 }
 

@@ -109,6 +109,20 @@ test "a cancellation frees the 100th value, which is paid out, and no new one is
   })
 }
 
+test "a withdrawn voucher's value makes room for another" {
+  with_server(() => {
+    acme = sponsor("acme")
+    for value in 1..=99 {
+      _ = upload(acme, terms(value, currency: "GBP"), ["code {value}"])
+    }
+
+    batch = upload(acme, terms(100, currency: "GBP"), ["the 100th"]).text_at("batch")
+    expect refusal(upload(acme, terms(101, currency: "GBP"), ["new"])) == "409 too_many_values"
+    expect withdraw_all(acme, batch).status() == 200
+    expect upload(acme, terms(101, currency: "GBP"), ["new"]).status() == 201
+  })
+}
+
 test "a pending voucher's value doesn't count toward the 100" {
   with_server(() => {
     acme = sponsor("acme")

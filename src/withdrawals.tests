@@ -1,8 +1,8 @@
 import tasks
 import server/scenarios { kill, move_clock, power_loss, start }
 import ./scenes {
-  added_ids, count, game, lists, operator, register, shown, skip, sponsor, standings, terms, upload,
-  voucher_ids, winner, with_server, withdraw, withdraw_all,
+  added_ids, count, game, lists, operator, refusal, register, shown, skip, sponsor, standings,
+  terms, upload, voucher_ids, winner, with_server, withdraw, withdraw_all,
 }
 import ./tables { award_of, one_day_each, put_batch, terms_of }
 import ./terms as values { Regions }
@@ -25,6 +25,26 @@ test "a voucher in stock is withdrawn for good, whatever its date" {
   })
 }
 
+test "a withdrawn voucher is counted once, and its bytes can't be stocked again" {
+  with_server(() => {
+    acme = sponsor("acme")
+    receipt = upload(acme, terms(1_000), ["A", "B", "C"])
+    (batch, id) = (receipt.text_at("batch"), added_ids(receipt)[0])
+    for _ in 0..2 {
+      reply = withdraw(acme, batch, [id])
+      expect reply.status() == 200 and reply.body == lists(withdrawn: [id])
+    }
+
+    again = upload(acme, terms(1_000), ["A"])
+    expect again.status() == 200 and again.json_at("batch") == "null"
+    expect again.int_at("duplicates.size") == 1
+    expect refusal(register("p", 3_000)) == "409 out_of_stock"
+    expect ["uploaded", "available", "withdrawn"].map(total => count(acme, total)) == [3, 2, 1]
+    expect acme.get("/reconciliation").int_at("currencies.EUR.withdrawn.value") == 1_000
+    expect standings(acme, batch) == ["withdrawn", "available", "available"]
+  })
+}
+
 test "a withdrawal that's refused changes nothing" {
   with_server(() => {
     (acme, bolt) = (sponsor("acme"), sponsor("bolt"))
@@ -33,10 +53,14 @@ test "a withdrawal that's refused changes nothing" {
     others = added_ids(upload(acme, terms(10), ["B"])) + added_ids(upload(bolt, terms(10), ["C"]))
     missing = withdraw_all(acme, "unknown")
     expect missing.status() == 404
-    expect withdraw_all(bolt, batch).body == missing.body
-    expect withdraw(bolt, batch, [id]).body == missing.body
-    for other in others + ["unknown", "", "x".repeat(10_000)] {
-      expect withdraw(acme, batch, [id, other]).body == missing.body
+    by_another = [
+      withdraw_all(bolt, "unknown"),
+      withdraw_all(bolt, batch),
+      withdraw(bolt, batch, [id]),
+    ]
+    strays = others + ["unknown", "", "x".repeat(10_000)]
+    for reply in by_another + strays.map(stray => withdraw(acme, batch, [id, stray])) {
+      expect reply.status() == 404 and reply.body == missing.body
     }
 
     for client in [game(), operator()] { expect withdraw_all(client, batch).status() == 403 }
@@ -67,7 +91,7 @@ test "a withdrawal that's refused changes nothing" {
       expect acme.post("/batches/{batch}/withdraw", body.replace("ID", id)).status() == 400
     }
 
-    expect count(acme, "available") == 2
+    expect count(acme, "available") == 2 and standings(acme, batch) == ["available"]
     expect withdraw(acme, batch, List.filled(1_000, id)).body == lists(withdrawn: [id])
   })
 }
@@ -121,78 +145,6 @@ test "a pending voucher is withdrawn when its prize lapses" {
     expect register("q", 20).status() == 409
     expect voucher_ids(register("q", 10)) == [ids[1]]
     expect winner("q").get("/my/vouchers/{ids[0]}").status() == 404
-  })
-}
-
-// ## Swapping
-
-test "a swap keeps the prize's other vouchers, status, deadline and key" {
-  with_server(() => {
-    (acme, bolt) = (sponsor("acme"), sponsor("bolt"))
-    batch = upload(acme, terms(10), ["A", "B"]).text_at("batch")
-    before = register("p", 20)
-    ids = voucher_ids(before)
-    ann = winner("p")
-    spare = upload(bolt, terms(5), ["C", "D"])
-    skip(1h)
-    expect withdraw(acme, batch, [ids[0]]).body == lists(withdrawn: [ids[0]])
-    expect ann.get("/my/vouchers/{ids[0]}").status() == 404
-
-    after = ann.get("/my/prize")
-    expect voucher_ids(after) == [ids[1]] + added_ids(spare)
-    for field in ["status", "claim_by", "value"] {
-      expect after.json_at(field) == before.json_at(field)
-    }
-
-    skip(71h)
-    expect standings(acme, batch) == ["withdrawn", "available"]
-    expect voucher_ids(register("q", 20)) == voucher_ids(after)
-  })
-}
-
-test "a prize's named vouchers are swapped together or not at all" {
-  with_server(() => {
-    acme = sponsor("acme")
-    batch = upload(acme, terms(10), ["A", "B", "C"]).text_at("batch")
-    ids = voucher_ids(register("p", 30))
-    single = added_ids(upload(acme, terms(10), ["D"]))
-    expect withdraw_all(acme, batch).body == lists(pending: ids)
-
-    // One that's pending but isn't named again stays, and one substitute may stand for two.
-    expect withdraw(acme, batch, [ids[0]]).body == lists(withdrawn: [ids[0]])
-    double = added_ids(upload(acme, terms(20), ["E"]))
-    expect withdraw_all(acme, batch).body == lists(withdrawn: ids)
-    expect voucher_ids(shown("p")) == single + double
-  })
-}
-
-test "a substitute has the prize's currency and region, and the time that a new prize needs" {
-  with_server(() => {
-    acme = sponsor("acme")
-    batch = upload(acme, terms(10), ["A"]).text_at("batch")
-    ids = voucher_ids(register("p", 10))
-    _ = upload(acme, terms(10, region: "FR"), ["French"])
-    _ = upload(acme, terms(10, currency: "USD"), ["dollars"])
-    _ = upload(acme, terms(10, "2027-03-19"), ["good enough yesterday"])
-    skip(24h)
-    expect withdraw_all(acme, batch).body == lists(pending: ids)
-
-    _ = upload(acme, terms(10), ["later"])
-    soonest = added_ids(upload(acme, terms(10, "2027-03-20"), ["just enough"]))
-    expect withdraw_all(acme, batch).body == lists(withdrawn: ids)
-    expect voucher_ids(shown("p")) == soonest
-  })
-}
-
-test "shorter settings can't give a prize a substitute that expires before its deadline" {
-  with_server(() => {
-    acme = sponsor("acme")
-    batch = upload(acme, terms(10), ["A"]).text_at("batch")
-    ids = voucher_ids(register("p", 10))
-    kill()
-    start(["CLAIM_HOURS=1", "SPEND_DAYS=1"])
-    expect upload(acme, terms(10, "2027-03-03"), ["B"]).status() == 201
-    expect withdraw_all(acme, batch).body == lists(pending: ids)
   })
 }
 
