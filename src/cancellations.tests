@@ -1,12 +1,101 @@
 // The game's cancellation of a prize.
 import tasks
-import server/scenarios { move_clock, power_loss, start }
+import server/scenarios { Reply, kill, move_clock, power_loss, start }
 import ./scenes {
-  added_ids, cancel, count, game, lists, refusal, register, replace_voucher, shown, skip, sponsor,
-  standings, terms, upload, voucher_ids, winner, with_server, withdraw, withdraw_all,
+  added_ids, cancel, count, game, lists, operator, refusal, register, replace_voucher, shown, skip,
+  sponsor, standings, terms, upload, voucher_ids, winner, with_server, withdraw, withdraw_all,
 }
 
 with scenarios
+
+fn expect_cancelled_and_empty(prize: Reply) {
+  expect prize.status() == 200 and prize.text_at("status") == "cancelled"
+  expect voucher_ids(prize).is_empty()
+}
+
+test "a cancelled prize's vouchers go to another winner, and a repeat doesn't disturb them" {
+  with_server(() => {
+    acme = sponsor("acme")
+    receipt = upload(acme, terms(1_000), ["A", "B"])
+    ids = added_ids(receipt)
+    expect voucher_ids(register("p", 2_000)) == ids
+    cheat = winner("p")
+    expect refusal(register("q", 2_000)) == "409 out_of_stock"
+
+    expect_cancelled_and_empty(cancel("p"))
+    expect count(acme, "uploaded") == 2 and count(acme, "available") == 2
+    report = acme.get("/batches/{receipt.text_at("batch")}")
+    expect report.int_at("vouchers.size") == 2 and not report.body.contains(`"prize"`)
+
+    second = register("q", 2_000)
+    expect second.status() == 201 and voucher_ids(second) == ids
+    expect_cancelled_and_empty(cheat.get("/my/prize"))
+    expect refusal(cheat.get("/my/vouchers/{ids[0]}")) == "410 cancelled"
+    expect shown("q").text_at("status") == "reserved"
+
+    kill()
+    start([])
+    expect_cancelled_and_empty(cancel("p"))
+    expect voucher_ids(shown("q")) == ids
+  })
+}
+
+test "a cancelled prize's id stays used, and takes no more stock" {
+  with_server(() => {
+    acme = sponsor("acme")
+    _ = upload(acme, terms(1_000), ["A", "B"])
+    _ = (register("p", 2_000), cancel("p"), register("q", 2_000))
+    kill()
+    start([])
+
+    later = upload(acme, terms(1_000), ["C", "D"]).text_at("batch")
+    expect_cancelled_and_empty(register("p", 2_000))
+    expect refusal(register("p", 1_000)) == "409 id_taken"
+    expect standings(acme, later) == ["available", "available"]
+  })
+}
+
+test "only the game cancels a prize, and only one that's registered" {
+  with_server(() => {
+    acme = sponsor("acme")
+    _ = upload(acme, terms(1_000), ["A"])
+    _ = register("p", 1_000)
+    for client in [acme, operator(), winner("p")] {
+      expect client.post("/prizes/p/cancel", "").status() == 403
+    }
+
+    expect cancel("unknown").status() == 404
+    expect shown("p").text_at("status") == "reserved"
+  })
+}
+
+test "a lapsed prize can't be cancelled, and a cancelled one doesn't lapse" {
+  with_server(() => {
+    acme = sponsor("acme")
+    _ = upload(acme, terms(1_000), ["A", "B", "C", "D"])
+    _ = (register("p", 2_000), cancel("p"), register("q", 2_000))
+    skip(72h)
+    expect refusal(cancel("q")) == "409 lapsed"
+    expect shown("q").text_at("status") == "lapsed"
+    expect_cancelled_and_empty(shown("p"))
+    expect count(acme, "available") == 4
+  })
+}
+
+test "a cancellation frees a prize's substitutes" {
+  with_server(() => {
+    (acme, bolt) = (sponsor("acme"), sponsor("bolt"))
+    leaked = upload(acme, terms(500, currency: "USD"), ["leaked"])
+    expect voucher_ids(register("p", 500, currency: "USD")) == added_ids(leaked)
+    substitutes = added_ids(upload(bolt, terms(250, currency: "USD"), ["A", "B"]))
+    expect withdraw_all(acme, leaked.text_at("batch")).body == lists(withdrawn: added_ids(leaked))
+    expect voucher_ids(shown("p")) == substitutes
+
+    expect_cancelled_and_empty(cancel("p"))
+    expect count(bolt, "available", "USD") == 2
+    expect voucher_ids(register("q", 500, currency: "USD")) == substitutes
+  })
+}
 
 test "a claimed prize keeps what was served, and only frees what's safe to give again" {
   with_server(() => {
