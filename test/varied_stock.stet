@@ -2,7 +2,7 @@
 import codec
 import random
 import sha256
-import ./built {
+import ./helpers/built {
   client, issue_sponsor_key, numbered_files, register, shown, start, stop, upload, withdraw_all,
 }
 

@@ -2,11 +2,11 @@
 import client as connections
 import error
 import web
-import ./built {
+import ./helpers/built {
   Receipt, client, issue_sponsor_key, numbered_files, register, shown, start, stop, upload, winner,
   withdraw_all,
 }
-import ./filling { fill_memory }
+import ./helpers/filling { fill_memory }
 
 fn expect_all_withdrawn(sponsor: web.Client, batch: Receipt) {
   outcome = withdraw_all(sponsor, batch)

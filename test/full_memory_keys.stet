@@ -1,8 +1,8 @@
 // With memory full, every registered winner still gets a key and their voucher.
 import client
 import exec
-import ./built { start, stop }
-import ./filling { fill_memory }
+import ./helpers/built { start, stop }
+import ./helpers/filling { fill_memory }
 
 fn main() {
   with Http = client.new_pool(quiet: true) {

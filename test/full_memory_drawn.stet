@@ -5,12 +5,12 @@ import error
 import random
 import tasks
 import web
-import ./built {
+import ./helpers/built {
   Receipt, client, count, game_token, issue_sponsor_key, numbered_files, register, shown, stop,
   upload, winner, withdraw_all,
 }
-import ./filling { callers }
-import ./movable
+import ./helpers/filling { callers }
+import ./helpers/movable
 
 // Each of these has the most to grow in one way. Prizes that are cancelled at once leave their
 // stock for more, and can still be given keys. Each repeat of a prize has a new Idempotency-Key.

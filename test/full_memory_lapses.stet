@@ -1,8 +1,8 @@
 // With memory full, untouched prizes still lapse, even if their batches have the most regions.
 import client as connections
-import ./built { client, count, issue_sponsor_key, register, shown, stop, upload }
-import ./filling { fill_memory }
-import ./movable
+import ./helpers/built { client, count, issue_sponsor_key, register, shown, stop, upload }
+import ./helpers/filling { fill_memory }
+import ./helpers/movable
 
 fn main() {
   if not Env.args().is_empty() { return movable.serve() }

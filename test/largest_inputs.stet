@@ -4,7 +4,7 @@ import exec
 import json
 import tasks
 import web
-import ./built {
+import ./helpers/built {
   Prize, Withdrawal, client, game_token, issue_sponsor_key, numbered_files, operator_token,
   register, start, stop, upload, winner,
 }
