@@ -6,8 +6,8 @@ import random
 import tasks
 import web
 import ./helpers/built {
-  Receipt, client, count, game_token, issue_sponsor_key, numbered_files, register, shown, stop,
-  upload, winner, withdraw_all,
+  Receipt, cancel, client, count, game_token, issue_sponsor_key, long_regions, numbered_files,
+  register, shown, stop, unless_full, upload, winner, withdraw_all,
 }
 import ./helpers/filling { callers }
 import ./helpers/movable
@@ -35,16 +35,12 @@ type Run {
   prizes: List<Text> = [],
 }
 
-fn unless_full<T: Owned, E>(call: fn() -> T fails E | error.Error) -> T? {
-  some(call()) catch error.Error { code: "507", .. } { none }
-}
-
 fn Run.next_id(self, i: Int) -> Text { "{@sent + i}-".pad_end(@id_size, 'x') }
 
 // Sends a batch that prizes will take, and at first some of spares too, all at once. Returns false
 // if any is refused.
 fn Run.add_stock(edit self) -> Bool {
-  regions = ["DE"] + List.filled_by(@stock.regions - 1, i => "REGIO{i.zero_pad(3)}")
+  regions = ["DE"] + long_regions(@stock.regions - 1)
   values: List<Int> = if @dear.size < 2 { [1_000, 200, 200, 200] } else { [1_000] }
   receipts = tasks.map_index(values.size, i => {
     files = numbered_files(@next_id(i), @stock.files, 80)
@@ -56,11 +52,20 @@ fn Run.add_stock(edit self) -> Bool {
   receipts.all(receipt => receipt is not none)
 }
 
+// Returns false if the memory is full or the stock has run out.
+fn try_to_register(id: Str) -> Bool {
+  prize = unless_full(() => register(id, 1_000, "DE")) catch error.Error { code: "409", .. } {
+    none
+  }
+
+  prize is not none
+}
+
 // Returns false if any is refused.
 fn Run.add_prizes(edit self, how_many: Int) -> Bool {
   ids = tasks.map_index(how_many, callers, i => {
     id = @next_id(i)
-    _ = register(id, 1_000, "DE") catch error.Error { code: "409" | "507", .. } { return none }
+    if not try_to_register(id) { return none }
     if @stock.is_reused { cancel(id) }
     id
   })
@@ -75,10 +80,6 @@ fn Run.add_sponsors(edit self) -> Bool {
   keys = tasks.map_index(100, callers, i => unless_full(() => issue_sponsor_key(@next_id(i))))
   @sent += keys.size
   keys.all(key => key is not none)
-}
-
-fn cancel(prize: Str) {
-  _ = client(game_token).post("/prizes/{prize}/cancel", :json("\{}"))
 }
 
 // The store keeps a reply for each Idempotency-Key.
@@ -103,7 +104,11 @@ fn Run.fill(edit self) {
 fn Run.settle(self, prize: Str, fate: Fate) {
   player = winner(prize)
   if @stock.is_reused or fate is :lapsed { return }
-  if fate is :cancelled { return cancel(prize) }
+  if fate is :cancelled {
+    cancel(prize)
+    return
+  }
+
   for line in shown(prize).vouchers { _ = player.get("/my/vouchers/{line.id}") }
 }
 

@@ -1,7 +1,9 @@
 // With memory full, untouched prizes still lapse, even if their batches have the most regions.
 import client as connections
-import ./helpers/built { client, count, issue_sponsor_key, register, shown, stop, upload }
-import ./helpers/filling { fill_memory }
+import ./helpers/built {
+  client, count, issue_sponsor_key, long_regions, register, shown, stop, upload,
+}
+import ./helpers/filling { fill_with_prizes }
 import ./helpers/movable
 
 fn main() {
@@ -10,7 +12,7 @@ fn main() {
   with Http = connections.new_pool(quiet: true) {
     server = movable.start(memory: "128M")
     bolt = client(issue_sponsor_key("bolt"))
-    regions = ["DE"] + List.filled_by(249, i => "REGIO{i.zero_pad(3)}")
+    regions = ["DE"] + long_regions(249)
     for i in 0..100 {
       upload(bolt, 7, regions, 0, ["wide {i}".into_bytes()], "CHF")
     }
@@ -18,7 +20,7 @@ fn main() {
     ids = List.filled_by(100, i => "wide-{i}")
     for id in ids { _ = register(id, 7, "DE", "CHF") }
 
-    full = fill_memory()
+    full = fill_with_prizes()
     full.collect(full.prizes)
     movable.lapse_all(server, () => count(bolt, "CHF", "available") == 100)
     if ids.any(id => shown(id).status != "lapsed") { panic("a prize didn't lapse") }

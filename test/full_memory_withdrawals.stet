@@ -3,10 +3,10 @@ import client as connections
 import error
 import web
 import ./helpers/built {
-  Receipt, client, issue_sponsor_key, numbered_files, register, shown, start, stop, upload, winner,
-  withdraw_all,
+  Receipt, client, count, issue_sponsor_key, numbered_files, register, shown, start, stop, upload,
+  winner, withdraw_all,
 }
-import ./helpers/filling { fill_memory }
+import ./helpers/filling { fill_with_prizes }
 
 fn expect_all_withdrawn(sponsor: web.Client, batch: Receipt) {
   outcome = withdraw_all(sponsor, batch)
@@ -37,7 +37,7 @@ fn main() {
     for i in 0..1_000 { _ = register("c{i}", 1_000, "DE", "CHF") }
     upload(bolt, 1_000, ["DE"], 0, numbered_files("spare", 1_000, 20), "CHF")
 
-    full = fill_memory()
+    full = fill_with_prizes()
     expect_all_withdrawn(acme, a)
     for i in 0..50 {
       if shown("a{i.zero_pad(2)}").vouchers.map(line => line.id)
@@ -51,7 +51,7 @@ fn main() {
     full.collect(full.prizes)
     expect_all_withdrawn(acme, b)
     expect_all_withdrawn(acme, c)
-    if built.count(bolt, "CHF", "reserved") != 1_000 { panic("a prize has no substitute") }
+    if count(bolt, "CHF", "reserved") != 1_000 { panic("a prize has no substitute") }
     stop(server)
   }
 }

@@ -2,6 +2,7 @@
 //
 // A script runs in an empty folder, with the program's path in PROGRAM, and its address in PORT and
 // URL.
+import error
 import exec
 import json { Json }
 import multipart
@@ -44,6 +45,11 @@ pub fn start_as(program: Command, memory: Str, data: Str = "data") -> exec.Child
   server
 }
 
+pub fn crash_and_restart(edit server: exec.Child, memory: Str = "4G") {
+  _ = exec.stop(server, :kill, 0s)
+  server = start(memory)
+}
+
 pub fn stop(server: exec.Child) {
   if exec.stop(server, :term, 10s) is not :exited(0) { panic("the server didn't stop cleanly") }
 }
@@ -51,6 +57,16 @@ pub fn stop(server: exec.Child) {
 pub fn client(token: Str) -> web.Client {
   url = settings.url("URL") else panic("URL isn't set")
   web.Client { site: web.site(url), auth: web.bearer_from_secret(copy token, url), timeout: 5m }
+}
+
+// Returns none if the server refuses the call because its memory is full.
+pub fn unless_full<T: Owned, E>(call: fn() -> T fails E | error.Error) -> T? {
+  some(call()) catch error.Error { code: "507", .. } { none }
+}
+
+// Regions with the longest names. A batch can have 250.
+pub fn long_regions(count: Size) -> List<Text> {
+  List.filled_by(count, i => "REGIO{i.zero_pad(3)}")
 }
 
 // The batch expires `day` days after 2099-01-01, so that a run is the same on any date.
@@ -83,9 +99,21 @@ pub fn register(id: Str, value: Int, region: Str, currency: Str = "EUR") -> Priz
 
 pub fn shown(prize: Str) -> Prize { client(game_token).get_json<Prize>("/prizes/{prize}") }
 
+pub fn cancel(prize: Str) -> ignorable Prize {
+  client(game_token).post_json<Prize>("/prizes/{prize}/cancel", "\{}")
+}
+
 pub fn withdraw_all(sponsor: web.Client, upload: Receipt) -> Withdrawal {
+  send_withdrawal(sponsor, upload, `{"all": true}`)
+}
+
+pub fn withdraw(sponsor: web.Client, upload: Receipt, ids: [Text]) -> Withdrawal {
+  send_withdrawal(sponsor, upload, json.object().put("vouchers", ids).finish())
+}
+
+fn send_withdrawal(sponsor: web.Client, upload: Receipt, body: Str) -> Withdrawal {
   batch = upload.batch else panic("the upload added nothing")
-  sponsor.post_json<Withdrawal>("/batches/{batch}/withdraw", `{"all": true}`)
+  sponsor.post_json<Withdrawal>("/batches/{batch}/withdraw", body)
 }
 
 pub fn numbered_files(label: Str, count: Size, size: Size) -> List<List<u8>> {
