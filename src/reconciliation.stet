@@ -43,10 +43,7 @@ fn standing_of(state: State, batch: Batch, voucher: Voucher, as_of: AsOf) -> Sta
     :in_stock if lasts_until(expires, as_of.good_until) => :available
     :in_stock if time.date(as_of.now) < expires => :short_dated
     :in_stock => :expired
-    :held(id) | :pending(id) => {
-      prize = state.prizes.get(id) else panic("a prize is never removed")
-      if prize.status is :claimed { :owed } else { :reserved }
-    }
+    :held(id) | :pending(id) => if state.prize(id).status is :claimed { :owed } else { :reserved }
     :served(_, _) => :served
     :withdrawn => :withdrawn
     :replaced(_, _) => :replaced

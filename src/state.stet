@@ -152,6 +152,9 @@ pub data Prize {
   status: Status = :reserved,
 }
 
+// Whether it's unclaimed at its deadline, and hasn't been saved as lapsed yet.
+pub fn Prize.is_overdue(self, now: Moment) -> Bool { @status is :reserved and now >= @claim_by }
+
 pub data PrizeIndexes { lapses: store.Due }
 
 pub PrizeIndexes is store.Indexes<Text, Prize> {
@@ -172,14 +175,20 @@ pub type State {
 
 pub State is store.Tables
 
-// This is for an id that came from the store. One that a caller sent may not exist.
+// These three are for an id that came from the store. One that a caller sent may not exist.
 pub fn State.voucher(self, id: Str) -> Voucher {
   @vouchers.get(id) else panic("a voucher is never removed")
 }
 
-pub fn State.batch_of(self, voucher: Voucher) -> Batch {
-  @batches.get(voucher.batch) else panic("a voucher's batch is never removed")
+pub fn State.prize(self, id: Str) -> Prize {
+  @prizes.get(id) else panic("a prize is never removed")
 }
+
+pub fn State.batch(self, id: Str) -> Batch {
+  @batches.get(id) else panic("a batch is never removed")
+}
+
+pub fn State.batch_of(self, voucher: Voucher) -> Batch { @batch(voucher.batch) }
 
 // Works out a batch's supply from its vouchers, which can't tell `:returned` from `:in_stock`.
 pub fn State.supply_of(self, batch: Str) -> Supply {

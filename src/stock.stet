@@ -2,6 +2,7 @@
 part proofs/stock
 
 import error
+import time
 import ./combination { Memo, Offer, max_vouchers }
 import ./memory { Restocking }
 import ./rules
@@ -43,7 +44,7 @@ fn hold(edit state: State, id: Str, prize: Prize, chosen: [Text], amount: Int) {
       value_gained(old state, state, other) == if other == id { total } else { 0 }
     }
 
-    var voucher = state.vouchers.get(voucher_id) else panic("an offer is a stored voucher")
+    var voucher = state.voucher(voucher_id)
     if voucher.custody is not :in_stock { panic("an offer is in stock") }
     if not state.batch_of(voucher).suits(prize) { panic("an offer suits its prize") }
     total += voucher.value
@@ -67,31 +68,44 @@ fn offers_for(state: State, prize: Prize) -> Offers {
   offers
 }
 
-// Adds those of the batches that the index has under this region. Of each value, only the few that
-// expire soonest could be chosen, so this skips the rest without reading them.
+// Adds those that the index has under this region, skipping from each value to the next.
 fn Offers.add_under(edit self, state: State, prize: Prize, region: Str) {
   currency = prize.award.currency
-  soonest = first_lasting_until(prize.good_until)
-  var value = 0
+  first_date = first_lasting_until(prize.good_until)
+  var previous = 0
   loop {
     market = state.batches.all_by(it => it.in_stock).under((currency, region))
-    next = market.after((currency, region, value)).first() else return
-    value = next.walk_key().2
+    next = market.after((currency, region, previous)).first() else return
+    (_, _, value, _) = next.walk_key()
+    @add_soonest(state, prize, region, value, first_date)
+    previous = value
+  }
+}
 
-    var wanted = max_vouchers
-    batches = state.batches.all_by(it => it.in_stock).under((currency, region, value))
-    for row in batches.from((currency, region, value, soonest)) {
-      if region == returned_batches and not row.read(batch => batch.suits(prize)) { continue }
+// Of one value, only the few that expire soonest could be chosen. This adds those, from the first
+// date that's late enough, and doesn't read the rest.
+fn Offers.add_soonest(
+  edit self,
+  state: State,
+  prize: Prize,
+  region: Str,
+  value: Amount,
+  first_date: time.Date,
+) {
+  currency = prize.award.currency
+  var wanted = max_vouchers
+  batches = state.batches.all_by(it => it.in_stock).under((currency, region, value))
+  for row in batches.from((currency, region, value, first_date)) {
+    if region == returned_batches and not row.read(batch => batch.suits(prize)) { continue }
 
-      expires = row.walk_key().3.day_number()  // A row may have 250 regions, so it isn't copied.
-      for id in state.vouchers.all_with_key(it => it.in_stock, row.key()).limit(wanted).keys() {
-        @all.push(Offer { place: @ids.size, value, expires })
-        @ids.push(id)
-        wanted -= 1
-      }
-
-      if wanted == 0 { break }
+    (_, _, _, expires) = row.walk_key()  // A row may have 250 regions, so it isn't copied.
+    for id in state.vouchers.all_with_key(it => it.in_stock, row.key()).limit(wanted).keys() {
+      @all.push(Offer { place: @ids.size, value, expires: expires.day_number() })
+      @ids.push(id)
+      wanted -= 1
     }
+
+    if wanted == 0 { return }
   }
 }
 
@@ -101,7 +115,7 @@ pub fn mark_served(edit state: State, prize_id: Str, voucher_id: Str, now: Momen
   refuse_if_cancelled(state, prize_id, status: 410)
 
   // `lapse` may run late, so the deadline is checked here too.
-  if prize.status is :lapsed or (prize.status is :reserved and now >= prize.claim_by) {
+  if prize.status is :lapsed or prize.is_overdue(now) {
     fail error.new(410, "the prize wasn't claimed in time", code: "lapsed")
   }
 
@@ -121,8 +135,8 @@ pub fn mark_served(edit state: State, prize_id: Str, voucher_id: Str, now: Momen
 pub fn lapse(edit state: State, id: Str, now: Moment, restocking: Restocking = :by_region) {
   claim every timing: Timing { is_rearranged(old state, state, timing, now) }
 
-  var prize = state.prizes.get(id) else panic("a prize is never removed")
-  if prize.status is not :reserved or now < prize.claim_by { return }
+  var prize = state.prize(id)
+  if not prize.is_overdue(now) { return }
 
   batches = batches_in(state, id)
   if release(edit state, id) != prize.award.value {
@@ -138,9 +152,7 @@ pub fn lapse(edit state: State, id: Str, now: Moment, restocking: Restocking = :
 pub fn cancel(edit state: State, id: Str, now: Moment, restocking: Restocking = :by_region) {
   var prize = error.found(state.prizes.get(id))
   if prize.status is :lapsed | :cancelled { return }
-  if prize.status is :reserved and now >= prize.claim_by {
-    return lapse(edit state, id, now, restocking)
-  }
+  if prize.is_overdue(now) { return lapse(edit state, id, now, restocking) }
 
   batches = batches_in(state, id)
   _ = release(edit state, id)
@@ -242,7 +254,7 @@ pub fn swap(
     is_rearranged(old state, state, timing, now)
   }
 
-  var prize = state.prizes.get(id) else panic("a prize is never removed")
+  var prize = state.prize(id)
   if prize.status is :cancelled { panic("nothing is swapped in a cancelled prize") }
 
   // A substitute lasts as long as a new prize needs, and no less than this one was promised.
@@ -288,7 +300,7 @@ fn update_supplies(edit state: State, batches: [Text], restocking: Restocking = 
   for id in batches {
     invariant keeps_batches(old state, state)
 
-    var batch = state.batches.get(id) else panic("a voucher's batch is never removed")
+    var batch = state.batch(id)
     supply = state.supply_of(id)
     if supply == batch.supply or (supply is :in_stock and batch.supply is :returned) { continue }
 

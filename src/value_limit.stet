@@ -45,9 +45,7 @@ fn is_counted_by_index(state: State, currency: Str, value: Amount, now: Moment) 
 // Whether a prize may yet be offered one of the batch's vouchers. That includes one that's held,
 // since its prize may lapse or be cancelled, and a short-dated one, since the settings may change.
 fn has_some_left(state: State, id: Str, now: Moment) -> Bool {
-  if state.supply_of(id) is :used_up { return false }
-  batch = state.batches.get(id) else panic("a batch is never removed")
-  time.date(now) < batch.terms.expires
+  state.supply_of(id) is not :used_up and time.date(now) < state.batch(id).terms.expires
 }
 
 // ## Data from an earlier build

@@ -139,10 +139,9 @@ fn swaps_for(state: State, named: [Text]) -> List<Swap> {
     if state.voucher(id).custody is :pending(prize) { by_prize.get_or_insert(prize, []).push(id) }
   }
 
-  by_prize.map((prize, vouchers) => Swap { prize, vouchers }).sorted_by(swap => {
-    prize = state.prizes.get(swap.prize) else panic("a prize is never removed")
-    (prize.registered_at, swap.prize[..])
-  })
+  by_prize
+    .map((prize, vouchers) => Swap { prize, vouchers })
+    .sorted_by(swap => { (state.prize(swap.prize).registered_at, swap.prize[..]) })
 }
 
 // The swaps that a withdrawal has still to try.
