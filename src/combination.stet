@@ -3,7 +3,10 @@
 // A combination is at most five vouchers that are worth exactly the prize. The best one takes as
 // much of its value as it can from the soonest expiry date, then from the next date, and so on. Of
 // those that tie, the one with the fewest vouchers is best.
-part proofs/combination
+//
+// This file has the search, and pairs.stet the table that speeds it up. The terms of their claims
+// are defined in proofs/best.stet.
+part pairs, proofs/best, proofs/combination, proofs/pairs
 
 import time
 import ./terms { Amount }
@@ -30,64 +33,10 @@ pub fn choose(offers: [Offer], amount: Amount, kept: Kept = 0) -> List<Offer>? {
   in_order = offers.sorted_by(offer => (-offer.value, offer.expires))
   most = max_vouchers - kept
 
-  // The smallest two have at most their share of the amount. A short search is quick without them.
+  // The table is only asked for the two smallest vouchers, which have at most their share of the
+  // amount. With three places or fewer, the search is quick without it.
   pairs = pairs_of(in_order, up_to: if most > 3 { 2 * amount / most } else { 0 })
   best_of(in_order, amount, most, pairs)
-}
-
-// All that a search depends on.
-data Question { offers: List<Offer>, amount: Amount, kept: Kept }
-
-// Remembers the latest searches, since one withdrawal may ask the same of 1,000 prizes. Offers have
-// no ids, so an answer still holds when other vouchers like them have moved up.
-pub type Memo { answers: Map<Question, List<Offer>?> = Map() }
-
-// A question can take 12 KB, and a withdrawal has to work when memory is short.
-const max_answers = 32
-
-pub fn Memo.new() -> Memo { Memo {} }
-
-// Gives the same answer as `choose`.
-pub fn Memo.choose(edit self, offers: [Offer], amount: Amount, kept: Kept) -> List<Offer>? {
-  if @answers.size > max_answers { @answers = Map() }
-  @answers.get_or_insert_by(Question { offers, amount, kept }, () => choose(offers, amount, kept))
-}
-
-spec fn pays(chosen: [Offer], amount: Int, most: Int) -> Bool {
-  chosen.sum(offer => offer.value) == amount and chosen.size <= most
-}
-
-// Whether these can all be taken from the offers, without using one twice.
-spec fn is_among(picked: [Offer], offers: [Offer]) -> Bool {
-  every offer: Offer { picked.count_of(offer) <= offers.count_of(offer) }
-}
-
-// If any of the offers would pay the amount, there's a `best`, and it's at least as good.
-spec fn is_best(best: List<Offer>?, offers: [Offer], amount: Int, most: Int) -> Bool {
-  every picked: List<Offer> {
-    if is_among(picked, offers) and pays(picked, amount, most) {
-      best is some(chosen) and is_as_good(chosen, picked)
-    }
-  }
-}
-
-// The first has more of its value expiring sooner, or else the same value on every day and no more
-// vouchers.
-spec fn is_as_good(first: [Offer], second: [Offer]) -> Bool {
-  is_sooner = any day: Int { leads_on(first, second, day) }
-  is_level = every day: Int { due_on(first, day) == due_on(second, day) }
-  is_sooner or (is_level and first.size <= second.size)
-}
-
-// Whether the two are level before this day, and the first has more value that expires on it.
-spec fn leads_on(first: [Offer], second: [Offer], day: Int) -> Bool {
-  due_on(first, day) > due_on(second, day) and every earlier: Int {
-    if earlier < day { due_on(first, earlier) == due_on(second, earlier) }
-  }
-}
-
-spec fn due_on(offers: [Offer], day: Int) -> Int {
-  offers.sum(offer => if offer.expires == day { offer.value } else { 0 })
 }
 
 // Tries each value as the largest in the combination, and finds the rest among the offers after it.
@@ -99,6 +48,8 @@ fn best_of(offers: [Offer], amount: Size, most: Size, pairs: Pairs) -> List<Offe
   claim terminates
 
   if amount == 0 { return [] }
+
+  // The table has what the loop below would find, and pairs.stet says why.
   if most == 2 and amount <= pairs.up_to { return pairs.best(amount, offers.size) }
 
   var best: List<Offer>? = none, at = offers.partition_point(offer => offer.value > amount)
@@ -152,92 +103,7 @@ fn best_of(offers: [Offer], amount: Size, most: Size, pairs: Pairs) -> List<Offe
   best
 }
 
-// The best one or two offers for a sum, among the last `reach` offers.
-data Pair { reach: Size, chosen: List<Offer> }
-
-// Spares the search its two innermost loops. Each sum has a pair for every reach at which the best
-// one changes, with the shortest reach first.
-type Pairs { up_to: Size, by_sum: Map<Int, List<Pair>> = Map() }
-  claim every _, known in @by_sum { is_by_reach(known) }
-
-fn pairs_of(offers: [Offer], up_to: Size) -> Pairs {
-  proved require is_in_order(offers)
-  claim result.covers(offers)
-
-  var pairs = Pairs { up_to }
-  for at in reverse 0..offers.size {
-    // The table grows from the smallest offers, and answers for every reach so far.
-    invariant pairs.covers(offers[at..]) and pairs.is_within(offers.size - at)
-
-    pairs.add_first(offers[at..])
-  }
-
-  pairs
-}
-
-// Adds the pairs that have the first offer, to those of the offers after it.
-fn Pairs.add_first(edit self, offers: [Offer]) {
-  proved require not offers.is_empty() and is_in_order(offers)
-  proved require @covers(offers[1..]) and @is_within(offers.size - 1)
-  claim @covers(offers) and @is_within(offers.size)
-
-  (largest, reach) = (offers[0], offers.size)
-  proof begins_adding(self, offers)
-  @consider([largest], largest.value, reach)
-  for at in 1..offers.size {
-    invariant is_adding(old self, self, offers) and @is_within(reach)
-    invariant @matches([largest], largest.value, reach)
-    invariant every i in 1..at {
-      @matches([offers[i], largest], offers[i].value + largest.value, reach)
-    }
-
-    // Another voucher of the same value expires no sooner.
-    other = offers[at]
-    if at == 1 or offers[at - 1].value != other.value {
-      @consider([other, largest], other.value + largest.value, reach)
-    } else {
-      proof same_value_is_matched(self, offers[at - 1], other, largest, reach)
-    }
-  }
-
-  proof ends_adding(old self, self, offers)
-}
-
-// A tie goes to the longer reach, which has the larger voucher, as it does in `best_of`.
-fn Pairs.consider(edit self, found: [Offer], sum: Int, reach: Size) {
-  proved require @is_within(reach)
-  claim @is_within(reach) and @up_to == old @up_to
-  claim @matches(found, sum, reach)
-  claim every other: Int {
-    every shorter: Int {
-      if shorter < reach or other != sum { @at(other, shorter) == (old self).at(other, shorter) }
-    }
-  }
-
-  claim @at(sum, reach) == found or @at(sum, reach) == (old self).at(sum, reach)
-  claim every picked: List<Offer> {
-    every other: Int {
-      if (old self).matches(picked, other, reach) { @matches(picked, other, reach) }
-    }
-  }
-
-  if sum > @up_to { return }
-
-  edit known = @by_sum.get_or_insert(sum, [])
-  if known.last() is some(last) and is_better(last.chosen, found) { return }
-  known.push(Pair { reach, chosen: found })
-}
-
-fn Pairs.best(self, sum: Int, reach: Size) -> List<Offer>? {
-  claim result == @at(sum, reach)
-
-  known = try @by_sum.get(sum)
-  pair = try known.get(known.partition_point(pair => pair.reach <= reach) - 1)
-  var chosen = List<Offer>()
-  chosen.reserve(max_vouchers)  // The search adds the larger ones.
-  chosen.extend(pair.chosen)
-  chosen
-}
+// ## Comparing combinations
 
 // Compares two combinations of the same total. Adding one voucher to both doesn't change the
 // answer, which is why `best_of` only needs the best way to make up the rest.

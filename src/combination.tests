@@ -1,5 +1,6 @@
 import random
 import tasks
+import ./search_memo { Memo }
 
 // Each voucher is its value and the day on which it expires.
 fn offers_of(vouchers: [(Int, Int)]) -> List<Offer> {

@@ -3,9 +3,10 @@ part proofs/stock
 
 import error
 import time
-import ./combination { Memo, Offer, max_vouchers }
+import ./combination { Offer, max_vouchers }
 import ./memory { Restocking }
 import ./rules
+import ./search_memo { Memo }
 import ./state { Batch, Custody, Prize, State, Voucher, returned_batches }
 import ./terms { Amount, Award }
 import ./timing { Timing, first_lasting_until, lasts_until }

@@ -1,10 +1,10 @@
 import server/scenarios { TestClient, day, move_clock, wait }
-import ./combination { Memo }
 import ./rules
 import ./scenes {
   added_ids, cancel, count, lists, refusal, register, replace_voucher, sponsor, terms, upload,
   voucher_ids, winner, with_server, withdraw, withdraw_all,
 }
+import ./search_memo { Memo }
 import ./shop { Shop }
 import ./state { Voucher }
 import ./stock

@@ -9,8 +9,8 @@ import settings
 import server/http
 import server/verbs { Verbs }
 import ./access { Sponsor }
-import ./combination { Memo }
 import ./memory
+import ./search_memo { Memo }
 import ./state { database, State }
 import ./stock
 import ./timing { Timing }
