@@ -2,9 +2,9 @@
 // loops.
 //
 // It gives the same answer as those loops, for these reasons:
-// - The search goes through one sorted list, and only looks after the offers that it has taken. So
-//   with two places left, it always asks about the last so many offers. That number is the *reach*,
-//   and the answer depends on nothing but the reach and the sum.
+// - The search only moves forward through one sorted list. So with two places left, it always asks
+//   about the offers at the end of that list. Their number is the *reach*, and the answer depends
+//   on nothing but the reach and the sum.
 // - Making the reach one longer adds one offer, at the front. The best answer then either leaves
 //   that offer out and stays as it was, or is that offer alone or with one other.
 // - So the table is built from the shortest reach to the longest. It tries just those new
