@@ -1,27 +1,24 @@
 # Prize Files Given Once
 
-An HTTP store of single-use voucher files. Sponsors upload them in batches, the game server registers winners, and the service reserves vouchers worth exactly each prize. An untouched reservation returns to stock, and a voucher that may have been seen never does. A voucher that has leaked or is damaged can be swapped for others of the same value, and the game can cancel a prize that was a mistake or a cheat.
+This is an HTTP service for an agency whose promotional games pay out in voucher files. Each file is worth money to whoever opens it first, so it must only ever reach one winner.
 
-## Running it
-
-    stet build
-    export OPERATOR_TOKEN=$(openssl rand -hex 16) GAME_TOKEN=$(openssl rand -hex 16)
-    tmp/main &
-
-| Setting | Default | Meaning |
-|-|-|-|
-| `OPERATOR_TOKEN`, `GAME_TOKEN` | required | The bearer tokens of the agency's operator and of the game server |
-| `CLAIM_HOURS` | 72 | How long a winner has to begin a download |
-| `SPEND_DAYS` | 14 | How long after that deadline their vouchers have to last |
-| `HOST`, `PORT`, `DATA` | 127.0.0.1, 8080, data | Where it listens, and the folder for its data |
-
-It speaks plain HTTP, so put it behind a proxy that has TLS. The data folder holds the vouchers unencrypted. Rows are kept in memory (see "Memory"). **Restoring an older copy of the folder forgets what was served or withdrawn since,** so its stock is no longer safe to give out. Once a voucher has been withdrawn, made pending or replaced, or a prize cancelled, an earlier build won't open the folder.
+Sponsors upload vouchers in batches, and the game server registers winners. The service reserves vouchers that are worth exactly each prize, and the winner downloads them. An untouched reservation returns to stock, and a voucher that may have been seen never does. A voucher that has leaked or is damaged can be swapped for others of the same value, and the game can cancel a prize that was a mistake or a cheat.
 
 ## A prize from start to finish
 
+Run this in a shell, from the project's folder. Besides Stet, it needs curl, openssl and python3.
+
 ```sh
+# Build the server, and start it in an empty folder.
+stet build
+program=$PWD/tmp/main
+cd "$(mktemp -d)"
+export OPERATOR_TOKEN=$(openssl rand -hex 16) GAME_TOKEN=$(openssl rand -hex 16)
+"$program" > server.log 2>&1 &
 api=http://127.0.0.1:8080
-call() { key=$1; shift; curl -sS -H "Authorization: Bearer $key" "$@"; }
+curl -s --retry 5 --retry-connrefused -o /dev/null $api/healthz
+
+call() { key=$1; shift; curl -sS -w '\n' -H "Authorization: Bearer $key" "$@"; }
 field() { python3 -c "import json, sys; print(json.load(sys.stdin)$1)"; }
 
 # The operator lets a sponsor in, who uploads two vouchers of 10.00 euros.
@@ -40,10 +37,35 @@ voucher=$(call $winner $api/my/prize | field '["vouchers"][0]["id"]')
 call $winner --etag-save etag.txt $api/my/vouchers/$voucher
 call $winner -H "If-Range: $(cat etag.txt)" -r 5- $api/my/vouchers/$voucher
 
+# The sponsor sees one voucher as served, and the other as owed. Then stop the server.
 call $sponsor $api/reconciliation
+kill $!
 ```
 
+The first download prints `CODE-ONE`, and the resumed one prints `ONE`.
+
+## Running it for real
+
+The server reads these settings from its environment.
+
+| Setting | Default | Meaning |
+|-|-|-|
+| `OPERATOR_TOKEN`, `GAME_TOKEN` | required | The bearer tokens of the agency's operator and of the game server |
+| `CLAIM_HOURS` | 72 | How long a winner has to begin a download |
+| `SPEND_DAYS` | 14 | How long after that deadline their vouchers have to last |
+| `HOST`, `PORT`, `DATA` | 127.0.0.1, 8080, data | Where it listens, and the folder for its data |
+
+It speaks plain HTTP, so put it behind a proxy that has TLS. It keeps its records in memory as well as on disk, and "Memory" below says how many fit.
+
+The data folder needs care:
+- It holds the vouchers unencrypted.
+- **Restoring an older copy forgets what was served or withdrawn since,** so its stock is no longer safe to give out. A copy that's cut short is as unsafe as an older one.
+- The server starts without its vouchers' files, and a download that then fails counts as served. So check that a copy has those files too.
+- Once a voucher has been withdrawn, made pending or replaced, or a prize cancelled, a build from before those features won't open the folder.
+
 ## Routes
+
+Callers send their token or key as `Authorization: Bearer …`.
 
 | Caller | Route | What it does |
 |-|-|-|
@@ -81,7 +103,9 @@ A withdrawal lists each voucher that it names once:
 
 A swap makes up the missing value exactly from any sponsor's stock, in the usual order, with at most five vouchers in the prize. Substitutes need as much time left as a new prize's. The prize keeps its other vouchers, status, deadline and key, and its winner gets 404 for a voucher that has left.
 
-Withdrawing from 1,000 prizes takes 0.1 to 1 s, or 3 to 4 s if each needs five substitutes from among 99 values, and up to 9 s on a busy machine. The slowest that's known took 10 to 17 s, when each of those substitutes was also the last of a batch of 250 regions. Other requests get their turns meanwhile. If a withdrawal gets a 5xx or no reply, send it again.
+Withdrawing from 1,000 prizes takes 0.1 to 1 s, or 3 to 4 s if each needs five substitutes from among 99 values, and up to 9 s on a busy machine. The slowest that's known took 10 to 17 s, when each of those substitutes was also the last of a batch of 250 regions. Other requests get their turns meanwhile.
+
+If a withdrawal gets a 5xx or no reply, send it again. A long one can also get 401 if its key is replaced, and have partly taken effect. Send that one again with the new key.
 
 ## Cancelling
 
@@ -90,7 +114,7 @@ The game can cancel a prize at any time unless it has lapsed, even when memory i
 - One that's pending is `withdrawn`.
 - One that's `served` may have been seen, so it stays in the prize and in its sponsor's reports, and never goes to anyone else.
 
-The winner's key still shows the prize, but every download gets 410 `cancelled`, even of a voucher that they've had before. The id stays used, so registering the same prize again gets 200 and the cancelled prize.
+The winner's key still shows the prize, but every download gets 410 `cancelled`, even of a voucher that they've had before. The id stays used, so registering the same prize again gets 200 and the cancelled prize. But a prize that's registered again with the same `Idempotency-Key` gets the first reply, even after a cancellation.
 
 ## Memory
 
@@ -114,7 +138,7 @@ A voucher takes about 1 KB of that, and a prize about 600 bytes. A batch takes a
 
 Data from an earlier build, or that was stored under a higher limit, may be past those points already. It still opens, and what worked with it still works, apart from the refusals above. But nothing was kept back, so a key, a lapse or a withdrawal may find no room. **Raise the limit** until new prizes are accepted again.
 
-Running requests need memory too. Many large uploads at once can use up the rest for a moment, and any request may then get a 5xx, and should be sent again.
+Running requests need memory too, and one large upload needs several times its size. An upload of 30 MiB got 500 at 128M, and one of 63 MiB got 500 at 256M but worked at 512M. With 128M full, one of 8 MiB got 500, and not 507. Many large uploads at once can use up the rest for a moment, and any request may then get a 5xx, and should be sent again.
 
 ## For sponsors
 
@@ -124,54 +148,50 @@ An upload of nothing but your own vouchers gets 200, whatever its date or value.
 - **The date, the value and the quota** are checked exactly. Another sponsor's file has to fit in your quota, though it doesn't use any.
 - **Memory** has a simpler rule. Such an upload gets 507 once stock has had its share (see "Memory"), whatever its files are. That's well before the store itself is full, at 75%. The rule only looks at stored data, so if running requests use up the rest, as a large one can when the limit is under 64 MiB, a wrong guess may be refused where a right one gets 200.
 
-## What's proved, checked and tested
+## What's proved and what's only tested
 
-The proofs have three gaps in common:
+SPEC.md has three rules, and this is how sure each one is.
+
+1. **Once any byte of a voucher has been served, it never goes to another winner.** This is proved. A voucher's file is only sent once it's saved as served to the prize whose key asked for it. From then on it can only become replaced, with the same prize and time served.
+2. **A prize's vouchers add up to its exact value.** This is checked on every change, and a change that would break it isn't saved. A lapsed prize has no vouchers, and a cancelled one needn't add up.
+3. **Uploading identical bytes again never increases the stock.** This is proved. No two vouchers have the same SHA-256, and no voucher is ever removed.
+
+All the proofs have the same three limits:
 - They trust the server library's sign-in, store, hashing and file handling, and the machine's clock. They also assume that the data folder never goes back to an older or shorter copy.
 - They begin once the caller is known. That a key or token signs in the right sponsor, winner, operator or game is only tested.
-- They don't show that a request succeeds, or how long it takes. So that none is refused for lack of time or memory is only tested.
+- They don't show that a request succeeds, or how long it takes.
 
-**Proved of the stored records,** for every route and job, starting from an empty store:
-- A served voucher can only become replaced, with the same prize and time served, and then never changes again. So it can't pass to another prize.
-- A withdrawn voucher never changes again. A pending one can only be withdrawn, or served to the winner who has it. So neither is put in a prize again.
-- No two vouchers have the same SHA-256, so uploading identical bytes again never adds one.
-- No batch, voucher or prize is removed, and none's value or terms change. So a prize's id is only used once.
-- A voucher has its batch's value, and a batch and its vouchers belong to the caller who added them.
-- A prize's deadline is `CLAIM_HOURS` after it's registered. The date that its vouchers must last until is set to `SPEND_DAYS` after that, and whether they do is checked on every change. Reading those settings is only tested.
-- A prize is only claimed before its deadline, and only lapses if it's unclaimed by then. A voucher only leaves a prize when the prize lapses or is cancelled, or the voucher is withdrawn or replaced.
-- A prize that was unclaimed at its deadline can't be cancelled. A cancelled prize stays cancelled, keeps just its served vouchers, and never gains another. That the rest go back to stock is only tested.
-- A change that cancels a prize changes no other prize, and no voucher that wasn't in it.
-- A key is for one sponsor or one registered prize, and is never the operator's or the game's. It isn't edited to name another holder, and nobody has two.
+`stet prove --thorough` checks the proofs, and `stet test --thorough --scripts` runs the tests.
 
-**Proved of what's read:**
-- A voucher's file is only sent once it's saved as served to the prize whose key asked for it, so a withdrawn one never is. The game can get a key to any prize.
-- A download only sends a file if the prize wasn't cancelled in the saved data that it read. That a cancellation is saved before it's answered is only tested.
-- A stored voucher's name, hash and file are only read for its winner once it's served, for its own sponsor's report, or to find duplicates in an upload. That an upload reveals no more than which files are duplicates is only tested.
-- A refused upload must say nothing about other sponsors' files. What's proved is the order: its date, value, quota and memory are checked before it looks up who else has its files. Telling which files are the sponsor's own is only tested. So is that the store won't refuse it afterward, which can fail when memory is short (see "For sponsors").
-- A sponsor gets a report on each of their own batches and on no other. Their reports, totals and list only count their own vouchers and summarize their own batches. That the figures are right, and that nothing else in those replies depends on another sponsor, is only tested.
+### What else is proved
 
-**Proved of the search:** if any five or fewer of the vouchers that it's offered are worth exactly the prize, it returns the best such combination, and otherwise none. The same holds for a swap's missing value, with fewer places left. The search is offered only part of the stock, so it isn't proved that a prize is paid whenever the stock could pay it. Picking those offers, turning their dates into numbers, working out what a swap is missing and reusing an earlier search's answer are only tested. So are the search's speed, and which of two equally good combinations it takes.
+These hold for every route and job, starting from an empty store.
 
-**Checked on every change,** which is refused if it fails:
-- A prize's stored vouchers add up to its value, or to nothing once it has lapsed, unless it's cancelled. There are at most five.
-- Each was in stock, is in the winner's currency and region, and had at least `CLAIM_HOURS` and `SPEND_DAYS` left when it joined the prize.
-- Only the operator issues a sponsor's key, and only the game a winner's. A key only ends when it's replaced.
-- Only a sponsor adds a batch, only the game adds or cancels a prize, and only its winner claims a prize or has its vouchers marked as served.
-- Only its sponsor withdraws a voucher or makes it pending, though a lapse or a cancellation withdraws one that's pending. Only the operator replaces one.
-- Each batch that the change touches is correctly marked as in stock, reserved or used up. Prizes and uploads skip batches by that mark.
-- The caller's count of files, which their quota goes by, rises by the number of vouchers added.
+- **Records are kept.** No batch, voucher or prize is removed, and their values and terms never change, so a prize's id is only used once. A voucher has its batch's value, and both belong to the caller who added them.
+- **Deadlines are kept.** A prize's deadline is `CLAIM_HOURS` after it's registered, and the date that its vouchers must last until is `SPEND_DAYS` after that. It's only claimed before its deadline, and only lapses if it's unclaimed by then. A voucher only leaves a prize when the prize lapses or is cancelled, or the voucher is withdrawn or replaced.
+- **A withdrawal is final.** A withdrawn voucher never changes again, and is never sent. A pending one can only be withdrawn, or served to the winner who has it.
+- **A cancellation is final.** A cancelled prize stays cancelled, keeps just its served vouchers, and never gains another. Cancelling it changes no other prize, and no voucher that wasn't in it. A prize that was unclaimed at its deadline can't be cancelled. A download only sends a file if the prize wasn't cancelled in the saved data that it read.
+- **A key has one holder.** That's one sponsor or one registered prize, and never the operator or the game. A key never passes to another holder, and nobody has two. The game can get a key to any prize.
+- **Files are private.** A stored voucher's name, hash and file are only read for its winner once it's served, for its own sponsor's report, or to find duplicates in an upload. An upload's date, value, quota and memory are checked before it looks up who else has its files.
+- **Reports are private.** A sponsor gets a report on each of their own batches and on no other. Their reports, totals and list only count their own vouchers and summarize their own batches.
+- **The search finds the best combination among the vouchers that it's offered.** If any five or fewer of them are worth exactly the prize, it returns the best such combination, and otherwise none. The same holds for a swap's missing value, with fewer places left. It's offered only part of the stock, so it isn't proved that a prize is paid whenever the stock could pay it.
 
-Reserving, lapsing, cancelling, withdrawing and swapping also check each voucher that they move, and save nothing if one is wrong. The proofs about stored records rely on those checks.
+### What else is checked on every change
 
-**Only tested:**
-- That a prize gets the best combination in the whole stock, against a search of every subset, both on the tables and through the server.
-- That a withdrawal takes the vouchers that were named and lists them correctly, and that swaps happen whenever they can, in order and with the best substitutes. Those are compared with a plain model, and tried in races and with crashes.
-- That a cancellation works whenever it should, and that other winners can then have what it freed. That's compared with the same model, and tried in races and with crashes.
-- That a prize never has over 100 values to search, whatever is cancelled, lapses or is swapped, unless an earlier build stored more. And that earlier batches don't slow an upload or a prize.
-- That what's saved is what the request asked for, and that a new key goes to the holder who was named.
-- That outsiders are sent the same replies whatever an unserved voucher's file is, whatever another sponsor has uploaded, whatever substitutes a swap took, and whoever won a prize. Each scene is played with two secrets, and the replies are compared. NOTES.md says what a sponsor can still learn.
-- That an upload with another sponsor's files is refused just as it would be with new ones, for any mix of a past date, a 101st value, full memory and a used quota.
-- That the log has no voucher's name, bytes or hash.
-- That reservations do lapse, that a download resumes from any byte, and that each route admits the right callers.
-- That the service survives crashes and full disks.
-- That keys, downloads, lapses, cancellations, replacements and withdrawals of any size work when memory is full. Scripts fill the real server's memory in several ways, and then ask for those. The sizes that are kept back were measured.
+A change that fails one of these checks isn't saved.
+
+- A prize has at most five vouchers. Each was in stock, is in the winner's currency and region, and had at least `CLAIM_HOURS` and `SPEND_DAYS` left when it joined the prize.
+- Only the operator issues a sponsor's key or replaces a voucher. Only the game issues a winner's key, or adds or cancels a prize. A key only ends when it's replaced.
+- Only a sponsor adds a batch, and only its own sponsor withdraws a voucher or makes it pending, though a lapse or a cancellation withdraws one that's pending. Only its winner claims a prize or has its vouchers marked as served.
+- Each batch that the change touches is correctly marked as in stock, reserved or used up, since prizes and uploads skip batches by that mark. The caller's count of files, which their quota goes by, rises by the number of vouchers added.
+- Reserving, lapsing, cancelling, withdrawing and swapping each check the vouchers that they move. The proofs about stored records rely on those checks.
+
+### What's only tested
+
+- **Choosing.** A prize gets the best combination in the whole stock, which tests compare with a search of every subset. That covers which vouchers the search is offered, and how their dates become numbers. Tests also cover how ties are broken, the reuse of an earlier search's answer, and the search's speed.
+- **Withdrawing and cancelling.** A withdrawal takes the vouchers that were named and lists them correctly. Swaps make up the missing value whenever they can, in order and with the best substitutes. A cancellation works whenever it should, is saved before it's answered, and returns the unserved vouchers to stock unless they're pending. These are compared with a plain model, and tried in races and with crashes.
+- **The 100 values.** A prize never has over 100 values to search, unless an earlier build stored more. Earlier batches don't slow an upload or a prize.
+- **Everyday requests.** The settings are read correctly, each route admits the right callers, and what's saved is what the request asked for. A new key goes to the holder who was named, reservations do lapse, a download resumes from any byte, and a report's figures are right.
+- **Secrets.** Outsiders are sent the same replies whatever an unserved voucher's file is, whatever another sponsor has uploaded, whatever substitutes a swap took, and whoever won a prize. The log has no voucher's name, bytes or hash. NOTES.md says what a sponsor can still learn.
+- **Guesses.** An upload tells a sponsor's own files from the rest, and reveals no more than which files are duplicates. One with another sponsor's files is refused just as it would be with new ones. The store doesn't refuse it afterward, except when memory is short (see "For sponsors").
+- **Failures.** The service survives crashes and full disks. Keys, downloads, lapses, cancellations, replacements and withdrawals of any size work when memory is full, which scripts check by filling a real server's memory. The sizes that are kept back were measured.
